@@ -1,0 +1,46 @@
+// The tables. `stet test` checks every statement in the program against them.
+import server/db
+import server/idempotency_sql
+
+pub type Migrations {}
+
+// At startup the server runs any of these that it hasn't run before. To change a table, add a step
+// at the end, and never edit one that has run. For a rule that spans rows, such as a total, add a
+// step from server/db_rules (`stet doc SQL-RULES.checked`).
+pub Migrations is db.Schema {
+  steps = [
+    // Another app has another id, so neither starts on the other's database. Only change it if you
+    // copy this project to begin a new app.
+    db.app_id("36aea69e3888fb76"),
+    idempotency_sql.create_table,
+    db.step(
+      "create_account",
+      """
+        create table account (
+          id bigserial primary key,
+          name text not null,
+          role text not null,
+          token_hash bytea unique);
+        insert into account (name, role) values ('admin', 'admin')
+        """,
+    ),
+    db.step(
+      "create_agreement",
+      """
+        create table agreement (
+          id bigserial primary key,
+          carmaker text not null,
+          reference text not null,
+          part text not null,
+          opening_quantity bigint not null check (opening_quantity >= 0),
+          frozen_days integer not null check (frozen_days >= 0),
+          production_days integer not null check (production_days >= 0),
+          material_days integer not null check (material_days >= production_days),
+          currency text not null,
+          part_price numeric(10, 2) not null,
+          material_cost numeric(10, 2) not null check (material_cost between 0 and part_price),
+          unique (carmaker, reference, part))
+        """,
+    ),
+  ]
+}
