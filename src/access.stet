@@ -6,6 +6,7 @@ import json { Json }
 import keys
 import sql { Row }
 import server/auth
+import server/db { Tx }
 import server/http { SignedIn, Staff }
 import server/row_ids
 import server/tables
@@ -25,6 +26,15 @@ pub Planner is verbs.Caller<Text> {
   checks = ["planner"]
   fn admit(take by: SignedIn<Text>, _given: (), edit _tx: verbs.NoDatabase) -> Planner {
     Planner { account_id: account_with_role(by, :planner) }
+  }
+}
+
+pub check Shipper { pub account_id: Int }
+
+pub Shipper is verbs.Caller<Text> {
+  checks = ["shipping"]
+  fn admit(take by: SignedIn<Text>, _given: (), edit _tx: verbs.NoDatabase) -> Shipper {
+    Shipper { account_id: account_with_role(by, :shipping) }
   }
 }
 
@@ -76,4 +86,36 @@ pub Agreements is row_ids.Table {
   fn column() -> row_ids.Column { Agreements.whole().ids_in("id") }
 }
 
+pub fn agreements() -> sql.Rows<Agreements> { Agreements.rows().read_only() }
+
 pub fn agreements_to_add(_: Planner) -> sql.Writable<Agreements, sql.Everyone> { Agreements.rows() }
+
+// Shows that this transaction holds an agreement's lock. Every write to an agreement's records
+// needs one, so those writes take turns, and what each has read is still true when it commits.
+pub check Locked { agreement_id: Int }
+
+// Call this before reading anything that the write depends on.
+pub fn lock_agreement(edit tx: Tx, id: Int) -> Locked {
+  found = tx.one<Int>("select id from {Agreements.rows()} where id = {id} for no key update")
+  Locked { agreement_id: error.found(found) }
+}
+
+pub type Dispatches {}
+
+Dispatches is tables.Shared {
+  name = "dispatch"
+  fixed = ["agreement_id", "delivery_note"]
+}
+
+pub Dispatches is row_ids.Table {
+  Key = Int
+  fn column() -> row_ids.Column { Dispatches.whole().ids_in("id") }
+}
+
+pub fn dispatches(agreement_id: Int) -> sql.Rows<Dispatches> {
+  Dispatches.rows().where("agreement_id = {agreement_id}").read_only()
+}
+
+pub fn dispatches_to_write(_: Shipper, locked: Locked) -> sql.Writable<Dispatches, sql.Everyone> {
+  Dispatches.rows().restrict_to("agreement_id = {locked.agreement_id}")
+}

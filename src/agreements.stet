@@ -2,8 +2,9 @@
 import error
 import json { Json }
 import sql { Row }
-import server/db { Tx }
-import server/http { Created }
+import server/db { Page, Tx }
+import server/http { Created, SignedIn }
+import server/owned
 import server/row_ids { Id }
 import server/verbs { Verbs }
 import ./access { Agreements, Planner }
@@ -11,7 +12,12 @@ import ./units { Days, Label, Price, Quantity }
 
 pub fn add_routes(edit router: http.Router<Text>) {
   router.change("POST /agreements", add_agreement)
+  router.read("GET /agreements", list_agreements)
+  router.query("GET /agreements/:id", show_agreement)
 }
+
+// Reads a list's `after` and `limit` from the query string.
+pub type Paging = owned.Wanted<100>
 
 type Currency = Text
   where it.size == 3 and it.bytes.all(letter => letter is 'A'..='Z'),
@@ -66,4 +72,15 @@ fn add_agreement(planner: Planner, edit tx: Tx, new: NewAgreement) -> Created<Ag
     else fail error.conflict("that agreement already exists", code: "agreement_exists")
 
   Created(added)
+}
+
+fn list_agreements(_: SignedIn<Text>, paging: Paging) -> Page<Agreement> {
+  db.page<Agreement>(access.agreements(), "id", paging.page())
+}
+
+fn show_agreement(_: SignedIn<Text>, edit tx: Tx, id: Int) -> Agreement { find(edit tx, id) }
+
+// Fails with 404 if there's none.
+pub fn find(edit tx: Tx, id: Int) -> Agreement {
+  error.found(tx.find<Agreement>(access.agreements(), id))
 }

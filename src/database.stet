@@ -42,5 +42,20 @@ pub Migrations is db.Schema {
           unique (carmaker, reference, part))
         """,
     ),
+    db.step(
+      "create_dispatch",
+      """
+        create table dispatch (
+          id bigserial primary key,
+          agreement_id bigint not null references agreement,
+          delivery_note text not null,
+          shipped_on date not null,
+          quantity bigint not null check (quantity >= 0),
+          recorded_by bigint not null references account,
+          recorded_at timestamptz not null default now(),
+          unique (agreement_id, delivery_note));
+        create index dispatch_by_agreement on dispatch (agreement_id, id)
+        """,
+    ),
   ]
 }

@@ -2,6 +2,7 @@
 // can share the database. database.stet has the tables, and access.stet says who may do what.
 //
 // What must never happen, and what stops it:
+// - A delivery note counts twice. A unique key refuses that.
 // - Someone does another role's job. A table can only be written through access.stet, whose
 //   functions ask for a caller in the right role.
 
@@ -15,11 +16,14 @@ import server/http
 import ./access { Role }
 import ./accounts
 import ./agreements
+import ./calendar
 import ./database
+import ./dispatches
 
 fn add_routes(edit router: http.Router<Text>) {
   accounts.add_routes(edit router)
   agreements.add_routes(edit router)
+  dispatches.add_routes(edit router)
   router.health("/healthz", () => true)
 }
 
@@ -33,21 +37,21 @@ fn main() {
     fail config.invalid("ADMIN_TOKEN", "it's under 16 bytes, so it could be guessed")
   }
 
+  time_zone = calendar.zone_from_settings()
   http_config = http.Config { max_body: 65_536, staff_role: Int(Role.admin) }
 
   // Check the settings first, since a migration can't be undone.
   http_config.validate(host)
 
-  // Transactions behave as if they ran one at a time, across all copies of the server. So what a
-  // handler has checked is still true when it commits.
-  var opened = db.open_from_settings(db.all_serializable())
+  // An agreement's writes take turns by its lock (access.Locked), so they needn't be serializable.
+  var opened = db.open_from_settings(db.all_read_committed())
   opened.migrate<database.Migrations>()
 
   // Up to four cores serve requests. They share what's created above, and the database's
   // connections. Each has its own copy of anything that's created inside this call
   // (`stet doc SERVICE.cores`).
   cores.each(config.core_count(port), _ => {
-    with Db = opened {
+    with Db = opened, settings.Given = settings.give(time_zone) {
       http.serve(
         host,
         port,

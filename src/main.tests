@@ -2,8 +2,10 @@
 // begins on Monday 2027-03-01, just after 09:00 UTC.
 import json
 import keys { FakeKeys }
+import tasks
+import time
 import server/db { Schema }
-import server/scenarios { Reply, TestClient, anonymous, as_user }
+import server/scenarios { Reply, TestClient, anonymous, as_user, wait }
 import server/test_db
 
 with scenarios
@@ -66,6 +68,81 @@ test "terms that make no sense are refused" {
     ] {
       expect planner.post("/agreements", terms.replace(good, bad)).status() == 400
     }
+  })
+}
+
+test "anyone who's signed in reads the agreements" {
+  with_supplier(supplier => {
+    expect supplier.shipping.get("/agreements").text_at("items.0.part") == "DISC-300"
+    expect supplier.shipping.get(supplier.path).int_at("frozen_days") == 14
+    expect supplier.shipping.get("/agreements/99").status() == 404
+    expect anonymous().get(supplier.path).status() == 401
+  })
+}
+
+// The staff, and the path of the agreement that they work on.
+data Supplier { planner: TestClient, shipping: TestClient, path: Text }
+
+fn set_up_supplier() -> Supplier {
+  planner = hire("pia", :planner)
+  id = planner.post("/agreements", terms).int_at("id")
+  Supplier { planner, shipping: hire("sam", :shipping), path: "/agreements/{id}" }
+}
+
+fn with_supplier(scene: fn(Supplier)) { with_server(() => scene(set_up_supplier())) }
+
+fn Supplier.get(self, page: Str) -> Reply { @planner.get("{@path}/{page}") }
+
+// ## Dispatches
+
+// Tests count days from the one on which they begin.
+fn date(day: Int) -> Text {
+  "{time.Date { year: 2027, month: 3, day: 1 }.plus_days(day) else panic("it's near 2027")}"
+}
+
+fn Supplier.ship(self, note: Str, day: Int, quantity: Int) -> Reply {
+  body = json.object().text("delivery_note", note).text("shipped_on", date(day))
+  @shipping.post("{@path}/dispatches", body.int("quantity", quantity).finish())
+}
+
+test "only shipping staff record a dispatch" {
+  with_supplier(supplier => {
+    expect Supplier { ..supplier, shipping: supplier.planner }.ship("N1", 0, 5).status() == 403
+    expect Supplier { ..supplier, path: "/agreements/99" }.ship("N1", 0, 5).status() == 404
+    expect supplier.ship("N1", 0, 5).status() == 201
+    expect supplier.get("dispatches").int_at("items.0.quantity") == 5
+  })
+}
+
+test "a delivery note counts once, even if it's sent twice at the same time" {
+  with_supplier(supplier => {
+    statuses = tasks.map_index(2, _ => supplier.ship("N1", 0, 5).status())
+    expect statuses.sorted() == [201, 409]
+    expect is_refusal(supplier.ship("N1", -1, 7), 409, "note_exists")
+    expect supplier.get("dispatches").int_at("items.size") == 1
+  })
+}
+
+test "a dispatch can't be empty or in the future" {
+  with_supplier(supplier => {
+    expect supplier.ship("N1", 0, 0).status() == 400
+    expect supplier.ship("N1", 1, 5).status() == 400
+  })
+}
+
+test "dispatches at the same time can't take the total past its limit" {
+  with_supplier(supplier => {
+    statuses = tasks.map_index(3, i => supplier.ship("N{i}", 0, 400_000_000).status())
+    expect statuses.sorted() == [201, 201, 409]
+  })
+}
+
+test "the day begins in the supplier's time zone" {
+  test_db.run(main, database.Migrations.steps, settings: ["TIME_ZONE=Asia/Tokyo"], () => {
+    supplier = set_up_supplier()
+    expect supplier.ship("N1", 1, 5).status() == 400
+    wait(6h)
+    expect supplier.ship("N1", 1, 5).status() == 201
   })
 }
 

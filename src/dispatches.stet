@@ -1,0 +1,65 @@
+// Shipping staff record each dispatch under its delivery note.
+import error
+import json { Json }
+import sql { Row }
+import time { Date }
+import server/db { Page, Tx }
+import server/http { Created, SignedIn }
+import server/row
+import server/row_ids { Id }
+import server/verbs { Verbs }
+import ./access { Dispatches, Shipper }
+import ./agreements { Agreement, Paging }
+import ./calendar
+import ./units { Label, Quantity }
+
+pub fn add_routes(edit router: http.Router<Text>) {
+  router.change("POST /agreements/:id/dispatches", record_dispatch)
+  router.query("GET /agreements/:id/dispatches", list_dispatches)
+}
+
+data Dispatch is Json, Row {
+  id: Id<Dispatches>,
+  delivery_note: Text,
+  shipped_on: Date,
+  quantity: Quantity,
+  recorded_by: Int,
+  recorded_at: Moment,
+}
+
+type Load = Quantity where it >= 1
+data NewDispatch is Json { delivery_note: Label, shipped_on: Date, quantity: Load }
+
+fn record_dispatch(shipper: Shipper, edit tx: Tx, id: Int, new: NewDispatch) -> Created<Dispatch> {
+  locked = access.lock_agreement(edit tx, id)
+  agreement = agreements.find(edit tx, id)
+  if new.shipped_on > calendar.today() { fail error.bad_request("shipped_on is in the future") }
+  if Quantity.of(shipped(edit tx, agreement) + new.quantity) is none { fail total_too_large() }
+
+  added = tx.execute_one<Dispatch>("""
+    insert into {access.dispatches_to_write(shipper, locked)} (
+      agreement_id, delivery_note, shipped_on, quantity, recorded_by)
+    values ({id}, {new.delivery_note}, {new.shipped_on}, {new.quantity}, {shipper.account_id})
+    on conflict (agreement_id, delivery_note) do nothing returning *
+    """)
+    else fail error.conflict("that delivery note is already recorded", code: "note_exists")
+
+  Created(added)
+}
+
+fn total_too_large() -> error.Error {
+  error.conflict("the total shipped would be over 999,999,999", code: "total_too_large")
+}
+
+fn list_dispatches(_: SignedIn<Text>, edit tx: Tx, id: Int, paging: Paging) -> Page<Dispatch> {
+  _ = agreements.find(edit tx, id)
+  tx.page<Dispatch>(access.dispatches(id), "id desc", paging.page())
+}
+
+// The cumulative quantity that has left the supplier, whether or not it has arrived.
+pub fn shipped(edit tx: Tx, agreement: Agreement) -> Quantity {
+  row.required(tx.one<Quantity>("""
+    select {agreement.opening_quantity} + coalesce(sum(quantity), 0)::bigint
+    from {access.dispatches(agreement.id.value)}
+    """))
+}
