@@ -3,10 +3,10 @@
 import json
 import keys { FakeKeys }
 import tasks
-import time
 import server/db { Schema }
 import server/scenarios { Reply, TestClient, anonymous, as_user, wait }
 import server/test_db
+import ./examples { date }
 
 with scenarios
 
@@ -95,13 +95,8 @@ fn Supplier.get(self, page: Str) -> Reply { @planner.get("{@path}/{page}") }
 
 // ## Dispatches
 
-// Tests count days from the one on which they begin.
-fn date(day: Int) -> Text {
-  "{time.Date { year: 2027, month: 3, day: 1 }.plus_days(day) else panic("it's near 2027")}"
-}
-
 fn Supplier.ship(self, note: Str, day: Int, quantity: Int) -> Reply {
-  body = json.object().text("delivery_note", note).text("shipped_on", date(day))
+  body = json.object().text("delivery_note", note).text("shipped_on", "{date(day)}")
   @shipping.post("{@path}/dispatches", body.int("quantity", quantity).finish())
 }
 

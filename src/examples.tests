@@ -1,0 +1,18 @@
+// Short ways for tests to write dates and plans.
+import time { Date }
+import ./plan { Line, Plan }
+import ./units { Quantity }
+
+// Tests count days from Monday 2027-03-01, on which a scene begins.
+pub fn date(day: Int) -> Date {
+  Date { year: 2027, month: 3, day: 1 }.plus_days(day) else panic("it's near 2027")
+}
+
+// Each pair is a day and a quantity.
+pub fn lines_of(pairs: [(Int, Int)]) -> List<Line> {
+  pairs.map(((day, quantity)) => Line { due_on: date(day), quantity })
+}
+
+pub fn plan_of(received: Quantity, pairs: [(Int, Int)]) -> Plan {
+  Plan.from_lines(received, lines_of(pairs))
+}
