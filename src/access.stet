@@ -119,3 +119,34 @@ pub fn dispatches(agreement_id: Int) -> sql.Rows<Dispatches> {
 pub fn dispatches_to_write(_: Shipper, locked: Locked) -> sql.Writable<Dispatches, sql.Everyone> {
   Dispatches.rows().restrict_to("agreement_id = {locked.agreement_id}")
 }
+
+pub type Schedules {}
+Schedules is tables.Shared { name = "schedule" }
+
+pub Schedules is row_ids.Table {
+  Key = Int
+  fn column() -> row_ids.Column { Schedules.whole().ids_in("id") }
+}
+
+pub fn schedules(agreement_id: Int) -> sql.Rows<Schedules> {
+  Schedules.rows().where("agreement_id = {agreement_id}").read_only()
+}
+
+pub fn schedules_to_write(_: Planner, locked: Locked) -> sql.Writable<Schedules, sql.Everyone> {
+  Schedules.rows().restrict_to("agreement_id = {locked.agreement_id}")
+}
+
+pub type Steps {}
+
+Steps is tables.Shared {
+  name = "schedule_step"
+  fixed = ["schedule_id", "due_on", "wanted"]
+}
+
+pub fn steps(agreement_id: Int) -> sql.Rows<Steps> {
+  Steps.rows().where("agreement_id = {agreement_id}").read_only()
+}
+
+pub fn steps_to_write(_: Planner, locked: Locked) -> sql.Writable<Steps, sql.Everyone> {
+  Steps.rows().restrict_to("agreement_id = {locked.agreement_id}")
+}

@@ -57,5 +57,27 @@ pub Migrations is db.Schema {
         create index dispatch_by_agreement on dispatch (agreement_id, id)
         """,
     ),
+    db.step(
+      "create_schedule",
+      """
+        create table schedule (
+          id bigserial primary key,
+          agreement_id bigint not null references agreement,
+          release text not null,
+          issued_on date not null,
+          received bigint not null check (received >= 0),
+          loaded_by bigint not null references account,
+          loaded_at timestamptz not null default now(),
+          unique (agreement_id, id),
+          unique (agreement_id, release));
+        create table schedule_step (
+          agreement_id bigint not null,
+          schedule_id bigint not null,
+          due_on date not null,
+          wanted bigint not null check (wanted >= 0),
+          primary key (schedule_id, due_on),
+          foreign key (agreement_id, schedule_id) references schedule (agreement_id, id))
+        """,
+    ),
   ]
 }

@@ -56,10 +56,12 @@ fn list_dispatches(_: SignedIn<Text>, edit tx: Tx, id: Int, paging: Paging) -> P
   tx.page<Dispatch>(access.dispatches(id), "id desc", paging.page())
 }
 
-// The cumulative quantity that has left the supplier, whether or not it has arrived.
-pub fn shipped(edit tx: Tx, agreement: Agreement) -> Quantity {
+// The cumulative quantity that has left the supplier, whether or not it has arrived. With `by`,
+// it's the quantity at the end of that day.
+pub fn shipped(edit tx: Tx, agreement: Agreement, by: Date? = none) -> Quantity {
   row.required(tx.one<Quantity>("""
     select {agreement.opening_quantity} + coalesce(sum(quantity), 0)::bigint
     from {access.dispatches(agreement.id.value)}
+    where {by}::date is null or shipped_on <= {by}
     """))
 }

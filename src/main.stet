@@ -2,7 +2,8 @@
 // can share the database. database.stet has the tables, and access.stet says who may do what.
 //
 // What must never happen, and what stops it:
-// - A delivery note counts twice. A unique key refuses that.
+// - A delivery note or a release counts twice. Unique keys refuse that.
+// - An old schedule replaces a newer one. load_schedule compares them under the agreement's lock.
 // - Someone does another role's job. A table can only be written through access.stet, whose
 //   functions ask for a caller in the right role.
 
@@ -19,11 +20,13 @@ import ./agreements
 import ./calendar
 import ./database
 import ./dispatches
+import ./schedules
 
 fn add_routes(edit router: http.Router<Text>) {
   accounts.add_routes(edit router)
   agreements.add_routes(edit router)
   dispatches.add_routes(edit router)
+  schedules.add_routes(edit router)
   router.health("/healthz", () => true)
 }
 

@@ -6,7 +6,7 @@ import tasks
 import server/db { Schema }
 import server/scenarios { Reply, TestClient, anonymous, as_user, wait }
 import server/test_db
-import ./examples { date }
+import ./examples { date, lines_of }
 
 with scenarios
 
@@ -138,6 +138,71 @@ test "the day begins in the supplier's time zone" {
     expect supplier.ship("N1", 1, 5).status() == 400
     wait(6h)
     expect supplier.ship("N1", 1, 5).status() == 201
+  })
+}
+
+// ## Schedules
+
+fn Supplier.load(self, release: Str, day: Int, received: Int, lines: [(Int, Int)]) -> Reply {
+  body = json.object().text("release", release).text("issued_on", "{date(day)}")
+  @planner.post(
+    "{@path}/schedules",
+    body.int("received", received).put("lines", lines_of(lines)).finish(),
+  )
+}
+
+// One field of each of a reply's lines.
+fn column(reply: Reply, field: Str) -> List<Int> {
+  List.filled_by(reply.int_at("lines.size"), i => reply.int_at("lines.{i}.{field}"))
+}
+
+test "a planner loads a schedule, whose lines may be in any order" {
+  with_supplier(supplier => {
+    expect Supplier { ..supplier, planner: supplier.shipping }.load("1", 0, 0, []).status() == 403
+    expect supplier.ship("N1", -2, 40).status() == 201
+
+    loaded = supplier.load("1", 0, 40, [(10, 70), (3, 100)])
+    expect column(loaded, "quantity") == [100, 70] and column(loaded, "cumulative") == [140, 210]
+    expect supplier.get("schedules/{loaded.int_at("id")}").body == loaded.body
+    expect supplier.get("schedules/99").status() == 404
+  })
+}
+
+test "an old or repeated schedule doesn't replace the current one" {
+  with_supplier(supplier => {
+    expect supplier.load("2", -1, 0, []).status() == 201
+    expect is_refusal(supplier.load("1", -8, 0, []), 409, "schedule_outdated")
+    expect supplier.load("2b", -1, 0, []).status() == 201
+    expect is_refusal(supplier.load("2", -1, 0, []), 409, "release_exists")
+    expect supplier.get("schedules").text_at("items.0.release") == "2b"
+  })
+}
+
+test "of two schedules that are loaded at the same time, the later one ends up current" {
+  with_supplier(supplier => {
+    _ = tasks.map_index(2, i => supplier.load("day {-i}", -i, 0, [(3, 100)]).status())
+    expect supplier.get("schedules").text_at("items.0.release") == "day 0"
+  })
+}
+
+test "a schedule can't have received what hadn't left by its date" {
+  with_supplier(supplier => {
+    expect supplier.ship("N2", 0, 60).status() == 201
+    expect is_refusal(supplier.load("1", -1, 50, []), 409, "received_exceeds_shipped")
+    expect supplier.ship("N1", -1, 50).status() == 201
+    expect supplier.load("1", -1, 50, []).status() == 201
+  })
+}
+
+test "a schedule that makes no sense is refused" {
+  with_supplier(supplier => {
+    expect supplier.load("1", 1, 0, []).status() == 400
+    expect supplier.load("1", 0, -1, []).status() == 400
+    expect supplier.load("1", 0, 0, [(3, 1), (4, 1), (3, 1)]).status() == 400
+    expect supplier.load("1", 0, 0, [(3, 999_999_999), (4, 1)]).status() == 400
+    expect supplier.load("1", 0, 0, [(1828, 1)]).status() == 400
+    expect supplier.load("1", 0, 0, [(-1828, 1)]).status() == 400
+    expect supplier.get("schedules").int_at("items.size") == 0
   })
 }
 

@@ -49,6 +49,18 @@ pub fn Plan.from_lines(received: Quantity, lines: [Line]) -> Plan {
   Plan { received, steps }
 }
 
+// Rebuilds a plan that was saved.
+pub fn Plan.restore(received: Quantity, take steps: List<Step>) -> Plan? {
+  claim (result is not none) == is_sound(received, old steps)
+  claim if result is some(plan) { plan.received == received and plan.steps == old steps }
+
+  for at, step in steps {
+    if step.wanted < received or (at > 0 and not steps[at - 1].leads_to(step)) { return none }
+  }
+
+  Plan { received, steps }
+}
+
 // The cumulative quantity that's wanted before step `at`.
 pub fn Plan.wanted_before(self, at: Size) -> Quantity {
   require at <= @steps.size

@@ -1,0 +1,134 @@
+// Planners load the carmaker's schedules. Each replaces the last, and all of them are kept.
+import error
+import format
+import json { Json }
+import sql { Row }
+import time { Date }
+import server/db { Page, Tx }
+import server/http { Created, SignedIn }
+import server/row_ids { Id }
+import server/verbs { Verbs }
+import ./access { Planner, Schedules }
+import ./agreements { Agreement, Paging }
+import ./calendar
+import ./dispatches
+import ./plan { Line, Plan, Step }
+import ./units { Label, Quantity }
+
+pub fn add_routes(edit router: http.Router<Text>) {
+  // There's room for a line on every day that a schedule may name.
+  router.with(http.Options { max_body: 512 << 10 }, group => {
+    group.change("POST /agreements/:id/schedules", load_schedule)
+  })
+
+  router.query("GET /agreements/:id/schedules", list_schedules)
+  router.query("GET /agreements/:id/schedules/:schedule_id", show_schedule)
+}
+
+pub data Schedule is Json, Row {
+  id: Id<Schedules>,
+  release: Text,  // the carmaker's name or number for it
+  issued_on: Date,
+  received: Quantity,
+  loaded_by: Int,
+  loaded_at: Moment,
+}
+
+// ## Loading
+
+data NewSchedule is Json { release: Label, issued_on: Date, received: Quantity, lines: List<Line> }
+
+fn load_schedule(
+  planner: Planner,
+  edit tx: Tx,
+  id: Int,
+  new: NewSchedule,
+) -> Created<ScheduleView> {
+  locked = access.lock_agreement(edit tx, id)
+  agreement = agreements.find(edit tx, id)
+  plan = new.to_plan(calendar.today())
+  if current(edit tx, id) is some(last) and new.issued_on < last.issued_on {
+    fail error.conflict("a later schedule is already loaded", code: "schedule_outdated")
+  }
+
+  check_receipts(edit tx, agreement, new.received, new.issued_on)
+  schedule = tx.execute_one<Schedule>("""
+    insert into {access.schedules_to_write(planner, locked)} (
+      agreement_id, release, issued_on, received, loaded_by)
+    values ({id}, {new.release}, {new.issued_on}, {new.received}, {planner.account_id})
+    on conflict (agreement_id, release) do nothing returning *
+    """)
+    else fail error.conflict("that release is already loaded", code: "release_exists")
+
+  rows = plan.steps.map(step => StepRow { agreement_id: id, schedule_id: schedule.id.value, step })
+  _ = tx.insert_all(access.steps_to_write(planner, locked), rows)
+  Created(view(schedule, plan))
+}
+
+data StepRow is Row { agreement_id: Int, schedule_id: Int, step: Step }
+
+// Five years. This limits a plan's size, and catches a mistyped year.
+const max_days_from_issue = 1827
+
+fn NewSchedule.to_plan(self, today: Date) -> Plan {
+  if @issued_on > today { fail error.bad_request("issued_on is in the future") }
+  if @lines.any(line => time.days_between(@issued_on, line.due_on).abs() > max_days_from_issue) {
+    fail error.bad_request("a line is over five years from issued_on")
+  }
+
+  Plan.from_lines(@received, @lines.sorted_by(line => line.due_on)) catch e {
+    fail match e {
+      :dates_not_rising => error.bad_request("two lines have the same date")
+      :total_too_large => error.bad_request("the cumulative total would be over 999,999,999")
+    }
+  }
+}
+
+// The carmaker can only have received what had left by the day it counted. If a missing dispatch
+// were let through, later ones would be taken as received, and requested again while in transit.
+fn check_receipts(edit tx: Tx, agreement: Agreement, received: Quantity, issued_on: Date) {
+  shipped = dispatches.shipped(edit tx, agreement, by: issued_on)
+  if received > shipped {
+    fail error.conflict(
+      "the schedule has {received} received, but only {shipped} were dispatched by its date",
+      code: "received_exceeds_shipped",
+    )
+  }
+}
+
+// ## Reading
+
+// Ids follow the order of loading, since each is drawn under the agreement's lock.
+pub fn current(edit tx: Tx, agreement_id: Int) -> Schedule? {
+  tx.one<Schedule>("select * from {access.schedules(agreement_id)} order by id desc limit 1")
+}
+
+pub fn read_plan(edit tx: Tx, agreement_id: Int, schedule: Schedule) -> Plan {
+  steps = tx.all<Step>("""
+    select * from {access.steps(agreement_id)} where schedule_id = {schedule.id} order by due_on
+    """)
+  Plan.restore(schedule.received, steps) else panic("only sound plans are saved")
+}
+
+fn list_schedules(_: SignedIn<Text>, edit tx: Tx, id: Int, paging: Paging) -> Page<Schedule> {
+  _ = agreements.find(edit tx, id)
+  tx.page<Schedule>(access.schedules(id), "id desc", paging.page())
+}
+
+fn show_schedule(_: SignedIn<Text>, edit tx: Tx, id: Int, schedule_id: Int) -> ScheduleView {
+  schedule = error.found(tx.find<Schedule>(access.schedules(id), schedule_id))
+  view(schedule, read_plan(edit tx, id, schedule))
+}
+
+data ScheduleView is Json { schedule: format.Flat<Schedule>, lines: List<LineView> }
+data LineView is Json { due_on: Date, quantity: Quantity, cumulative: Quantity }
+
+fn view(schedule: Schedule, plan: Plan) -> ScheduleView {
+  lines = List.filled_by(plan.steps.size, at => {
+    step = plan.steps[at]
+    quantity = step.wanted - plan.wanted_before(at)
+    LineView { due_on: step.due_on, quantity, cumulative: step.wanted }
+  })
+
+  ScheduleView { schedule: format.Flat(schedule), lines }
+}
