@@ -2,6 +2,7 @@
 // can share the database. database.stet has the tables, and access.stet says who may do what.
 //
 // What must never happen, and what stops it:
+// - Parts in transit are requested again. netting.net's claims rule that out.
 // - A delivery note or a release counts twice. Unique keys refuse that.
 // - An old schedule replaces a newer one. load_schedule compares them under the agreement's lock.
 // - Someone does another role's job. A table can only be written through access.stet, whose
@@ -20,6 +21,7 @@ import ./agreements
 import ./calendar
 import ./database
 import ./dispatches
+import ./position
 import ./schedules
 
 fn add_routes(edit router: http.Router<Text>) {
@@ -27,6 +29,7 @@ fn add_routes(edit router: http.Router<Text>) {
   agreements.add_routes(edit router)
   dispatches.add_routes(edit router)
   schedules.add_routes(edit router)
+  position.add_routes(edit router)
   router.health("/healthz", () => true)
 }
 

@@ -4,7 +4,7 @@ import json
 import keys { FakeKeys }
 import tasks
 import server/db { Schema }
-import server/scenarios { Reply, TestClient, anonymous, as_user, wait }
+import server/scenarios { Reply, TestClient, anonymous, as_user, kill, start, wait }
 import server/test_db
 import ./examples { date, lines_of }
 
@@ -203,6 +203,56 @@ test "a schedule that makes no sense is refused" {
     expect supplier.load("1", 0, 0, [(1828, 1)]).status() == 400
     expect supplier.load("1", 0, 0, [(-1828, 1)]).status() == 400
     expect supplier.get("schedules").int_at("items.size") == 0
+  })
+}
+
+// ## What's due
+
+test "parts in transit aren't requested again by the next schedule" {
+  with_supplier(supplier => {
+    expect is_refusal(supplier.get("due"), 404, "no_schedule")
+    expect supplier.load("1", -7, 0, [(-4, 100), (3, 100), (10, 100)]).status() == 201
+    expect supplier.ship("N1", -6, 100).status() == 201
+    expect supplier.ship("N2", -1, 130).status() == 201
+    expect column(supplier.get("due"), "due") == [0, 0, 70]
+
+    // The carmaker has only seen the first dispatch, so it still asks for the rest.
+    expect supplier.load("2", 0, 100, [(3, 100), (10, 100), (17, 100)]).status() == 201
+    due = supplier.get("due")
+    expect due.int_at("in_transit") == 130 and due.int_at("due") == 170
+    expect column(due, "in_transit") == [100, 30, 0] and column(due, "due") == [0, 70, 100]
+
+    kill()
+    start([])
+    expect supplier.get("due").body == due.body
+  })
+}
+
+test "each agreement has its own count, which starts from its opening quantity" {
+  with_supplier(first => {
+    older = terms.replace(`"SA-1"`, `"SA-2", "opening_quantity": 5000`)
+    id = first.planner.post("/agreements", older).int_at("id")
+    second = Supplier { ..first, path: "/agreements/{id}" }
+    expect first.ship("N1", 0, 7).status() == 201 and second.ship("N1", 0, 10).status() == 201
+
+    schedule_id = second.load("1", 0, 4950, [(3, 100)]).int_at("id")
+    expect column(second.get("due"), "due") == [40]
+    expect first.get("due").status() == 404
+    expect first.get("schedules/{schedule_id}").status() == 404
+  })
+}
+
+test "a dispatch that's retried after a lost reply counts once" {
+  with_supplier(supplier => {
+    expect supplier.load("1", 0, 0, [(3, 100)]).status() == 201
+    retrying = Supplier {
+      ..supplier,
+      shipping: supplier.shipping.with_header("idempotency-key", "k"),
+    }
+
+    _ = simulate(only: [:lost_reply], () => retrying.ship("N1", 0, 30))
+    expect retrying.ship("N1", 0, 30).status() == 201
+    expect supplier.get("due").int_at("due") == 70
   })
 }
 

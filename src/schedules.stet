@@ -103,6 +103,10 @@ pub fn current(edit tx: Tx, agreement_id: Int) -> Schedule? {
   tx.one<Schedule>("select * from {access.schedules(agreement_id)} order by id desc limit 1")
 }
 
+pub fn none_loaded() -> error.Error {
+  error.new(404, "the agreement has no schedule yet", code: "no_schedule")
+}
+
 pub fn read_plan(edit tx: Tx, agreement_id: Int, schedule: Schedule) -> Plan {
   steps = tx.all<Step>("""
     select * from {access.steps(agreement_id)} where schedule_id = {schedule.id} order by due_on
