@@ -120,6 +120,17 @@ pub fn dispatches_to_write(_: Shipper, locked: Locked) -> sql.Writable<Dispatche
   Dispatches.rows().restrict_to("agreement_id = {locked.agreement_id}")
 }
 
+pub type Corrections {}
+Corrections is tables.Shared { name = "correction" }
+
+pub fn corrections(agreement_id: Int) -> sql.Rows<Corrections> {
+  Corrections.rows().where("agreement_id = {agreement_id}").read_only()
+}
+
+pub fn corrections_to_write(_: Shipper, locked: Locked) -> sql.Writable<Corrections, sql.Everyone> {
+  Corrections.rows().restrict_to("agreement_id = {locked.agreement_id}")
+}
+
 pub type Schedules {}
 Schedules is tables.Shared { name = "schedule" }
 

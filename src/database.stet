@@ -79,5 +79,20 @@ pub Migrations is db.Schema {
           foreign key (agreement_id, schedule_id) references schedule (agreement_id, id))
         """,
     ),
+    db.step(
+      "create_correction",
+      """
+        create table correction (
+          id bigserial primary key,
+          agreement_id bigint not null references agreement,
+          dispatch_id bigint not null references dispatch,
+          old_shipped_on date not null,
+          old_quantity bigint not null,
+          reason text not null,
+          corrected_by bigint not null references account,
+          corrected_at timestamptz not null default now());
+        create index correction_by_agreement on correction (agreement_id, id)
+        """,
+    ),
   ]
 }

@@ -18,7 +18,7 @@ pub fn add_routes(edit router: http.Router<Text>) {
   router.query("GET /agreements/:id/dispatches", list_dispatches)
 }
 
-data Dispatch is Json, Row {
+pub data Dispatch is Json, Row {
   id: Id<Dispatches>,
   delivery_note: Text,
   shipped_on: Date,
@@ -33,8 +33,7 @@ data NewDispatch is Json { delivery_note: Label, shipped_on: Date, quantity: Loa
 fn record_dispatch(shipper: Shipper, edit tx: Tx, id: Int, new: NewDispatch) -> Created<Dispatch> {
   locked = access.lock_agreement(edit tx, id)
   agreement = agreements.find(edit tx, id)
-  if new.shipped_on > calendar.today() { fail error.bad_request("shipped_on is in the future") }
-  if Quantity.of(shipped(edit tx, agreement) + new.quantity) is none { fail total_too_large() }
+  check_change(edit tx, agreement, new.shipped_on, new.quantity)
 
   added = tx.execute_one<Dispatch>("""
     insert into {access.dispatches_to_write(shipper, locked)} (
@@ -47,8 +46,24 @@ fn record_dispatch(shipper: Shipper, edit tx: Tx, id: Int, new: NewDispatch) -> 
   Created(added)
 }
 
-fn total_too_large() -> error.Error {
-  error.conflict("the total shipped would be over 999,999,999", code: "total_too_large")
+// Checks a new or a corrected dispatch, which changes the total shipped by `difference`.
+pub fn check_change(edit tx: Tx, agreement: Agreement, shipped_on: Date, difference: Int) {
+  if shipped_on > calendar.today() { fail error.bad_request("shipped_on is in the future") }
+  if Quantity.of(shipped(edit tx, agreement) + difference) is none {
+    fail error.conflict("the total shipped would be over 999,999,999", code: "total_too_large")
+  }
+}
+
+// The carmaker can only have received what had left by the day it counted. If a missing dispatch
+// were let through, later ones would be taken as received, and requested again while in transit.
+pub fn check_receipts(edit tx: Tx, agreement: Agreement, received: Quantity, issued_on: Date) {
+  dispatched = shipped(edit tx, agreement, by: issued_on)
+  if received > dispatched {
+    fail error.conflict(
+      "the schedule has {received} received, but only {dispatched} would be dispatched by its date",
+      code: "received_exceeds_shipped",
+    )
+  }
 }
 
 fn list_dispatches(_: SignedIn<Text>, edit tx: Tx, id: Int, paging: Paging) -> Page<Dispatch> {

@@ -19,6 +19,7 @@ import ./access { Role }
 import ./accounts
 import ./agreements
 import ./calendar
+import ./corrections
 import ./database
 import ./dispatches
 import ./position
@@ -28,6 +29,7 @@ fn add_routes(edit router: http.Router<Text>) {
   accounts.add_routes(edit router)
   agreements.add_routes(edit router)
   dispatches.add_routes(edit router)
+  corrections.add_routes(edit router)
   schedules.add_routes(edit router)
   position.add_routes(edit router)
   router.health("/healthz", () => true)

@@ -256,6 +256,54 @@ test "a dispatch that's retried after a lost reply counts once" {
   })
 }
 
+// ## Corrections
+
+fn Supplier.correct(self, dispatch_id: Int, day: Int, quantity: Int) -> Reply {
+  body = json.object().text("shipped_on", "{date(day)}").int("quantity", quantity)
+  @shipping.put("{@path}/dispatches/{dispatch_id}", body.text("reason", "lost").finish())
+}
+
+test "parts that were lost on the way are due again once their dispatch is corrected" {
+  with_supplier(supplier => {
+    expect supplier.load("1", 0, 0, [(3, 100)]).status() == 201
+    id = supplier.ship("N1", 0, 100).int_at("id")
+    expect Supplier { ..supplier, shipping: supplier.planner }.correct(id, 0, 0).status() == 403
+    expect supplier.correct(99, 0, 60).status() == 404
+    expect supplier.correct(id, 1, 60).status() == 400
+
+    expect supplier.correct(id, 0, 60).int_at("quantity") == 60
+    expect supplier.get("due").int_at("due") == 40
+    expect supplier.get("corrections").int_at("items.0.old_quantity") == 100
+  })
+}
+
+test "a correction can't undo what the carmaker has received" {
+  with_supplier(supplier => {
+    id = supplier.ship("N1", -3, 100).int_at("id")
+    expect supplier.load("1", -1, 80, []).status() == 201
+    expect is_refusal(supplier.correct(id, -3, 79), 409, "received_exceeds_shipped")
+    expect is_refusal(supplier.correct(id, 0, 100), 409, "received_exceeds_shipped")
+    expect supplier.get("due").int_at("shipped") == 100
+    expect supplier.get("corrections").int_at("items.size") == 0
+    expect supplier.correct(id, -1, 80).status() == 200
+  })
+}
+
+test "of a correction and a schedule that contradict each other, only one gets through" {
+  with_supplier(supplier => {
+    id = supplier.ship("N1", 0, 100).int_at("id")
+    statuses = tasks.map_index(2, i => {
+      if i == 0 {
+        supplier.correct(id, 0, 0).status()
+      } else {
+        supplier.load("1", 0, 100, []).status()
+      }
+    })
+
+    expect statuses == [200, 409] or statuses == [409, 201]
+  })
+}
+
 // ## Accounts
 
 test "only the admin hands out tokens, and a new token ends the last one" {

@@ -9,7 +9,7 @@ import server/http { Created, SignedIn }
 import server/row_ids { Id }
 import server/verbs { Verbs }
 import ./access { Planner, Schedules }
-import ./agreements { Agreement, Paging }
+import ./agreements { Paging }
 import ./calendar
 import ./dispatches
 import ./plan { Line, Plan, Step }
@@ -51,7 +51,7 @@ fn load_schedule(
     fail error.conflict("a later schedule is already loaded", code: "schedule_outdated")
   }
 
-  check_receipts(edit tx, agreement, new.received, new.issued_on)
+  dispatches.check_receipts(edit tx, agreement, new.received, new.issued_on)
   schedule = tx.execute_one<Schedule>("""
     insert into {access.schedules_to_write(planner, locked)} (
       agreement_id, release, issued_on, received, loaded_by)
@@ -81,18 +81,6 @@ fn NewSchedule.to_plan(self, today: Date) -> Plan {
       :dates_not_rising => error.bad_request("two lines have the same date")
       :total_too_large => error.bad_request("the cumulative total would be over 999,999,999")
     }
-  }
-}
-
-// The carmaker can only have received what had left by the day it counted. If a missing dispatch
-// were let through, later ones would be taken as received, and requested again while in transit.
-fn check_receipts(edit tx: Tx, agreement: Agreement, received: Quantity, issued_on: Date) {
-  shipped = dispatches.shipped(edit tx, agreement, by: issued_on)
-  if received > shipped {
-    fail error.conflict(
-      "the schedule has {received} received, but only {shipped} were dispatched by its date",
-      code: "received_exceeds_shipped",
-    )
   }
 }
 
