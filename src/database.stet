@@ -94,5 +94,13 @@ pub Migrations is db.Schema {
         create index correction_by_agreement on correction (agreement_id, id)
         """,
     ),
+    db.step(
+      "add_agreed_quantities",
+      """
+        alter table schedule_step add agreed bigint check (agreed between 0 and wanted);
+        update schedule_step set agreed = wanted;
+        alter table schedule_step alter agreed set not null
+        """,
+    ),
   ]
 }

@@ -304,6 +304,16 @@ test "of a correction and a schedule that contradict each other, only one gets t
   })
 }
 
+// ## The frozen period
+
+test "an increase inside the agreement's frozen period is flagged" {
+  with_supplier(supplier => {
+    expect column(supplier.load("1", -7, 0, [(13, 100), (14, 100)]), "increase") == [0, 0]
+    expect column(supplier.load("2", 0, 0, [(13, 150), (14, 170)]), "increase") == [50, 0]
+    expect column(supplier.load("3", 0, 0, [(13, 150), (14, 170)]), "increase") == [50, 0]
+  })
+}
+
 // ## Accounts
 
 test "only the admin hands out tokens, and a new token ends the last one" {

@@ -1,5 +1,7 @@
 // A schedule's demand as cumulative quantities, counted from the start of the agreement. In that
 // form it can be compared with the total shipped, and with any other schedule.
+part frozen
+
 import json { Json }
 import sql { Row }
 import time { Date }
@@ -8,26 +10,35 @@ import ./units { Quantity }
 // One line of a schedule as the carmaker sends it. It's on top of what the carmaker has received.
 pub data Line is Json { due_on: Date, quantity: Quantity }
 
-// The carmaker wants to have had `wanted` parts in all by this date.
-pub data Step is Row { due_on: Date, wanted: Quantity }
+// The carmaker wants to have had `wanted` parts in all by this date, and the supplier is bound to
+// `agreed` of them. The rest are increases that it hasn't accepted.
+pub data Step is Row { due_on: Date, wanted: Quantity, agreed: Quantity }
+
+// The rules count days by their number.
+pub fn Step.day(self) -> time.DayNumber { @due_on.day_number() }
 
 pub type Plan { pub readonly received: Quantity, pub readonly steps: List<Step> }
   claim is_sound(@received, @steps)
 
 spec fn is_sound(received: Int, steps: [Step]) -> Bool {
-  (every step in steps { received <= step.wanted }) and every j in 0..steps.size {
+  (every step in steps { received <= step.agreed <= step.wanted }) and every j in 0..steps.size {
     every i in 0..j { steps[i].leads_to(steps[j]) }
   }
 }
 
-fn Step.leads_to(self, later: Step) -> Bool { @due_on < later.due_on and @wanted <= later.wanted }
+fn Step.leads_to(self, later: Step) -> Bool {
+  @day() < later.day() and @wanted <= later.wanted and @agreed <= later.agreed
+}
 
 pub type BadLines = dates_not_rising | total_too_large
 
+// All of this plan is agreed, as an agreement's first schedule is.
 pub fn Plan.from_lines(received: Quantity, lines: [Line]) -> Plan {
   claim succeeds
-    == ((every i in 1..lines.size { lines[i - 1].due_on < lines[i].due_on })
-      and received + lines.sum(line => line.quantity) <= 999_999_999)
+    == ((every i in 1..lines.size {
+      lines[i - 1].due_on.day_number() < lines[i].due_on.day_number()
+    }) and received + lines.sum(line => line.quantity) <= 999_999_999)
+
   claim if succeeds {
     result.received == received and result.steps.size == lines.size
   }
@@ -36,14 +47,18 @@ pub fn Plan.from_lines(received: Quantity, lines: [Line]) -> Plan {
     every i, step in result.steps {
       step.due_on == lines[i].due_on
         and step.wanted == received + lines[..i + 1].sum(line => line.quantity)
+        and step.agreed == step.wanted
     }
   }
 
   var steps = List<Step>(), wanted = received
   for line in lines {
-    if steps.last() is some(last) and last.due_on >= line.due_on { fail BadLines.dates_not_rising }
+    if steps.last() is some(last) and last.day() >= line.due_on.day_number() {
+      fail BadLines.dates_not_rising
+    }
+
     wanted = Quantity.of(wanted + line.quantity) else fail BadLines.total_too_large
-    steps.push(Step { due_on: line.due_on, wanted })
+    steps.push(Step { due_on: line.due_on, wanted, agreed: wanted })
   }
 
   Plan { received, steps }
@@ -55,7 +70,8 @@ pub fn Plan.restore(received: Quantity, take steps: List<Step>) -> Plan? {
   claim if result is some(plan) { plan.received == received and plan.steps == old steps }
 
   for at, step in steps {
-    if step.wanted < received or (at > 0 and not steps[at - 1].leads_to(step)) { return none }
+    if not (received <= step.agreed <= step.wanted) { return none }
+    if at > 0 and not steps[at - 1].leads_to(step) { return none }
   }
 
   Plan { received, steps }
@@ -66,6 +82,39 @@ pub fn Plan.wanted_before(self, at: Size) -> Quantity {
   require at <= @steps.size
 
   if at == 0 { @received } else { @steps[at - 1].wanted }
+}
+
+pub fn Plan.agreed_before(self, at: Size) -> Quantity {
+  require at <= @steps.size
+
+  if at == 0 { @received } else { @steps[at - 1].agreed }
+}
+
+// The cumulative quantity that's wanted by the end of a day.
+pub fn Plan.wanted_by(self, day: Int) -> Quantity { @wanted_before(@steps_by(day)) }
+
+pub fn Plan.agreed_by(self, day: Int) -> Quantity { @agreed_before(@steps_by(day)) }
+
+// How many steps are on or before a day.
+fn Plan.steps_by(self, day: Int) -> Size {
+  claim result <= @steps.size
+  claim every at, step in @steps { (at < result) == (step.day() <= day) }
+
+  @steps.partition_point(step => step.day() <= day)
+}
+
+// How much more is wanted at this step than the supplier has agreed to, apart from what earlier
+// steps already ask for.
+pub fn Plan.increase_at(self, at: Size) -> Quantity {
+  require at < @steps.size
+
+  max(@unagreed_before(at + 1) - @unagreed_before(at), 0)
+}
+
+fn Plan.unagreed_before(self, at: Size) -> Quantity {
+  require at <= @steps.size
+
+  @wanted_before(at) - @agreed_before(at)
 }
 
 // The cumulative quantity at the end of the schedule.

@@ -46,9 +46,14 @@ fn load_schedule(
 ) -> Created<ScheduleView> {
   locked = access.lock_agreement(edit tx, id)
   agreement = agreements.find(edit tx, id)
-  plan = new.to_plan(calendar.today())
-  if current(edit tx, id) is some(last) and new.issued_on < last.issued_on {
-    fail error.conflict("a later schedule is already loaded", code: "schedule_outdated")
+  var plan = new.to_plan(calendar.today())
+  if current(edit tx, id) is some(last) {
+    if new.issued_on < last.issued_on {
+      fail error.conflict("a later schedule is already loaded", code: "schedule_outdated")
+    }
+
+    thaw = new.issued_on.day_number() + agreement.frozen_days
+    plan = plan.replacing(read_plan(edit tx, id, last), thaw)
   }
 
   dispatches.check_receipts(edit tx, agreement, new.received, new.issued_on)
@@ -113,13 +118,18 @@ fn show_schedule(_: SignedIn<Text>, edit tx: Tx, id: Int, schedule_id: Int) -> S
 }
 
 data ScheduleView is Json { schedule: format.Flat<Schedule>, lines: List<LineView> }
-data LineView is Json { due_on: Date, quantity: Quantity, cumulative: Quantity }
+data LineView is Json { due_on: Date, quantity: Quantity, cumulative: Quantity, increase: Quantity }
 
 fn view(schedule: Schedule, plan: Plan) -> ScheduleView {
   lines = List.filled_by(plan.steps.size, at => {
     step = plan.steps[at]
     quantity = step.wanted - plan.wanted_before(at)
-    LineView { due_on: step.due_on, quantity, cumulative: step.wanted }
+    LineView {
+      due_on: step.due_on,
+      quantity,
+      cumulative: step.wanted,
+      increase: plan.increase_at(at),
+    }
   })
 
   ScheduleView { schedule: format.Flat(schedule), lines }

@@ -1,0 +1,108 @@
+// The frozen period, which decides how much of a new schedule binds the supplier.
+//
+// A schedule is compared with what was agreed before it, and not with what was wanted. Otherwise a
+// carmaker could make an increase binding just by repeating it.
+part of plan
+
+// Returns this plan as the successor of `previous`. `thaw` is the first day after the frozen
+// period.
+pub fn Plan.replacing(self, previous: Plan, thaw: time.DayNumber) -> Plan {
+  claim result.received == @received
+  claim every day: Int { result.wanted_by(day) == @wanted_by(day) }
+  claim every day: Int {
+    result.agreed_by(day) == @agreed_by_rule(previous, thaw, day)
+  }
+
+  var next = Plan { received: @received, steps: [] }
+  first = @steps.first() else return next
+
+  // Parts that were pulled forward become binding on their old date, so that may need a step too.
+  end = max(@end(), previous.end())
+  var wanted = @received, agreed = @received
+  for day in first.day()..end {
+    invariant wanted == @wanted_by(day - 1) and agreed == @agreed_by_rule(previous, thaw, day - 1)
+    invariant next.received == @received and every step in next.steps { step.day() < day }
+    invariant every other: Int {
+      next.wanted_by(other) == @wanted_by(min(other, day - 1))
+        and next.agreed_by(other) == @agreed_by_rule(previous, thaw, min(other, day - 1))
+    }
+
+    now_wanted = @wanted_by(day)
+    kept = min(now_wanted, max(@received, previous.agreed_by(day)))
+    now_agreed = if day < thaw { kept } else { max(kept, agreed + now_wanted - wanted) }
+    if now_wanted > wanted or now_agreed > agreed {
+      proof time.date_round_trip_from_day(day)
+      next.push(Step { due_on: Date.from_day_number(day), wanted: now_wanted, agreed: now_agreed })
+    }
+
+    wanted = now_wanted
+    agreed = now_agreed
+  }
+
+  next
+}
+
+// What the supplier is bound to by a day, under a plan that replaces `previous`.
+spec fn Plan.agreed_by_rule(self, previous: Plan, thaw: time.DayNumber, day: Int) -> Int {
+  decreases day - thaw + 1
+  claim @still_agreed(previous, day) <= result <= @wanted_by(day)
+
+  if day < thaw { return @still_agreed(previous, day) }
+
+  // The carmaker is free to ask for more here, but an increase from the frozen period stays out.
+  asked = @wanted_by(day) - @wanted_by(day - 1)
+  max(@still_agreed(previous, day), @agreed_by_rule(previous, thaw, day - 1) + asked)
+}
+
+// What had been agreed or has been received, as far as it's still wanted.
+spec fn Plan.still_agreed(self, previous: Plan, day: Int) -> Int {
+  min(@wanted_by(day), max(@received, previous.agreed_by(day)))
+}
+
+// The harm that the rule is there to prevent. If a schedule wants `extra` more than was agreed by
+// the end of its frozen period, and goes on wanting that much more until `day`, then the supplier
+// isn't bound to those parts on that day either.
+pub proof fn increase_stays_out(
+  plan: Plan,
+  previous: Plan,
+  thaw: time.DayNumber,
+  day: time.DayNumber,
+  extra: Quantity,
+) {
+  require every other in min(thaw - 1, day)..=day {
+    plan.wanted_by(other) >= max(plan.received, previous.agreed_by(other)) + extra
+  }
+
+  claim plan.replacing(previous, thaw).agreed_by(day) <= plan.wanted_by(day) - extra
+
+  rule_leaves_out(plan, previous, thaw, day, extra)
+}
+
+proof fn rule_leaves_out(plan: Plan, previous: Plan, thaw: time.DayNumber, day: Int, extra: Int) {
+  require -1_000_000 <= day <= 3_000_000
+  require every other in min(thaw - 1, day)..=day {
+    plan.wanted_by(other) >= max(plan.received, previous.agreed_by(other)) + extra
+  }
+
+  claim plan.agreed_by_rule(previous, thaw, day) <= plan.wanted_by(day) - extra
+  decreases day - thaw + 1
+
+  if day >= thaw { rule_leaves_out(plan, previous, thaw, day - 1, extra) }
+}
+
+// The first day after the last step.
+fn Plan.end(self) -> Int { (@steps.last() else return Int.min_value()).day() + 1 }
+
+fn Plan.push(edit self, step: Step) {
+  proved require every earlier in @steps { earlier.day() < step.day() }
+  proved require @wanted_by(step.day()) <= step.wanted
+  proved require @agreed_by(step.day()) <= step.agreed <= step.wanted
+  claim @received == old @received and @steps == old @steps + [step]
+  claim every day: Int {
+    @wanted_by(day) == (if day < step.day() { (old self).wanted_by(day) } else { step.wanted })
+      and @agreed_by(day)
+        == (if day < step.day() { (old self).agreed_by(day) } else { step.agreed })
+  }
+
+  @steps.push(step)
+}
