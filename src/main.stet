@@ -3,6 +3,8 @@
 //
 // What must never happen, and what stops it:
 // - Parts in transit are requested again. netting.net's claims rule that out.
+// - An increase that wasn't accepted counts as late. Only what a plan has as agreed can be late,
+//   and frozen.stet's claims keep an increase out of that.
 // - A delivery note or a release counts twice. Unique keys refuse that.
 // - An old schedule replaces a newer one. load_schedule compares them under the agreement's lock.
 // - Someone does another role's job. A table can only be written through access.stet, whose

@@ -314,6 +314,31 @@ test "an increase inside the agreement's frozen period is flagged" {
   })
 }
 
+// Time passes quickest while the server is off.
+fn let_days_pass(days: Int) {
+  kill()
+  wait(24h * days)
+  start([])
+}
+
+test "an increase that wasn't accepted is due, but is never late" {
+  with_supplier(supplier => {
+    expect supplier.load("1", -7, 0, [(3, 100), (10, 100), (17, 100)]).status() == 201
+    expect supplier.load("2", 0, 0, [(3, 150), (10, 100), (17, 100)]).status() == 201
+    expect supplier.ship("N1", 0, 100).status() == 201
+
+    let_days_pass(7)
+    expect supplier.get("due").int_at("late") == 0
+    expect supplier.load("3", 7, 100, [(7, 50), (10, 100), (17, 100)]).status() == 201
+    expect supplier.ship("N2", 7, 180).status() == 201
+
+    // The frozen period is over. Of the 70 that are due, 20 had been agreed.
+    let_days_pass(30)
+    due = supplier.get("due")
+    expect due.int_at("due") == 70 and due.int_at("late") == 20
+  })
+}
+
 // ## Accounts
 
 test "only the admin hands out tokens, and a new token ends the last one" {

@@ -4,12 +4,20 @@ import time { Date }
 import ./plan { Plan }
 import ./units { Quantity }
 
-// The carmaker asks for `quantity` on this date. `in_transit` of those have left, and `due`
-// haven't.
-pub data Need is Json { due_on: Date, quantity: Quantity, in_transit: Quantity, due: Quantity }
+// What one date of a plan means for the supplier.
+pub data Need is Json {
+  due_on: Date,
+  quantity: Quantity,  // what the carmaker asks for, which is in_transit + due
+  in_transit: Quantity,
+  due: Quantity,
+  increase: Quantity,  // the part of quantity that's flagged, and hasn't been accepted
+  binding: Quantity,   // what the supplier is bound to for this date, and hasn't shipped
+  late: Quantity,      // binding, once the date has passed
+}
 
-// Parts in transit fill the earliest dates first.
-pub fn net(plan: Plan, shipped: Quantity) -> List<Need> {
+// Parts in transit fill the earliest dates first. When it comes to being late, they fill what
+// was agreed before any increase, so an increase can't make agreed parts late either.
+pub fn net(plan: Plan, shipped: Quantity, today: Date) -> List<Need> {
   require plan.received <= shipped
 
   claim result.size == plan.steps.size
@@ -17,6 +25,7 @@ pub fn net(plan: Plan, shipped: Quantity) -> List<Need> {
     need.due_on == plan.steps[i].due_on
       and need.quantity == plan.steps[i].wanted - plan.wanted_before(i)
       and need.in_transit + need.due == need.quantity
+      and need.increase == plan.increase_at(i)
   }
 
   // Shipping all that's due by a date brings the total to just what's wanted by then. So no part is
@@ -25,12 +34,29 @@ pub fn net(plan: Plan, shipped: Quantity) -> List<Need> {
     shipped + result[..i + 1].sum(need => need.due) == max(step.wanted, shipped)
   }
 
+  // What's late is just what was agreed by yesterday and hasn't left.
+  claim result.sum(need => need.late) == max(plan.agreed_by(today.day_number() - 1) - shipped, 0)
+
+  // All that's wanted and isn't agreed has been flagged, on its date or an earlier one.
+  claim every i, step in plan.steps {
+    result[..i + 1].sum(need => need.increase) >= step.wanted - step.agreed
+  }
+
   var needs = List<Need>()
   for at, step in plan.steps {
     before = plan.wanted_before(at)
     quantity = step.wanted - before
     due = unshipped(step.wanted, shipped) - unshipped(before, shipped)
-    needs.push(Need { due_on: step.due_on, quantity, in_transit: quantity - due, due })
+    binding = unshipped(step.agreed, shipped) - unshipped(plan.agreed_before(at), shipped)
+    needs.push(Need {
+      due_on: step.due_on,
+      quantity,
+      in_transit: quantity - due,
+      due,
+      increase: plan.increase_at(at),
+      binding,
+      late: if step.day() < today.day_number() { binding } else { 0 },
+    })
   }
 
   needs

@@ -1,4 +1,4 @@
-// Where an agreement stands today: what's in transit, and what's really due.
+// Where an agreement stands today: what's in transit, what's really due, and what's late.
 import json { Json }
 import time { Date }
 import server/db { Tx }
@@ -23,6 +23,7 @@ data Due is Json {
   received: Quantity,
   in_transit: Quantity,
   due: Quantity,
+  late: Quantity,
   lines: List<Need>,
 }
 
@@ -31,14 +32,17 @@ fn show_due(_: SignedIn<Text>, edit tx: Tx, id: Int) -> Due {
   schedule = schedules.current(edit tx, id) else fail schedules.none_loaded()
   plan = schedules.read_plan(edit tx, id, schedule)
   shipped = dispatches.shipped(edit tx, agreement)
+  today = calendar.today()
+  lines = netting.net(plan, shipped, today)
   Due {
-    today: calendar.today(),
+    today,
     schedule_id: schedule.id.value,
     release: schedule.release,
     shipped,
     received: plan.received,
     in_transit: shipped - plan.received,
     due: netting.unshipped(plan.total(), shipped),
-    lines: netting.net(plan, shipped),
+    late: lines.sum(need => Int(need.late)),
+    lines,
   }
 }
