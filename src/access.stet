@@ -92,7 +92,7 @@ pub fn agreements_to_add(_: Planner) -> sql.Writable<Agreements, sql.Everyone> {
 
 // Shows that this transaction holds an agreement's lock. Every write to an agreement's records
 // needs one, so those writes take turns, and what each has read is still true when it commits.
-pub check Locked { agreement_id: Int }
+pub check Locked { pub agreement_id: Int }
 
 // Call this before reading anything that the write depends on.
 pub fn lock_agreement(edit tx: Tx, id: Int) -> Locked {
@@ -160,4 +160,15 @@ pub fn steps(agreement_id: Int) -> sql.Rows<Steps> {
 
 pub fn steps_to_write(_: Planner, locked: Locked) -> sql.Writable<Steps, sql.Everyone> {
   Steps.rows().restrict_to("agreement_id = {locked.agreement_id}")
+}
+
+pub type Acceptances {}
+Acceptances is tables.Shared { name = "acceptance" }
+
+pub fn acceptances(agreement_id: Int) -> sql.Rows<Acceptances> {
+  Acceptances.rows().where("agreement_id = {agreement_id}").read_only()
+}
+
+pub fn acceptances_to_write(_: Planner, locked: Locked) -> sql.Writable<Acceptances, sql.Everyone> {
+  Acceptances.rows().restrict_to("agreement_id = {locked.agreement_id}")
 }

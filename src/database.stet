@@ -102,5 +102,20 @@ pub Migrations is db.Schema {
         alter table schedule_step alter agreed set not null
         """,
     ),
+    db.step(
+      "create_acceptance",
+      """
+        create table acceptance (
+          id bigserial primary key,
+          agreement_id bigint not null,
+          schedule_id bigint not null,
+          due_on date not null,
+          quantity bigint not null check (quantity > 0),
+          accepted_by bigint not null references account,
+          accepted_at timestamptz not null default now(),
+          foreign key (agreement_id, schedule_id) references schedule (agreement_id, id));
+        create index acceptance_by_agreement on acceptance (agreement_id, id)
+        """,
+    ),
   ]
 }

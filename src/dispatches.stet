@@ -11,7 +11,7 @@ import server/verbs { Verbs }
 import ./access { Dispatches, Shipper }
 import ./agreements { Agreement, Paging }
 import ./calendar
-import ./units { Label, Quantity }
+import ./units { Label, PositiveQuantity, Quantity }
 
 pub fn add_routes(edit router: http.Router<Text>) {
   router.change("POST /agreements/:id/dispatches", record_dispatch)
@@ -27,8 +27,7 @@ pub data Dispatch is Json, Row {
   recorded_at: Moment,
 }
 
-type Load = Quantity where it >= 1
-data NewDispatch is Json { delivery_note: Label, shipped_on: Date, quantity: Load }
+data NewDispatch is Json { delivery_note: Label, shipped_on: Date, quantity: PositiveQuantity }
 
 fn record_dispatch(shipper: Shipper, edit tx: Tx, id: Int, new: NewDispatch) -> Created<Dispatch> {
   locked = access.lock_agreement(edit tx, id)

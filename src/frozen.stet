@@ -90,6 +90,57 @@ proof fn rule_leaves_out(plan: Plan, previous: Plan, thaw: time.DayNumber, day: 
   if day >= thaw { rule_leaves_out(plan, previous, thaw, day - 1, extra) }
 }
 
+// Returns this plan with `quantity` of the increase at step `at` agreed.
+pub fn Plan.accepting(self, at: Size, quantity: Quantity) -> Plan {
+  require at < @steps.size and quantity <= @increase_at(at)
+
+  claim result.received == @received and result.steps.size == @steps.size
+  claim every i, step in result.steps {
+    step.due_on == @steps[i].due_on and step.wanted == @steps[i].wanted
+  }
+
+  // The supplier is bound to that much more on that date, to no more earlier, and never to more
+  // than it accepted. No other increase is touched.
+  claim result.steps[at].agreed == @steps[at].agreed + quantity
+  claim every i, step in result.steps {
+    0 <= step.agreed - @steps[i].agreed <= if i < at { 0 } else { quantity }
+  }
+
+  claim every i in 0..@steps.size {
+    result.increase_at(i) == @increase_at(i) - if i == at { quantity } else { 0 }
+  }
+
+  // Parts that were pulled forward are already agreed from their old date, so they aren't added to
+  // it again. That shows as the unagreed quantity falling toward what other increases account for.
+  others = @unagreed_before(at + 1) - quantity
+  var steps = List<Step>(), added: Int = 0
+  for i, step in @steps {
+    invariant steps.size == i
+    invariant added == if i == 0 { 0 } else { steps[i - 1].agreed - @steps[i - 1].agreed }
+    invariant if i <= at {
+      added == 0
+    } else {
+      0 <= added <= quantity and added <= max(@unagreed_before(i) - others, 0)
+    }
+
+    invariant every j, done in steps {
+      done.wanted == @steps[j].wanted
+        and max(unagreed_in(steps, j + 1) - unagreed_in(steps, j), 0)
+          == @increase_at(j) - if j == at { quantity } else { 0 }
+    }
+
+    if i == at { added = quantity }
+    added = min(added, max(step.wanted - step.agreed - others, 0))
+    steps.push(Step { ..step, agreed: step.agreed + added })
+  }
+
+  Plan { received: @received, steps }
+}
+
+spec fn unagreed_in(steps: [Step], count: Int) -> Int {
+  if 0 < count <= steps.size { steps[count - 1].wanted - steps[count - 1].agreed } else { 0 }
+}
+
 // The first day after the last step.
 fn Plan.end(self) -> Int { (@steps.last() else return Int.min_value()).day() + 1 }
 

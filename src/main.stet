@@ -17,6 +17,7 @@ import system
 import server/config
 import server/db { Db, Tx }
 import server/http
+import ./acceptances
 import ./access { Role }
 import ./accounts
 import ./agreements
@@ -33,6 +34,7 @@ fn add_routes(edit router: http.Router<Text>) {
   dispatches.add_routes(edit router)
   corrections.add_routes(edit router)
   schedules.add_routes(edit router)
+  acceptances.add_routes(edit router)
   position.add_routes(edit router)
   router.health("/healthz", () => true)
 }

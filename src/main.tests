@@ -339,6 +339,51 @@ test "an increase that wasn't accepted is due, but is never late" {
   })
 }
 
+fn Supplier.accept(self, schedule_id: Int, day: Int, quantity: Int) -> Reply {
+  body = json.object().int("schedule_id", schedule_id).text("due_on", "{date(day)}")
+  @planner.post("{@path}/acceptances", body.int("quantity", quantity).finish())
+}
+
+// Returns the id of a schedule that asks for 50 more on day 3.
+fn Supplier.load_increase(self) -> Int {
+  expect @load("1", -7, 0, [(3, 100)]).status() == 201
+  @load("2", 0, 0, [(3, 150)]).int_at("id")
+}
+
+test "what a planner accepts can be late, and stays accepted in the next schedule" {
+  with_supplier(supplier => {
+    id = supplier.load_increase()
+    expect Supplier { ..supplier, planner: supplier.shipping }.accept(id, 3, 30).status() == 403
+    expect supplier.accept(id, 3, 30).status() == 201
+    expect supplier.get("acceptances").int_at("items.0.quantity") == 30
+    expect column(supplier.get("due"), "increase") == [20]
+
+    let_days_pass(7)
+    expect supplier.get("due").int_at("late") == 130
+    expect column(supplier.load("3", 7, 0, [(3, 150)]), "increase") == [20]
+    expect supplier.get("due").int_at("late") == 130
+  })
+}
+
+test "only an increase that's flagged in the current schedule can be accepted" {
+  with_supplier(supplier => {
+    expect is_refusal(supplier.accept(1, 3, 50), 404, "no_schedule")
+    id = supplier.load_increase()
+    expect is_refusal(supplier.accept(id, 3, 51), 409, "not_flagged")
+    expect is_refusal(supplier.accept(id, 4, 1), 409, "not_flagged")
+    expect supplier.load("3", 0, 0, [(3, 900)]).status() == 201
+    expect is_refusal(supplier.accept(id, 3, 50), 409, "schedule_outdated")
+  })
+}
+
+test "planners who accept at the same time can't accept more than is flagged" {
+  with_supplier(supplier => {
+    id = supplier.load_increase()
+    expect tasks.map_index(3, _ => supplier.accept(id, 3, 20).status()).sorted() == [201, 201, 409]
+    expect column(supplier.get("due"), "increase") == [10]
+  })
+}
+
 // ## Accounts
 
 test "only the admin hands out tokens, and a new token ends the last one" {

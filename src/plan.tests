@@ -55,3 +55,14 @@ test "an increase that's moved out of the frozen period is binding" {
   second = replace_on(0, plan_of(0, [(3, 100)]), 0, [(3, 150)])
   expect agreed(replace_on(1, second, 0, [(3, 100), (15, 50)])) == [100, 150]
 }
+
+test "accepting an increase binds the supplier from its date on" {
+  second = replace_on(0, plan_of(0, [(3, 100), (20, 100)]), 0, [(3, 150), (20, 100)])
+  expect agreed(second.accepting(0, 30)) == [130, 230]
+}
+
+test "accepting parts that were pulled forward doesn't accept another increase" {
+  second = replace_on(0, plan_of(0, [(5, 50)]), 0, [(1, 20), (3, 50), (8, 30)])
+  expect agreed(second) == [0, 0, 50, 50] and increases(second) == [20, 50, 0, 30]
+  expect agreed(second.accepting(1, 50)) == [0, 50, 50, 50]
+}

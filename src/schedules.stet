@@ -8,7 +8,7 @@ import server/db { Page, Tx }
 import server/http { Created, SignedIn }
 import server/row_ids { Id }
 import server/verbs { Verbs }
-import ./access { Planner, Schedules }
+import ./access { Locked, Planner, Schedules }
 import ./agreements { Paging }
 import ./calendar
 import ./dispatches
@@ -65,12 +65,24 @@ fn load_schedule(
     """)
     else fail error.conflict("that release is already loaded", code: "release_exists")
 
-  rows = plan.steps.map(step => StepRow { agreement_id: id, schedule_id: schedule.id.value, step })
-  _ = tx.insert_all(access.steps_to_write(planner, locked), rows)
+  save_plan(edit tx, planner, locked, schedule, plan)
   Created(view(schedule, plan))
 }
 
 data StepRow is Row { agreement_id: Int, schedule_id: Int, step: Step }
+
+// Once a plan has been saved, only what's agreed can change.
+pub fn save_plan(edit tx: Tx, planner: Planner, locked: Locked, schedule: Schedule, plan: Plan) {
+  rows = plan.steps.map(step => {
+    StepRow { agreement_id: locked.agreement_id, schedule_id: schedule.id.value, step }
+  })
+
+  _ = tx.insert_all(
+    access.steps_to_write(planner, locked),
+    rows,
+    on_conflict: "(schedule_id, due_on) do update set agreed = excluded.agreed",
+  )
+}
 
 // Five years. This limits a plan's size, and catches a mistyped year.
 const max_days_from_issue = 1827

@@ -2,6 +2,7 @@
 
 // A number of parts, either in one delivery or since the agreement began.
 pub type Quantity = Int where 0 <= it <= 999_999_999
+pub type PositiveQuantity = Quantity where it >= 1
 
 pub type Money = Decimal(2)
 pub type Price = Money where 0 <= it <= 10_000_000
