@@ -1,5 +1,6 @@
 // The tables. `stet test` checks every statement in the program against them.
 import server/db
+import server/db_rules
 import server/idempotency_sql
 
 pub type Migrations {}
@@ -117,5 +118,28 @@ pub Migrations is db.Schema {
         create index acceptance_by_agreement on acceptance (agreement_id, id)
         """,
     ),
+    db.step(
+      "add_authorizations",
+      """
+        alter table schedule
+          add production_authorized bigint not null,
+          add material_authorized bigint not null,
+          add highest_forecast bigint not null,
+          add check (material_authorized between production_authorized and highest_forecast)
+        """,
+    ),
+    db_rules.on_insert(
+      "authorizations_never_fall",
+      "schedule",
+      """
+        not exists (
+          select 1 from schedule earlier
+          where earlier.agreement_id = new.agreement_id and earlier.id < new.id
+            and (earlier.production_authorized > new.production_authorized
+              or earlier.material_authorized > new.material_authorized))
+        """,
+    ),
+    db_rules.on_update("schedule_is_final", "schedule", "false"),
+    db_rules.on_delete("schedule_is_kept", "schedule", "false"),
   ]
 }

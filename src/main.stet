@@ -3,6 +3,8 @@
 //
 // What must never happen, and what stops it:
 // - Parts in transit are requested again. netting.net's claims rule that out.
+// - A schedule lowers an authorization. Authorized.after's claims rule that out, and the database
+//   refuses it too.
 // - An increase that wasn't accepted counts as late. Only what a plan has as agreed can be late,
 //   and frozen.stet's claims keep an increase out of that.
 // - A delivery note or a release counts twice. Unique keys refuse that.

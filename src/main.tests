@@ -2,6 +2,7 @@
 // begins on Monday 2027-03-01, just after 09:00 UTC.
 import json
 import keys { FakeKeys }
+import sql
 import tasks
 import server/db { Schema }
 import server/scenarios { Reply, TestClient, anonymous, as_user, kill, start, wait }
@@ -381,6 +382,52 @@ test "planners who accept at the same time can't accept more than is flagged" {
     id = supplier.load_increase()
     expect tasks.map_index(3, _ => supplier.accept(id, 3, 20).status()).sorted() == [201, 201, 409]
     expect column(supplier.get("due"), "increase") == [10]
+  })
+}
+
+// ## Authorizations
+
+fn authorized(reply: Reply) -> (Int, Int) {
+  (reply.int_at("authorized.production"), reply.int_at("authorized.material"))
+}
+
+test "a later schedule never lowers what's authorized" {
+  with_supplier(supplier => {
+    expect authorized(supplier.load("1", 0, 0, [(27, 100), (55, 200), (56, 400)])) == (100, 300)
+    expect authorized(supplier.load("2", 0, 0, [])) == (100, 300)
+    expect authorized(supplier.load("3", 0, 0, [(20, 150), (90, 900)])) == (150, 300)
+    expect supplier.get("schedules").int_at("items.0.authorized.production") == 150
+  })
+}
+
+// Sends a statement to the scene's database, as another program might.
+fn is_refused_by_database(statement: sql.Statement) -> Bool {
+  with db.Pool = db.new_pool(), db.Db = test_db.of_scene() {
+    db.transaction(tx => tx.execute(statement)) catch _ { return true }
+  }
+
+  false
+}
+
+fn copy_schedule(production: Int, material: Int) -> sql.Statement {
+  """
+    insert into schedule (
+      agreement_id, release, issued_on, received, production_authorized, material_authorized,
+      highest_forecast, loaded_by)
+    select agreement_id, 'copy', issued_on, 0, {production}, {material}, 300, loaded_by
+    from schedule
+    """
+}
+
+test "the database refuses to lower an authorization" {
+  with_supplier(supplier => {
+    expect authorized(supplier.load("1", 0, 0, [(27, 100), (55, 200)])) == (100, 300)
+    expect not is_refused_by_database("delete from schedule_step")
+    expect is_refused_by_database("delete from schedule")
+    expect is_refused_by_database("update schedule set production_authorized = 99")
+    expect is_refused_by_database(copy_schedule(99, 300))
+    expect is_refused_by_database(copy_schedule(100, 299))
+    expect not is_refused_by_database(copy_schedule(100, 300))
   })
 }
 

@@ -10,6 +10,7 @@ import server/row_ids { Id }
 import server/verbs { Verbs }
 import ./access { Locked, Planner, Schedules }
 import ./agreements { Paging }
+import ./authorization { Authorized }
 import ./calendar
 import ./dispatches
 import ./plan { Line, Plan, Step }
@@ -30,6 +31,7 @@ pub data Schedule is Json, Row {
   release: Text,  // the carmaker's name or number for it
   issued_on: Date,
   received: Quantity,
+  authorized: Authorized,  // by this schedule and all before it
   loaded_by: Int,
   loaded_at: Moment,
 }
@@ -47,7 +49,8 @@ fn load_schedule(
   locked = access.lock_agreement(edit tx, id)
   agreement = agreements.find(edit tx, id)
   var plan = new.to_plan(calendar.today())
-  if current(edit tx, id) is some(last) {
+  previous = current(edit tx, id)
+  if previous is some(last) {
     if new.issued_on < last.issued_on {
       fail error.conflict("a later schedule is already loaded", code: "schedule_outdated")
     }
@@ -57,10 +60,17 @@ fn load_schedule(
   }
 
   dispatches.check_receipts(edit tx, agreement, new.received, new.issued_on)
+  authorized = (previous?.authorized else authorization.nothing).after(
+    plan, new.issued_on, agreement.production_days, agreement.material_days,
+  )
+
   schedule = tx.execute_one<Schedule>("""
     insert into {access.schedules_to_write(planner, locked)} (
-      agreement_id, release, issued_on, received, loaded_by)
-    values ({id}, {new.release}, {new.issued_on}, {new.received}, {planner.account_id})
+      agreement_id, release, issued_on, received, production_authorized, material_authorized,
+      highest_forecast, loaded_by)
+    values (
+      {id}, {new.release}, {new.issued_on}, {new.received}, {authorized.production},
+      {authorized.material}, {authorized.forecast}, {planner.account_id})
     on conflict (agreement_id, release) do nothing returning *
     """)
     else fail error.conflict("that release is already loaded", code: "release_exists")

@@ -1,0 +1,56 @@
+// The highest cumulative quantities that a carmaker's schedules have ever authorized.
+must only panic explicitly
+
+import json { Json }
+import sql { Row }
+import time { Date }
+import ./plan { Plan }
+import ./units { Days, Quantity }
+
+// The supplier was told to make `production` parts and to buy raw material for `material`. The rest
+// of `forecast` was only announced. Each includes the one before it.
+pub data Authorized is Json { production: Quantity, material: Quantity, forecast: Quantity }
+  where production <= material <= forecast
+
+pub Authorized is Row {
+  production as "production_authorized"
+  material as "material_authorized"
+  forecast as "highest_forecast"
+}
+
+pub const nothing = Authorized { production: 0, material: 0, forecast: 0 }
+
+// A schedule authorizes what it wants within so many days, of which its day of issue is the first.
+pub fn Authorized.after(
+  self,
+  plan: Plan,
+  issued_on: Date,
+  production_days: Days,
+  material_days: Days,
+) -> Authorized {
+  require production_days <= material_days
+
+  // A later schedule never lowers what's authorized.
+  claim result.production >= @production and result.material >= @material
+
+  // Each is the least that also covers every date in its window.
+  claim is_raised(result.production, @production, plan, issued_on.day_number() + production_days)
+  claim is_raised(result.material, @material, plan, issued_on.day_number() + material_days)
+  claim result.forecast == max(@forecast, plan.total())
+
+  eve = issued_on.day_number() - 1
+  Authorized {
+    production: max(@production, plan.wanted_by(eve + production_days)),
+    material: max(@material, plan.wanted_by(eve + material_days)),
+    forecast: max(@forecast, plan.total()),
+  }
+}
+
+spec fn is_raised(mark: Int, before: Int, plan: Plan, window_end: Int) -> Bool {
+  mark >= max(before, plan.received)
+    and (every step in plan.steps {
+      if step.day() < window_end { mark >= step.wanted }
+    })
+    and (mark == max(before, plan.received)
+      or any step in plan.steps { step.day() < window_end and mark == step.wanted })
+}
