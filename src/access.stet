@@ -172,3 +172,15 @@ pub fn acceptances(agreement_id: Int) -> sql.Rows<Acceptances> {
 pub fn acceptances_to_write(_: Planner, locked: Locked) -> sql.Writable<Acceptances, sql.Everyone> {
   Acceptances.rows().restrict_to("agreement_id = {locked.agreement_id}")
 }
+
+pub type Claims {}
+Claims is tables.Shared { name = "claim" }
+
+pub fn claims(agreement_id: Int) -> sql.Rows<Claims> {
+  Claims.rows().where("agreement_id = {agreement_id}").read_only()
+}
+
+// Nobody enters a claim. It follows from a planner's change or from shipping's.
+pub fn claims_to_write(locked: Locked) -> sql.Writable<Claims, sql.Everyone> {
+  Claims.rows().restrict_to("agreement_id = {locked.agreement_id}")
+}

@@ -9,6 +9,7 @@ import server/http { SignedIn }
 import server/verbs { Verbs }
 import ./access { Shipper }
 import ./agreements { Paging }
+import ./compensation
 import ./dispatches { Dispatch }
 import ./schedules
 import ./units { Label, Quantity }
@@ -46,6 +47,7 @@ fn correct_dispatch(
     dispatches.check_receipts(edit tx, agreement, schedule.received, schedule.issued_on)
   }
 
+  compensation.update_claims(edit tx, locked, agreement, :correction)
   after
 }
 

@@ -141,5 +141,28 @@ pub Migrations is db.Schema {
     ),
     db_rules.on_update("schedule_is_final", "schedule", "false"),
     db_rules.on_delete("schedule_is_kept", "schedule", "false"),
+    db.step(
+      "create_claim",
+      """
+        create table claim (
+          id bigserial primary key,
+          agreement_id bigint not null,
+          cause text not null,
+          schedule_id bigint not null,
+          production_authorized bigint not null,
+          material_authorized bigint not null,
+          highest_forecast bigint not null,
+          wanted bigint not null,
+          shipped bigint not null,
+          finished bigint not null,
+          material_only bigint not null,
+          amount numeric(18, 2) not null,
+          raised_at timestamptz not null default now(),
+          foreign key (agreement_id, schedule_id) references schedule (agreement_id, id));
+        create index claim_by_agreement on claim (agreement_id, id)
+        """,
+    ),
+    db_rules.on_update("claim_is_final", "claim", "false"),
+    db_rules.on_delete("claim_is_kept", "claim", "false"),
   ]
 }

@@ -11,6 +11,7 @@ import server/verbs { Verbs }
 import ./access { Dispatches, Shipper }
 import ./agreements { Agreement, Paging }
 import ./calendar
+import ./compensation
 import ./units { Label, PositiveQuantity, Quantity }
 
 pub fn add_routes(edit router: http.Router<Text>) {
@@ -42,6 +43,7 @@ fn record_dispatch(shipper: Shipper, edit tx: Tx, id: Int, new: NewDispatch) -> 
     """)
     else fail error.conflict("that delivery note is already recorded", code: "note_exists")
 
+  compensation.update_claims(edit tx, locked, agreement, :dispatch)
   Created(added)
 }
 

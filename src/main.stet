@@ -7,6 +7,8 @@
 //   refuses it too.
 // - An increase that wasn't accepted counts as late. Only what a plan has as agreed can be late,
 //   and frozen.stet's claims keep an increase out of that.
+// - The carmaker pays for a part that it didn't authorize, or pays twice. liability.stet's claims
+//   cover the first, and compensation.update_claims only charges what hasn't been claimed yet.
 // - A delivery note or a release counts twice. Unique keys refuse that.
 // - An old schedule replaces a newer one. load_schedule compares them under the agreement's lock.
 // - Someone does another role's job. A table can only be written through access.stet, whose
@@ -24,6 +26,7 @@ import ./access { Role }
 import ./accounts
 import ./agreements
 import ./calendar
+import ./compensation
 import ./corrections
 import ./database
 import ./dispatches
@@ -38,6 +41,7 @@ fn add_routes(edit router: http.Router<Text>) {
   schedules.add_routes(edit router)
   acceptances.add_routes(edit router)
   position.add_routes(edit router)
+  compensation.add_routes(edit router)
   router.health("/healthz", () => true)
 }
 

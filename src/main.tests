@@ -431,6 +431,92 @@ test "the database refuses to lower an authorization" {
   })
 }
 
+// ## Compensation
+
+// Each claim's cause and amount, oldest first.
+fn Supplier.claims(self) -> List<Text> {
+  page = @get("claims")
+  List
+    .filled_by(page.int_at("items.size"), i => {
+      "{page.text_at("items.{i}.cause")} {page.json_at("items.{i}.charge.amount")}"
+    })
+    .reversed()
+}
+
+// Authorizes 400 for production and 800 for material, and forecasts 1,000.
+fn Supplier.load_full_demand(self, release: Str) {
+  expect @load(release, 0, 0, [(20, 400), (50, 400), (80, 200)]).status() == 201
+}
+
+test "a cut builds a claim, and a deeper one only claims the rest" {
+  with_supplier(supplier => {
+    expect is_refusal(supplier.get("compensation"), 404, "no_schedule")
+    supplier.load_full_demand("1")
+    expect supplier.load("2", 0, 0, [(20, 400), (50, 100)]).status() == 201
+    expect supplier.load("3", 0, 0, [(20, 100)]).status() == 201
+    expect supplier.load("4", 0, 0, [(20, 100)]).status() == 201
+    expect supplier.claims() == ["schedule 1200.00", "schedule 4150.00"]
+
+    owed = supplier.get("compensation")
+    expect owed.json_at("canceled") == `{"finished":300,"material_only":400,"unauthorized":200}`
+    expect owed.json_at("amount") == "5350.00" and owed.text_at("currency") == "EUR"
+
+    expect is_refused_by_database("update claim set amount = 0")
+    expect is_refused_by_database("delete from claim")
+  })
+}
+
+test "demand that's put off, or was only forecast, builds no claim" {
+  with_supplier(supplier => {
+    supplier.load_full_demand("1")
+    expect supplier.load("2", 0, 0, [(300, 800)]).status() == 201
+    expect supplier.get("compensation").int_at("canceled.unauthorized") == 200
+    expect supplier.claims().is_empty()
+  })
+}
+
+test "parts that are shipped or wanted after all are credited" {
+  with_supplier(supplier => {
+    supplier.load_full_demand("1")
+    expect supplier.load("2", 0, 0, [(20, 100)]).status() == 201
+    expect supplier.correct(supplier.ship("N1", 0, 110).int_at("id"), 0, 104).status() == 200
+    supplier.load_full_demand("3")
+    expect supplier.claims()
+      == ["schedule 5350.00", "dispatch -125.00", "correction 75.00", "schedule -5300.00"]
+  })
+}
+
+test "a cut that's loaded twice while parts are shipped is claimed once" {
+  with_supplier(supplier => {
+    supplier.load_full_demand("1")
+    statuses = tasks.map_index(4, i => {
+      reply = if i < 2 { supplier.load("cut {i}", 0, 0, []) } else { supplier.ship("N{i}", 0, 50) }
+      reply.status()
+    })
+
+    expect statuses == [201, 201, 201, 201]
+    expect test_db.rows("select sum(amount) from claim") == [["5350.00"]]
+  })
+}
+
+test "a cut and its claim are saved together, whatever fails" {
+  with_supplier(supplier => {
+    supplier.load_full_demand("1")
+    _ = simulate(() => supplier.load("2", 0, 0, [(20, 100)]))
+
+    // A write goes on after its client is cut off, so only one statement sees a single moment.
+    expect test_db.rows("select (select count(*) from schedule) - (select count(*) from claim)")
+      == [["1"]]
+
+    wait(1m)
+    is_saved = supplier.get("due").text_at("release") == "2"
+    expect supplier.claims().size == if is_saved { 1 } else { 0 }
+
+    expect supplier.load("2", 0, 0, [(20, 100)]).status() == if is_saved { 409 } else { 201 }
+    expect supplier.claims() == ["schedule 5350.00"]
+  })
+}
+
 // ## Accounts
 
 test "only the admin hands out tokens, and a new token ends the last one" {

@@ -12,6 +12,7 @@ import ./access { Locked, Planner, Schedules }
 import ./agreements { Paging }
 import ./authorization { Authorized }
 import ./calendar
+import ./compensation
 import ./dispatches
 import ./plan { Line, Plan, Step }
 import ./units { Label, Quantity }
@@ -76,6 +77,7 @@ fn load_schedule(
     else fail error.conflict("that release is already loaded", code: "release_exists")
 
   save_plan(edit tx, planner, locked, schedule, plan)
+  compensation.update_claims(edit tx, locked, agreement, :schedule)
   Created(view(schedule, plan))
 }
 
