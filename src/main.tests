@@ -4,10 +4,12 @@ import json
 import keys { FakeKeys }
 import sql
 import tasks
+import time
 import server/db { Schema }
 import server/scenarios { Reply, TestClient, anonymous, as_user, kill, start, wait }
 import server/test_db
 import ./examples { date, lines_of }
+import ./model { Model }
 
 with scenarios
 
@@ -514,6 +516,70 @@ test "a cut and its claim are saved together, whatever fails" {
 
     expect supplier.load("2", 0, 0, [(20, 100)]).status() == if is_saved { 409 } else { 201 }
     expect supplier.claims() == ["schedule 5350.00"]
+  })
+}
+
+// ## Against a plain model
+
+type Few = Int where 0 <= it <= 9
+
+// A schedule has a line for each of these days after its issue, on both sides of every window.
+const offsets = [0, 6, 13, 14, 27, 28, 55, 56]
+
+type Action =
+  | load(in_transit: Few, quantities: [Few; 8])
+  | cancel_all
+  | ship(Few)
+  | accept_all
+  | pass_days(Few)
+
+type Actions = List<Action> where it.size <= 12
+
+fn Supplier.act(self, edit model: Model, name: Str, action: Action) {
+  match action {
+    :load(in_transit, quantities) => {
+      received = max(model.shipped - in_transit, 0)
+      lines = List.filled_by(8, i => (model.today + offsets[i], Int(quantities[i])))
+      expect @load(name, model.today, received, lines).status() == 201
+      model.load(received, lines)
+    }
+    :cancel_all => @act(edit model, name, :load(0, [0; 8]))
+    :ship(quantity) => {
+      expect @ship(name, model.today, quantity + 1).status() == 201
+      model.shipped += quantity + 1
+    }
+    :accept_all => {
+      due = @get("due")
+      for i, increase in column(due, "increase") {
+        if increase == 0 { continue }
+        due_on = time.Date.read(due.text_at("lines.{i}.due_on")) else panic("it's a date")
+        day = time.days_between(date(0), due_on)
+        expect @accept(due.int_at("schedule_id"), day, increase).status() == 201
+      }
+
+      model.accept_all()
+    }
+    :pass_days(days) => {
+      let_days_pass(days)
+      model.today += days
+    }
+  }
+}
+
+test "the service agrees with a plain model" (first: [Few; 8], actions: Actions) {
+  set_time_limit(5m)
+  with_supplier(supplier => {
+    var model = Model {}
+    supplier.act(edit model, "first", :load(0, first))
+    for i, action in actions {
+      supplier.act(edit model, "step {i}", action)
+      due = supplier.get("due")
+      expect due.int_at("in_transit") == model.shipped - model.received
+      expect due.int_at("due") == model.due() and column(due, "due").sum() == model.due()
+      expect due.int_at("late") == model.late()
+      expect test_db.rows("select coalesce(sum(amount) * 100, 0)::bigint from claim")
+        == [["{model.cents_owed()}"]]
+    }
   })
 }
 
