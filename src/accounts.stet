@@ -2,14 +2,16 @@
 import json { Json }
 import sql { Row }
 import server/auth
-import server/db { Tx }
+import server/db { Page, Tx }
 import server/http { Created, Staff }
+import server/owned
 import server/row
 import server/verbs { Verbs }
 import ./access { Role }
 
 pub fn add_routes(edit router: http.Router<Text>) {
   router.change("POST /accounts", add_account)
+  router.read("GET /accounts", list_accounts)
 
   // A token is never stored, so a retry can't be sent the same one. It gets a new one.
   router.change("POST /accounts/:id/token", replace_token, key: :ignored)
@@ -25,6 +27,12 @@ fn add_account(staff: Staff<Text>, edit tx: Tx, new: NewAccount) -> Created<Adde
     insert into {access.accounts_for_staff(staff)} (name, role) values ({new.name}, {new.role})
     returning *
     """)))
+}
+
+data Account is Json, Row { id: Int, name: Text, role: Role }
+
+fn list_accounts(staff: Staff<Text>, paging: owned.Wanted<100>) -> Page<Account> {
+  db.page<Account>(access.accounts_for_staff(staff), "id", paging.page())
 }
 
 // The account's last token stops working. `must_change` fails with 404 if no row matches.

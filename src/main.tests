@@ -5,6 +5,7 @@ import keys { FakeKeys }
 import sql
 import tasks
 import time
+import server/access_test { Customer }
 import server/db { Schema }
 import server/scenarios { Reply, TestClient, anonymous, as_user, kill, start, wait }
 import server/test_db
@@ -592,4 +593,52 @@ test "only the admin hands out tokens, and a new token ends the last one" {
     expect admin().post("/accounts/2/token", "").status() == 201
     expect planner.post("/agreements", terms).status() == 401
   })
+}
+
+test "only the admin lists the accounts" {
+  with_server(() => {
+    expect hire("pia", :planner).get("/accounts").status() == 403
+    expect admin().get("/accounts").text_at("items.1.name") == "pia"
+  })
+}
+
+// Sends every kind of write and turns some pages, so that the access test has a request to copy.
+fn set_up_team(name: Str) -> Customer {
+  (planner, shipping) = (hire("{name} plans", :planner), hire("{name} ships", :shipping))
+  id = planner.post("/agreements", terms.replace("Aurora", name)).int_at("id")
+  supplier = Supplier { planner, shipping, path: "/agreements/{id}" }
+  schedule_id = supplier.load_increase()
+  for round in 1..=2 {
+    expect supplier.accept(schedule_id, 3, round).status() == 201
+  }
+
+  dispatch_id = supplier.ship(name, 0, 5).int_at("id")
+  for round in 1..=2 {
+    expect supplier.correct(dispatch_id, 0, round).status() == 200
+    expect supplier.load("cut {round}", 0, 0, [(3, 130 - round)]).status() == 201
+  }
+
+  for list in ["acceptances", "corrections", "claims"] {
+    next = supplier.get("{list}?limit=1").text_at("next")
+    expect supplier.get("{list}?after={next}").int_at("items.size") == 1
+  }
+
+  Customer {
+    people: [planner, shipping],
+    staff: [admin()],
+    staff_only: ["/accounts/*"],
+    never_changes: [
+      ([planner], "select * from dispatch"),
+      ([shipping], "select * from agreement"),
+      ([shipping], "select * from schedule"),
+      ([shipping], "select * from schedule_step"),
+    ],
+  }
+}
+
+// This finds each route by itself, including any that are added later. Everyone works for the same
+// supplier, so only roles and strangers are kept apart.
+test "each route keeps to its role" {
+  set_time_limit(5m)
+  access_test.run(with_server, set_up_team, [:shared("/*")], read_rows: test_db.rows)
 }
