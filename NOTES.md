@@ -16,3 +16,20 @@ SPEC.md is a brief, so these are decisions that the owner may want to change.
 4. The carmaker pays for a canceled part only if it authorized it, and never twice.
 5. An old or repeated schedule never replaces a newer one, and a delivery note never counts twice.
 6. Only planners load schedules and accept increases, and only shipping staff record dispatches.
+
+## Other rules
+- The frozen period and both authorization windows count the day of issue as their first day, and take in every earlier date. They only move when a schedule is loaded.
+- An agreement's first schedule has nothing to be compared with, so all of it is agreed.
+- Increases are cumulative. Pulling parts forward into the frozen period is one, and putting them off or repeating a backlog isn't. What's cut is no longer agreed, so restoring it inside the frozen period is an increase.
+- Parts that were pulled forward and not accepted are late after their old date, which shows as a line with a quantity of 0. A later schedule's own lines of 0 are left out.
+- An increase that the carmaker moves to a date after the frozen period is binding.
+- An increase authorizes production and material whether or not it's accepted.
+- An acceptance names the current schedule, carries over to later ones, and can't be undone.
+- Shipments fill agreed demand before any increase. Lateness is as of today, and no history of it is kept.
+- Schedules are ordered by `issued_on`, and those of one day by when they're loaded. Neither a schedule nor a dispatch may be dated in the future.
+- A schedule is refused if it has received more than was dispatched by its date, and so is a correction that would make that so of the current one. Record the missing dispatch first.
+- A schedule may lower the total received. The difference counts as in transit until shipping corrects a dispatch.
+- A schedule's lines may be in any order, but each needs its own date, within five years of its issue.
+- Demand is canceled when the schedule's cumulative total falls, and not when it's put off. So a schedule has to cover the whole horizon.
+- A claim is raised by the change that causes it, and is final. If claimed parts are later wanted or shipped, they're credited. Payments aren't tracked.
+- An agreement's terms never change. Material costs no more than the part, and its window is no shorter than production's. Periods are up to 730 days, prices have two decimal places and are up to 10,000,000, and cumulative quantities are up to 999,999,999.

@@ -1,3 +1,67 @@
 # Rolling Parts Schedules
 
-A brake supplier's HTTP service, on Postgres. It nets a carmaker's delivery schedules against cumulative shipments, and works out who pays for canceled demand. SPEC.md has the brief, and NOTES.md the rules.
+A brake supplier's HTTP service, on Postgres. Planners load a carmaker's weekly delivery schedules, and shipping staff record dispatches. The service nets the two to find what's really due, flags increases inside the frozen period, and builds a compensation claim when authorized demand is cut. SPEC.md has the brief, and NOTES.md has the rules and the open questions.
+
+## Running it
+`stet release` builds the server into out/. It needs Postgres 14 or later, and creates its own tables. Several copies may share a database.
+
+    export DATABASE_URL=postgres://localhost/parts ADMIN_TOKEN=$(openssl rand -hex 16)
+    out/main &
+
+It listens on 127.0.0.1:8080, unless you set HOST or PORT. HOSTS lists the names that it answers to. TIME_ZONE, such as Europe/Berlin, decides when a day begins, and is UTC by default.
+
+## An example
+    call() { token=$1 route=$2; shift 2; curl -s -w '\n' -H "Authorization: Bearer $token" "127.0.0.1:8080$route" "$@"; }
+    call $ADMIN_TOKEN /accounts --json '{"name": "Pia", "role": "planner"}'
+    call $ADMIN_TOKEN /accounts --json '{"name": "Sam", "role": "shipping"}'
+    PIA=$(call $ADMIN_TOKEN /accounts/2/token -X POST | cut -d'"' -f4)
+    SAM=$(call $ADMIN_TOKEN /accounts/3/token -X POST | cut -d'"' -f4)
+
+    call $PIA /agreements --json '{"carmaker": "Aurora", "reference": "SA-1", "part": "DISC-300",
+      "frozen_days": 14, "production_days": 28, "material_days": 56,
+      "currency": "EUR", "part_price": 12.50, "material_cost": 4.00}'
+    call $PIA /agreements/1/schedules --json '{"release": "1", "issued_on": "2026-12-28", "received": 0, "lines": [
+      {"due_on": "2027-01-08", "quantity": 100}, {"due_on": "2027-01-22", "quantity": 300},
+      {"due_on": "2027-02-12", "quantity": 400}]}'
+    call $SAM /agreements/1/dispatches --json '{"delivery_note": "N1", "shipped_on": "2027-01-04", "quantity": 80}'
+
+    # The next schedule asks for 50 more inside the frozen period, and cancels the rest.
+    call $PIA /agreements/1/schedules --json '{"release": "2", "issued_on": "2027-01-04", "received": 0, "lines": [
+      {"due_on": "2027-01-08", "quantity": 150}]}'
+    call $SAM /agreements/1/due        # 80 in transit, 70 due, and an increase of 50
+    call $PIA /agreements/1/acceptances --json '{"schedule_id": 2, "due_on": "2027-01-08", "quantity": 50}'
+    call $PIA /agreements/1/claims     # 250 finished parts and material for 400, which is 4725.00
+
+## Routes
+Anyone who's signed in may read an agreement's records. A list has `items`, and a `next` to pass as `?after=`. A refusal has an `error`, and a conflict has a `code` too. To retry a write safely, send an `idempotency-key` header.
+
+| Route | Who writes | What it's for |
+|-|-|-|
+| `POST, GET /accounts` | admin, who alone reads too | People, each with the role `planner`, `shipping` or `admin` |
+| `POST /accounts/:id/token` | admin | A new token, which ends the last one |
+| `POST, GET /agreements`, `GET /agreements/:id` | planner | The terms for one part. `opening_quantity` is what was shipped before the service kept count |
+| `POST, GET /agreements/:id/schedules`, `GET …/:schedule_id` | planner | Schedules, each with the highest quantities authorized so far |
+| `POST, GET /agreements/:id/dispatches` | shipping | Dispatches |
+| `PUT /agreements/:id/dispatches/:dispatch_id` | shipping | A correction, with `shipped_on`, `quantity` and `reason`. A quantity of 0 cancels the dispatch |
+| `GET /agreements/:id/corrections` | | What each correction replaced |
+| `GET /agreements/:id/due` | | What's in transit, due and late, in all and by date |
+| `POST, GET /agreements/:id/acceptances` | planner | Accepting all or part of a flagged increase |
+| `GET /agreements/:id/compensation` | | What's canceled as things stand, and what the carmaker owes for it |
+| `GET /agreements/:id/claims` | | The claims and credits that add up to that |
+| `GET /healthz` | | A readiness check, which needs no token |
+
+In a line of `/due`, `quantity` is what the carmaker asks for, and is `in_transit` plus `due`. `increase` is the part that's flagged. `binding` is what the supplier has agreed to for that date and hasn't shipped, and it's `late` once the date has passed.
+
+Of `canceled` parts, the carmaker pays `part_price` for the `finished` ones, which it authorized for production, and `material_cost` for the `material_only` ones. The supplier bears the `unauthorized` ones, which were only forecast.
+
+## What's proved and what's tested
+These are proved of the calculations, for all inputs:
+- Shipping what's due by a date brings the total shipped to just what's wanted by then, or nothing is due if that has already left. So parts in transit aren't requested again.
+- A schedule never lowers an authorization, and raises it just enough to cover its window.
+- Inside the frozen period, a new schedule binds the supplier to no more than was already agreed or received. The excess is flagged, and stays out of what's agreed on later dates for as long as the carmaker wants it on top. Only what's agreed and hasn't left is late.
+- Accepting an increase binds the supplier to that much more on its date and never to more, and leaves the other flags alone.
+- Each canceled part is charged by the highest authorization that reached it, and none that's shipped or still wanted is charged. The amount is never negative, or more than the price of the authorized parts that were canceled.
+
+The database checks on every write that authorizations don't fall, that a delivery note or a release is only used once, and that claims aren't changed or deleted.
+
+The rest is only tested: saving and reading those figures, summing dispatches, finding the end of the frozen period, refusing an old schedule, keeping the claims equal to what's owed, and the roles. The tests compare the service with a plain model, race callers, inject faults, and run the largest schedules through two copies of the built server.
