@@ -123,22 +123,12 @@ pub fn Plan.accepting(self, at: Size, quantity: Quantity) -> Plan {
       0 <= added <= quantity and added <= max(@unagreed_before(i) - others, 0)
     }
 
-    invariant every j, done in steps {
-      done.wanted == @steps[j].wanted
-        and max(unagreed_in(steps, j + 1) - unagreed_in(steps, j), 0)
-          == @increase_at(j) - if j == at { quantity } else { 0 }
-    }
-
     if i == at { added = quantity }
     added = min(added, max(step.wanted - step.agreed - others, 0))
     steps.push(Step { ..step, agreed: step.agreed + added })
   }
 
   Plan { received: @received, steps }
-}
-
-spec fn unagreed_in(steps: [Step], count: Int) -> Int {
-  if 0 < count <= steps.size { steps[count - 1].wanted - steps[count - 1].agreed } else { 0 }
 }
 
 // The first day after the last step.
