@@ -58,7 +58,7 @@ Of `canceled` parts, the carmaker pays `part_price` for the `finished` ones, whi
 These are proved of the calculations, for all inputs:
 - Shipping what's due by a date brings the total shipped to just what's wanted by then, or nothing is due if that has already left. So parts in transit aren't requested again.
 - A schedule never lowers an authorization, and raises it just enough to cover its window.
-- Inside the frozen period, a new schedule binds the supplier to no more than was already agreed or received. The excess is flagged, and stays out of what's agreed on later dates for as long as the carmaker wants it on top. Only what's agreed and hasn't left is late.
+- Inside its frozen period, a schedule that replaces another binds the supplier to no more than was already agreed or received. The excess is flagged, and stays out of what's agreed on later dates for as long as the carmaker wants it on top. Only what's agreed and hasn't left is late.
 - Accepting an increase binds the supplier to that much more on its date and never to more, and leaves the other flags alone.
 - Each canceled part is charged by the highest authorization that reached it, and none that's shipped or still wanted is charged. The amount is never negative, or more than the price of the authorized parts that were canceled.
 
