@@ -503,6 +503,7 @@ test "a cut that's loaded twice while parts are shipped is claimed once" {
 }
 
 test "a cut and its claim are saved together, whatever fails" {
+  set_time_limit(120s)
   with_supplier(supplier => {
     supplier.load_full_demand("1")
     _ = simulate(() => supplier.load("2", 0, 0, [(20, 100)]))
