@@ -4,15 +4,16 @@
 // carmaker could make an increase binding just by repeating it.
 part of plan
 
-// Returns this plan as the successor of `previous`. `thaw` is the first day after the frozen
-// period.
-pub fn Plan.replacing(self, previous: Plan, thaw: time.DayNumber) -> Plan {
+// Returns this plan as the successor of `previous`. Its day of issue is the first of its frozen
+// days, however much later it's loaded.
+pub fn Plan.replacing(self, previous: Plan, issued_on: Date, frozen_days: Days) -> Plan {
   claim result.received == @received
   claim every day: Int { result.wanted_by(day) == @wanted_by(day) }
   claim every day: Int {
-    result.agreed_by(day) == @agreed_by_rule(previous, thaw, day)
+    result.agreed_by(day) == @agreed_by_rule(previous, issued_on.day_number() + frozen_days, day)
   }
 
+  thaw = issued_on.day_number() + frozen_days
   var next = Plan { received: @received, steps: [] }
   first = @steps.first() else return next
 
@@ -42,8 +43,11 @@ pub fn Plan.replacing(self, previous: Plan, thaw: time.DayNumber) -> Plan {
   next
 }
 
+// The number of the first day after a frozen period, which may be past the end of the calendar.
+type Thaw = Int where -719_528 <= it <= 3_000_000
+
 // What the supplier is bound to by a day, under a plan that replaces `previous`.
-spec fn Plan.agreed_by_rule(self, previous: Plan, thaw: time.DayNumber, day: Int) -> Int {
+spec fn Plan.agreed_by_rule(self, previous: Plan, thaw: Thaw, day: Int) -> Int {
   decreases day - thaw + 1
   claim @still_agreed(previous, day) <= result <= @wanted_by(day)
 
@@ -65,20 +69,22 @@ spec fn Plan.still_agreed(self, previous: Plan, day: Int) -> Int {
 pub proof fn increase_stays_out(
   plan: Plan,
   previous: Plan,
-  thaw: time.DayNumber,
+  issued_on: Date,
+  frozen_days: Days,
   day: time.DayNumber,
   extra: Quantity,
 ) {
-  require every other in min(thaw - 1, day)..=day {
+  require every other in min(issued_on.day_number() + frozen_days - 1, day)..=day {
     plan.wanted_by(other) >= max(plan.received, previous.agreed_by(other)) + extra
   }
 
-  claim plan.replacing(previous, thaw).agreed_by(day) <= plan.wanted_by(day) - extra
+  claim plan.replacing(previous, issued_on, frozen_days).agreed_by(day)
+    <= plan.wanted_by(day) - extra
 
-  rule_leaves_out(plan, previous, thaw, day, extra)
+  rule_leaves_out(plan, previous, issued_on.day_number() + frozen_days, day, extra)
 }
 
-proof fn rule_leaves_out(plan: Plan, previous: Plan, thaw: time.DayNumber, day: Int, extra: Int) {
+proof fn rule_leaves_out(plan: Plan, previous: Plan, thaw: Thaw, day: Int, extra: Int) {
   require -1_000_000 <= day <= 3_000_000
   require every other in min(thaw - 1, day)..=day {
     plan.wanted_by(other) >= max(plan.received, previous.agreed_by(other)) + extra

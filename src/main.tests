@@ -318,6 +318,13 @@ test "an increase inside the agreement's frozen period is flagged" {
   })
 }
 
+test "the frozen period counts from a schedule's issue, and not from the day that it's loaded" {
+  with_supplier(supplier => {
+    expect supplier.load("1", -12, 0, [(8, 100), (9, 100)]).status() == 201
+    expect column(supplier.load("2", -5, 0, [(8, 150), (9, 170)]), "increase") == [50, 0]
+  })
+}
+
 // Time passes quickest while the server is off.
 fn let_days_pass(days: Int) {
   kill()
@@ -400,6 +407,13 @@ test "a later schedule never lowers what's authorized" {
     expect authorized(supplier.load("2", 0, 0, [])) == (100, 300)
     expect authorized(supplier.load("3", 0, 0, [(20, 150), (90, 900)])) == (150, 300)
     expect supplier.get("schedules").int_at("items.0.authorized.production") == 150
+  })
+}
+
+test "the windows count from a schedule's issue, and not from the day that it's loaded" {
+  with_supplier(supplier => {
+    expect authorized(supplier.load("1", -5, 0, [(22, 1), (23, 10), (50, 100), (51, 1000)]))
+      == (1, 111)
   })
 }
 

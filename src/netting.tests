@@ -19,7 +19,7 @@ test "parts are late from the day after their date" {
 }
 
 test "parts that were pulled forward are only late after their old date" {
-  plan = plan_of(0, [(3, 100)]).replacing(plan_of(0, [(10, 100)]), date(14).day_number())
+  plan = plan_of(0, [(3, 100)]).replacing(plan_of(0, [(10, 100)]), date(0), 14)
   expect net(plan, 0, date(10)).map(need => (need.due, need.late)) == [(100, 0), (0, 0)]
   expect net(plan, 0, date(11)).map(need => (need.due, need.late)) == [(100, 0), (0, 100)]
 }

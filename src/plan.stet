@@ -5,7 +5,7 @@ part frozen
 import json { Json }
 import sql { Row }
 import time { Date }
-import ./units { Quantity }
+import ./units { Days, Quantity }
 
 // One line of a schedule as the carmaker sends it. It's on top of what the carmaker has received.
 pub data Line is Json { due_on: Date, quantity: Quantity }

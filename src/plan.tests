@@ -15,7 +15,7 @@ test "a repeated date or too large a total is refused" {
 
 // Each plan here is frozen for 14 days from the day that it's issued.
 fn replace_on(day: Int, previous: Plan, received: Quantity, pairs: [(Int, Int)]) -> Plan {
-  plan_of(received, pairs).replacing(previous, date(day + 14).day_number())
+  plan_of(received, pairs).replacing(previous, date(day), 14)
 }
 
 fn increases(plan: Plan) -> List<Int> {

@@ -47,6 +47,19 @@ fn load_schedule(
   id: Int,
   new: NewSchedule,
 ) -> Created<ScheduleView> {
+  // A schedule is often loaded days after its issue. Each period still counts from the issue, and
+  // is as long as the agreement says.
+  claim before Plan.replacing(_, _, first_day, frozen_days) {
+    first_day == new.issued_on
+      and any agreements.find(_, _) returned terms { frozen_days == terms.frozen_days }
+  }
+
+  claim before Authorized.after(_, _, first_day, production_days, material_days) {
+    first_day == new.issued_on and any agreements.find(_, _) returned terms {
+      production_days == terms.production_days and material_days == terms.material_days
+    }
+  }
+
   locked = access.lock_agreement(edit tx, id)
   agreement = agreements.find(edit tx, id)
   var plan = new.to_plan(calendar.today())
@@ -56,8 +69,7 @@ fn load_schedule(
       fail error.conflict("a later schedule is already loaded", code: "schedule_outdated")
     }
 
-    thaw = new.issued_on.day_number() + agreement.frozen_days
-    plan = plan.replacing(read_plan(edit tx, id, last), thaw)
+    plan = plan.replacing(read_plan(edit tx, id, last), new.issued_on, agreement.frozen_days)
   }
 
   dispatches.check_receipts(edit tx, agreement, new.received, new.issued_on)
