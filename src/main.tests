@@ -367,7 +367,9 @@ test "what a planner accepts can be late, and stays accepted in the next schedul
     expect Supplier { ..supplier, planner: supplier.shipping }.accept(id, 3, 30).status() == 403
     expect supplier.accept(id, 3, 30).status() == 201
     expect supplier.get("acceptances").int_at("items.0.quantity") == 30
-    expect column(supplier.get("due"), "increase") == [20]
+    due = supplier.get("due")
+    expect column(due, "increase") == [20]
+    expect column(due, "due") == [150] and column(due, "binding") == [130]
 
     let_days_pass(7)
     expect supplier.get("due").int_at("late") == 130

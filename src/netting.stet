@@ -34,7 +34,18 @@ pub fn net(plan: Plan, shipped: Quantity, today: Date) -> List<Need> {
     shipped + result[..i + 1].sum(need => need.due) == max(step.wanted, shipped)
   }
 
-  // What's late is just what was agreed by yesterday and hasn't left.
+  // Shipping all that's binding by a date brings the total to just what's agreed by then. So an
+  // increase that wasn't accepted is never binding, though it's due.
+  claim every i, step in plan.steps {
+    shipped + result[..i + 1].sum(need => need.binding) == max(step.agreed, shipped)
+  }
+
+  // A line is late for all that's binding once its date has passed, and for nothing until then.
+  claim every need in result {
+    need.late == if need.due_on.day_number() < today.day_number() { need.binding } else { 0 }
+  }
+
+  // In all, that's just what was agreed by yesterday and hasn't left.
   claim result.sum(need => need.late) == max(plan.agreed_by(today.day_number() - 1) - shipped, 0)
 
   // All that's wanted and isn't agreed has been flagged, on its date or an earlier one.

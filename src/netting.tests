@@ -23,3 +23,10 @@ test "parts that were pulled forward are only late after their old date" {
   expect net(plan, 0, date(10)).map(need => (need.due, need.late)) == [(100, 0), (0, 0)]
   expect net(plan, 0, date(11)).map(need => (need.due, need.late)) == [(100, 0), (0, 100)]
 }
+
+test "an increase is due but isn't binding, and shipments fill what's agreed first" {
+  first = plan_of(0, [(3, 100), (10, 100)])
+  plan = plan_of(0, [(3, 150), (10, 100)]).replacing(first, date(0), 14)
+  expect net(plan, 0, date(0)).map(need => (need.due, need.binding)) == [(150, 100), (100, 100)]
+  expect net(plan, 120, date(0)).map(need => (need.due, need.binding)) == [(30, 0), (100, 80)]
+}
