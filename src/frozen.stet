@@ -96,6 +96,25 @@ proof fn rule_leaves_out(plan: Plan, previous: Plan, thaw: Thaw, day: Int, extra
   if day >= thaw { rule_leaves_out(plan, previous, thaw, day - 1, extra) }
 }
 
+// The harm to the carmaker. A flag excuses the supplier, so there's none after the frozen period,
+// or on a date by which the carmaker wants no more than was already agreed or received.
+pub proof fn only_frozen_increases_are_flagged(
+  plan: Plan,
+  previous: Plan,
+  issued_on: Date,
+  frozen_days: Days,
+) {
+  spec next = plan.replacing(previous, issued_on, frozen_days)
+  claim every at, step in next.steps {
+    if next.increase_at(at) > 0 {
+      step.day() < issued_on.day_number() + frozen_days
+        and step.wanted > max(plan.received, previous.agreed_by(step.day()))
+    }
+  } by {
+    flag_is_the_excess(next, at)
+  }
+}
+
 // Returns this plan with `quantity` of the increase at step `at` agreed.
 pub fn Plan.accepting(self, at: Size, quantity: Quantity) -> Plan {
   require at < @steps.size and quantity <= @increase_at(at)

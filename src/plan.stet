@@ -91,9 +91,25 @@ pub fn Plan.agreed_before(self, at: Size) -> Quantity {
 }
 
 // The cumulative quantity that's wanted by the end of a day.
-pub fn Plan.wanted_by(self, day: Int) -> Quantity { @wanted_before(@steps_by(day)) }
+pub fn Plan.wanted_by(self, day: Int) -> Quantity {
+  claim result >= @received and every step in @steps {
+    if step.day() <= day { result >= step.wanted }
+  }
 
-pub fn Plan.agreed_by(self, day: Int) -> Quantity { @agreed_before(@steps_by(day)) }
+  claim result == @received or any step in @steps { step.day() <= day and result == step.wanted }
+
+  @wanted_before(@steps_by(day))
+}
+
+pub fn Plan.agreed_by(self, day: Int) -> Quantity {
+  claim result >= @received and every step in @steps {
+    if step.day() <= day { result >= step.agreed }
+  }
+
+  claim result == @received or any step in @steps { step.day() <= day and result == step.agreed }
+
+  @agreed_before(@steps_by(day))
+}
 
 // How many steps are on or before a day.
 fn Plan.steps_by(self, day: Int) -> Size {
@@ -111,6 +127,16 @@ pub fn Plan.increase_at(self, at: Size) -> Quantity {
   max(@unagreed_before(at + 1) - @unagreed_before(at), 0)
 }
 
+// A flag is what its date adds to the wanted total beyond what it adds to the agreed one.
+pub proof fn flag_is_the_excess(plan: Plan, at: Size) {
+  require at < plan.steps.size
+
+  spec day = plan.steps[at].day()
+  claim plan.increase_at(at) == max(plan.unagreed_by(day) - plan.unagreed_by(day - 1), 0)
+}
+
+fn Plan.unagreed_by(self, day: Int) -> Int { @wanted_by(day) - @agreed_by(day) }
+
 fn Plan.unagreed_before(self, at: Size) -> Quantity {
   require at <= @steps.size
 
@@ -118,4 +144,9 @@ fn Plan.unagreed_before(self, at: Size) -> Quantity {
 }
 
 // The cumulative quantity at the end of the schedule.
-pub fn Plan.total(self) -> Quantity { @wanted_before(@steps.size) }
+pub fn Plan.total(self) -> Quantity {
+  claim result >= @received and every step in @steps { result >= step.wanted }
+  claim result == @received or any step in @steps { result == step.wanted }
+
+  @wanted_before(@steps.size)
+}
