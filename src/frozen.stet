@@ -115,6 +115,41 @@ pub proof fn only_frozen_increases_are_flagged(
   }
 }
 
+// Sending the current schedule's demand again changes nothing that's agreed, so it neither makes an
+// increase binding nor undoes an acceptance. That holds however often it's sent, since the current
+// flags are all inside their own frozen period, and a later one never ends earlier.
+pub proof fn repeating_changes_nothing(
+  plan: Plan,
+  current: Plan,
+  issued_on: Date,
+  frozen_days: Days,
+  day: time.DayNumber,
+) {
+  require plan.received == current.received
+  require every other: Int { plan.wanted_by(other) == current.wanted_by(other) }
+  require every at, step in current.steps {
+    if current.increase_at(at) > 0 { step.day() < issued_on.day_number() + frozen_days }
+  }
+
+  claim plan.replacing(current, issued_on, frozen_days).agreed_by(day) == current.agreed_by(day)
+
+  rule_repeats(plan, current, issued_on.day_number() + frozen_days, day)
+}
+
+proof fn rule_repeats(plan: Plan, current: Plan, thaw: Thaw, day: Int) {
+  require -1_000_000 <= day <= 3_000_000
+  require plan.received == current.received
+  require every other: Int { plan.wanted_by(other) == current.wanted_by(other) }
+  require every at, step in current.steps {
+    if current.increase_at(at) > 0 { step.day() < thaw }
+  }
+
+  claim plan.agreed_by_rule(current, thaw, day) == current.agreed_by(day)
+  decreases day - thaw + 1
+
+  if day >= thaw { rule_repeats(plan, current, thaw, day - 1) }
+}
+
 // Returns this plan with `quantity` of the increase at step `at` agreed.
 pub fn Plan.accepting(self, at: Size, quantity: Quantity) -> Plan {
   require at < @steps.size and quantity <= @increase_at(at)
