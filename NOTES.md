@@ -5,7 +5,11 @@ SPEC.md is a brief, so these are decisions that the owner may want to change.
 
 - **Where do authorizations come from?** Here the agreement has a production window and a material window, in days, and each schedule authorizes what it wants inside them. A carmaker that sends its own figures has no field for them.
 - **Does a claim need proof of stock?** Here it doesn't. It charges for all that was authorized, canceled and not shipped, whether or not it was made or bought.
-- **Does shipping an increase accept it?** Here it doesn't, since the service can't tell such a shipment from an early one. The increase stays flagged, on the next open date, until a planner accepts it.
+- **Does shipping an increase accept it?** Here it doesn't, since the service can't tell such a shipment from an early one. So the parts count toward the dates that were agreed next. Once a schedule reports them as received, what it still wants on those dates is new demand, and its own frozen period decides:
+  - A date inside that period is flagged, and is never late unless a planner accepts it.
+  - A date after that period isn't flagged. It's binding and can be late, even once a later frozen period takes it in.
+  - For example, with 14 frozen days, a schedule of 2026-11-27 wants 400 on 12-07 and 400 on 12-25, one of 12-04 raises the first to 900, and 900 leave on 12-07. One of 12-11 has 900 received and wants 400 on 12-25. Nothing is flagged, and those 400 can go late. With 12-24 in place of 12-25 throughout, they're flagged and never late.
+- **Is an increase still flagged if the carmaker takes back its receipt?** Here it isn't. What a schedule reports as received counts as agreed from then on. So if a later one lowers that total and wants the parts again, they're binding, though no planner accepted them.
 - **Is a part on time when it leaves or when it arrives?** Here it's when it leaves. Transit times aren't kept.
 - **Can a mistyped schedule be taken back?** Here it can't. A later one replaces its demand, but what it authorized stays.
 

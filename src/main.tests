@@ -397,6 +397,61 @@ test "planners who accept at the same time can't accept more than is flagged" {
   })
 }
 
+// The number of a day in December 2026, which is long past when a scene begins.
+fn december(day: Int) -> Int {
+  time.days_between(date(0), time.Date { year: 2026, month: 12, day })
+}
+
+// The carmaker raises 400 to 900 inside the frozen period, and gets them without an acceptance. It
+// still wants 400 on `next`. The last schedule is frozen from December 11 to 24.
+fn Supplier.ship_an_increase(self, next: Int) {
+  expect @load("1", december(4) - 7, 0, [(december(7), 400), (next, 400)]).status() == 201
+  raised = @load("2", december(4), 0, [(december(7), 900), (next, 400)])
+  expect column(raised, "increase") == [500, 0]
+  expect @ship("N1", december(7), 900).status() == 201
+
+  // Until the next schedule, the 900 cover both of the dates that were agreed.
+  due = @get("due")
+  expect column(due, "increase") == [500, 0] and due.int_at("late") == 0
+  expect @load("3", december(11), 900, [(next, 400)]).status() == 201
+}
+
+test "after an increase is received, the next date is flagged if it's inside the frozen period" {
+  with_supplier(supplier => {
+    supplier.ship_an_increase(december(24))
+    due = supplier.get("due")
+    expect column(due, "increase") == [400] and column(due, "binding") == [0]
+    expect due.int_at("due") == 400 and due.int_at("late") == 0
+
+    expect column(supplier.load("4", 0, 900, [(december(24), 400)]), "increase") == [400]
+    expect supplier.get("due").int_at("late") == 0
+  })
+}
+
+test "after an increase is received, the next date is binding if it's past the frozen period" {
+  with_supplier(supplier => {
+    supplier.ship_an_increase(december(25))
+    due = supplier.get("due")
+    expect column(due, "increase") == [0] and column(due, "binding") == [400]
+    expect due.int_at("due") == 400 and due.int_at("late") == 400
+
+    // It stays binding once a later frozen period does take it in.
+    expect column(supplier.load("4", december(18), 900, [(december(25), 400)]), "increase") == [0]
+    expect supplier.get("due").int_at("late") == 400
+  })
+}
+
+test "an increase that was reported as received stays agreed if the receipt is taken back" {
+  with_supplier(supplier => {
+    _ = supplier.load_increase()
+    id = supplier.ship("N1", 0, 150).int_at("id")
+    expect supplier.load("3", 0, 150, []).status() == 201
+    expect column(supplier.load("4", 0, 100, [(3, 50)]), "increase") == [0]
+    expect supplier.correct(id, 0, 100).status() == 200
+    expect column(supplier.get("due"), "binding") == [50]
+  })
+}
+
 // ## Authorizations
 
 fn authorized(reply: Reply) -> (Int, Int) {
