@@ -10,7 +10,7 @@ import server/db { Schema }
 import server/scenarios { Reply, TestClient, anonymous, as_user, kill, start, wait }
 import server/test_db
 import ./examples { date, lines_of }
-import ./model { Model }
+import ./model { Due, Model, Schedule, Terms }
 
 with scenarios
 
@@ -87,9 +87,9 @@ test "anyone who's signed in reads the agreements" {
 // The staff, and the path of the agreement that they work on.
 data Supplier { planner: TestClient, shipping: TestClient, path: Text }
 
-fn set_up_supplier() -> Supplier {
+fn set_up_supplier(agreement: Str = terms) -> Supplier {
   planner = hire("pia", :planner)
-  id = planner.post("/agreements", terms).int_at("id")
+  id = planner.post("/agreements", agreement).int_at("id")
   Supplier { planner, shipping: hire("sam", :shipping), path: "/agreements/{id}" }
 }
 
@@ -595,42 +595,101 @@ test "a cut and its claim are saved together, whatever fails" {
 // ## Against a plain model
 
 type Few = Int where 0 <= it <= 9
+type Period = Int where 0 <= it <= 28
+type Cents = Int where 0 <= it <= 1250
 
-// A schedule has a line for each of these days after its issue, on both sides of every window.
-const offsets = [0, 6, 13, 14, 27, 28, 55, 56]
+// Material's window is this much longer than production's, and a part costs this much more.
+data DrawnTerms {
+  opening_quantity: Few,
+  frozen_days: Period,
+  production_days: Period,
+  more_days: Period,
+  material_cents: Cents,
+  more_cents: Cents,
+}
+
+fn DrawnTerms.terms(self) -> Terms {
+  Terms {
+    opening_quantity: @opening_quantity,
+    frozen_days: @frozen_days,
+    production_days: @production_days,
+    material_days: @production_days + @more_days,
+    part_cents: @material_cents + @more_cents,
+    material_cents: @material_cents,
+  }
+}
+
+fn money(cents: Int) -> Text { "{cents / 100}.{(cents % 100).zero_pad(2)}" }
+
+fn agreement_on(chosen: Terms) -> Text {
+  """
+    \{"carmaker": "Aurora", "reference": "SA-1", "part": "DISC-300", "currency": "EUR",
+     "opening_quantity": {chosen.opening_quantity}, "frozen_days": {chosen.frozen_days},
+     "production_days": {chosen.production_days}, "material_days": {chosen.material_days},
+     "part_price": {money(chosen.part_cents)}, "material_cost": {money(chosen.material_cents)}}
+    """
+}
+
+// A schedule has a line that's overdue, two that are close, and one on each side of every period's
+// end. Those that fall on the same day are added up.
+fn lines_around(chosen: Terms, issued_on: Int, quantities: [Few; 9]) -> List<(Int, Int)> {
+  ends = [chosen.frozen_days, chosen.production_days, chosen.material_days]
+  var lines = Map<Int, Int>()
+  for i, offset in [-3, 0, 6] + ends.flat_map(end => [end - 1, end]) {
+    lines.get_or_insert(issued_on + offset, 0) += quantities[i]
+  }
+
+  lines.map((day, quantity) => (day, quantity))
+}
+
+// The first schedule is three weeks old, so those after it are often loaded days after their issue.
+const first_issue = -21
 
 type Action =
-  | load(in_transit: Few, quantities: [Few; 8])
+  | load(days_after_last: Few, in_transit: Few, quantities: [Few; 9])
   | cancel_all
   | ship(Few)
+  | accept(which: Few, quantity: Few)
   | accept_all
   | pass_days(Few)
 
-type Actions = List<Action> where it.size <= 12
+type Actions = List<Action> where it.size <= 16
+
+fn Supplier.load_schedule(self, release: Str, schedule: Schedule) -> Reply {
+  @load(release, schedule.issued_on, schedule.received, schedule.lines)
+}
+
+fn Supplier.accept_as_modeled(self, edit model: Model, day: Int, quantity: Int) {
+  expect @accept(@get("due").int_at("schedule_id"), day, quantity).status() == 201
+  model.accept(day, quantity)
+}
 
 fn Supplier.act(self, edit model: Model, name: Str, action: Action) {
   match action {
-    :load(in_transit, quantities) => {
-      received = max(model.shipped - in_transit, 0)
-      lines = List.filled_by(8, i => (model.today + offsets[i], Int(quantities[i])))
-      expect @load(name, model.today, received, lines).status() == 201
-      model.load(received, lines)
-    }
-    :cancel_all => @act(edit model, name, :load(0, [0; 8]))
-    :ship(quantity) => {
-      expect @ship(name, model.today, quantity + 1).status() == 201
-      model.shipped += quantity + 1
-    }
-    :accept_all => {
-      due = @get("due")
-      for i, increase in column(due, "increase") {
-        if increase == 0 { continue }
-        due_on = time.Date.read(due.text_at("lines.{i}.due_on")) else panic("it's a date")
-        day = time.days_between(date(0), due_on)
-        expect @accept(due.int_at("schedule_id"), day, increase).status() == 201
+    :load(days_after_last, in_transit, quantities) => {
+      issued_on = min(model.schedule.issued_on + days_after_last, model.today)
+      schedule = Schedule {
+        issued_on,
+        received: max(model.shipped - in_transit, 0),
+        lines: lines_around(model.terms, issued_on, quantities),
       }
 
-      model.accept_all()
+      expect @load_schedule(name, schedule).status() == 201
+      model.load(schedule)
+    }
+    :cancel_all => @act(edit model, name, :load(0, 0, [0; 9]))
+    :ship(quantity) => {
+      expect @ship(name, model.schedule.issued_on, quantity + 1).status() == 201
+      model.shipped += quantity + 1
+    }
+    :accept(which, quantity) => {
+      days = model.flagged_days()
+      if days.is_empty() { return }
+      day = days[which % days.size]
+      @accept_as_modeled(edit model, day, min(quantity + 1, model.flagged_on(day)))
+    }
+    :accept_all => for day in model.flagged_days() {
+      @accept_as_modeled(edit model, day, model.flagged_on(day))
     }
     :pass_days(days) => {
       let_days_pass(days)
@@ -639,19 +698,43 @@ fn Supplier.act(self, edit model: Model, name: Str, action: Action) {
   }
 }
 
-test "the service agrees with a plain model" (first: [Few; 8], actions: Actions) {
+fn Supplier.compare_with(self, model: Model) {
+  var due = json.decode<Due>(@get("due").body)
+  due.lines.retain(line => not line.is_blank())
+  expect due == model.due()
+
+  owed = @get("compensation")
+  canceled = model.canceled()
+  expect (owed.int_at("basis.authorized.production"), owed.int_at("basis.authorized.material"))
+    == model.authorized()
+  expect owed.json_at("canceled") == json.encode(canceled)
+  expect owed.json_at("amount") == money(model.cents_owed())
+
+  claimed = test_db.rows("""
+    select coalesce(sum(finished), 0), coalesce(sum(material_only), 0), coalesce(sum(amount), 0.00)
+    from claim
+    """)
+  expect claimed == [["{canceled.finished}", "{canceled.material_only}", money(model.cents_owed())]]
+}
+
+test "the service agrees with a plain model" (
+  drawn: DrawnTerms,
+  first: [Few; 9],
+  actions: Actions,
+) {
   set_time_limit(5m)
-  with_supplier(supplier => {
-    var model = Model {}
-    supplier.act(edit model, "first", :load(0, first))
+  with_server(() => {
+    chosen = drawn.terms()
+    supplier = set_up_supplier(agreement_on(chosen))
+    lines = lines_around(chosen, first_issue, first)
+    schedule = Schedule { issued_on: first_issue, received: chosen.opening_quantity, lines }
+    expect supplier.load_schedule("first", schedule).status() == 201
+
+    var model = Model(chosen, schedule)
+    supplier.compare_with(model)
     for i, action in actions {
       supplier.act(edit model, "step {i}", action)
-      due = supplier.get("due")
-      expect due.int_at("in_transit") == model.shipped - model.received
-      expect due.int_at("due") == model.due() and column(due, "due").sum() == model.due()
-      expect due.int_at("late") == model.late()
-      expect test_db.rows("select coalesce(sum(amount) * 100, 0)::bigint from claim")
-        == [["{model.cents_owed()}"]]
+      supplier.compare_with(model)
     }
   })
 }

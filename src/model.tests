@@ -1,52 +1,174 @@
-// A plain version of the rules, which keeps a number for every day and for every part. It shares no
-// code with the service.
+// A plain version of the rules, which goes through every day and every part. It shares no code with
+// the service. Its days count as in examples.tests.
+import json { Json }
+import time { Date }
+import ./examples { date }
 
-// No test goes past this day.
-const horizon = 250
+// No test has a line outside these days.
+const first_day = -30
+const horizon = 220
 
-pub data Model {
-  today: Int = 0,
-  shipped: Int = 0,
-  received: Int = 0,
-  wanted: List<Int> = [],  // cumulative, for each day; empty until a schedule is loaded
-  agreed: List<Int> = [],
-  worth: List<Int> = [],  // the most cents that each part was ever authorized for
+pub data Terms {
+  opening_quantity: Int,
+  frozen_days: Int,
+  production_days: Int,
+  material_days: Int,
+  part_cents: Int,
+  material_cents: Int,
 }
 
-// Loads a schedule that's issued today, on the terms in main.tests. Its days count from day 0.
-pub fn Model.load(edit self, received: Int, lines: [(Int, Int)]) {
-  wanted = List.filled_by(horizon, day => {
-    received + lines.sum(((due_on, quantity)) => if due_on <= day { quantity } else { 0 })
-  })
+// One part that the supplier isn't bound to, from the day on which it's flagged. A part that was
+// pulled forward is only excused until its old date.
+data Excuse { from: Int, until: Int = horizon }
 
-  var agreed = List<Int>(), excused = 0
-  for day, total in wanted {
-    extra = if @agreed.is_empty() { 0 } else { max(total - max(@agreed[day], received), 0) }
-    excused = if day < @today + 14 { extra } else { min(excused, extra) }
-    agreed.push(total - excused)
+pub data Schedule {
+  issued_on: Int,
+  received: Int,
+  lines: List<(Int, Int)>,  // each a day and a quantity
+}
+
+// The most that the carmaker ever said about one part.
+type Grade = forecast | material | production
+
+pub type Model {
+  pub readonly terms: Terms,
+  pub today: Int = 0,
+  pub shipped: Int,
+  pub readonly schedule: Schedule,
+  excuses: List<Excuse> = [],
+  parts: List<Grade> = [],
+}
+
+// ## Changes
+
+pub fn Model.new(terms: Terms, first: Schedule) -> Model {
+  var model = Model { terms, shipped: terms.opening_quantity, schedule: first }
+  model.authorize()
+  model
+}
+
+pub fn Model.load(edit self, next: Schedule) {
+  var ended = List<Excuse>(), open = List<Excuse>()
+  for day in first_day..horizon {
+    extra = max(next.wanted_by(day) - max(@agreed_by(day), next.received), 0)
+    is_frozen = day < next.issued_on + @terms.frozen_days
+    while is_frozen and open.size < extra { open.push(Excuse { from: day }) }
+    while open.size > extra {
+      ended.push(Excuse { ..open.remove(open.size - 1), until: day })
+    }
   }
 
-  @worth.grow_to(max(@worth.size, wanted[horizon - 1]), 0)
-  for part in 0..wanted[@today + 55] { @worth[part] = max(@worth[part], 400) }
-  for part in 0..wanted[@today + 27] { @worth[part] = 1250 }
-  @received = received
-  @wanted = wanted
-  @agreed = agreed
+  @excuses = ended + open
+  @schedule = next
+  @authorize()
 }
 
-pub fn Model.accept_all(edit self) { @agreed = @wanted }
+fn Model.authorize(edit self) {
+  @parts.grow_to(max(@parts.size, @schedule.wanted_by(horizon)), :forecast)
+  for part in 0..@schedule.wanted_within(@terms.material_days) {
+    if @parts[part] == :forecast { @parts[part] = :material }
+  }
 
-pub fn Model.due(self) -> Int { max(@wanted[horizon - 1] - @shipped, 0) }
+  for part in 0..@schedule.wanted_within(@terms.production_days) { @parts[part] = :production }
+}
 
-pub fn Model.late(self) -> Int {
-  if @today == 0 { 0 } else { max(@agreed[@today - 1] - @shipped, 0) }
+// The excuses are in the order in which they end, so parts that were pulled forward go first.
+pub fn Model.accept(edit self, day: Int, quantity: Int) {
+  for _ in 0..quantity {
+    at = @excuses.find_where(excuse => excuse.from == day) else panic("it's flagged")
+    @excuses.remove(at)
+  }
+}
+
+// ## Demand
+
+fn Schedule.wanted_by(self, day: Int) -> Int {
+  @received + @lines.sum(((due_on, quantity)) => if due_on <= day { quantity } else { 0 })
+}
+
+fn Schedule.wanted_within(self, days: Int) -> Int { @wanted_by(@issued_on + days - 1) }
+
+fn Model.agreed_by(self, day: Int) -> Int {
+  @schedule.wanted_by(day) - @excuses.count(excuse => excuse.from <= day < excuse.until)
+}
+
+pub fn Model.flagged_on(self, day: Int) -> Int { @excuses.count(excuse => excuse.from == day) }
+
+pub fn Model.flagged_days(self) -> List<Int> {
+  Set.of(@excuses.map(excuse => excuse.from)).keys().sorted()
+}
+
+// ## What the service should say
+
+pub data Due is Json {
+  shipped: Int,
+  received: Int,
+  in_transit: Int,
+  due: Int,
+  late: Int,
+  lines: List<DueLine>,
+}
+
+pub data DueLine is Json {
+  due_on: Date,
+  quantity: Int = 0,
+  in_transit: Int = 0,
+  due: Int = 0,
+  increase: Int = 0,
+  binding: Int = 0,
+  late: Int = 0,
+}
+
+pub fn DueLine.is_blank(self) -> Bool { self == DueLine { due_on: @due_on } }
+
+pub fn Model.due(self) -> Due {
+  lines = List.filled_by(horizon - first_day, i => @line_on(first_day + i))
+  Due {
+    shipped: @shipped,
+    received: @schedule.received,
+    in_transit: @shipped - @schedule.received,
+    due: max(@schedule.wanted_by(horizon) - @shipped, 0),
+    late: max(@agreed_by(@today - 1) - @shipped, 0),
+    lines: lines.filter(line => not line.is_blank()),
+  }
+}
+
+fn Model.line_on(self, day: Int) -> DueLine {
+  var line = DueLine { due_on: date(day), increase: @flagged_on(day) }
+  for part in @schedule.wanted_by(day - 1)..@schedule.wanted_by(day) {
+    line.quantity += 1
+    if part < @shipped { line.in_transit += 1 } else { line.due += 1 }
+  }
+
+  for part in @agreed_by(day - 1)..@agreed_by(day) {
+    if part >= @shipped { line.binding += 1 }
+  }
+
+  if day < @today { line.late = line.binding }
+  line
+}
+
+// The highest quantities authorized, for production and for material.
+pub fn Model.authorized(self) -> (Int, Int) {
+  (@parts.count(grade => grade == :production), @parts.count(grade => grade != :forecast))
+}
+
+pub data Canceled is Json { finished: Int = 0, material_only: Int = 0, unauthorized: Int = 0 }
+
+pub fn Model.canceled(self) -> Canceled {
+  var canceled = Canceled {}
+  for part, grade in @parts {
+    if part < @shipped or part < @schedule.wanted_by(horizon) { continue }
+    match grade {
+      :production => canceled.finished += 1
+      :material => canceled.material_only += 1
+      :forecast => canceled.unauthorized += 1
+    }
+  }
+
+  canceled
 }
 
 pub fn Model.cents_owed(self) -> Int {
-  var cents = 0
-  for part, worth in @worth {
-    if part >= @shipped and part >= @wanted[horizon - 1] { cents += worth }
-  }
-
-  cents
+  @canceled().finished * @terms.part_cents + @canceled().material_only * @terms.material_cents
 }
