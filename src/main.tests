@@ -10,7 +10,7 @@ import server/db { Schema }
 import server/scenarios { Reply, TestClient, anonymous, as_user, kill, start, wait }
 import server/test_db
 import ./examples { date, lines_of }
-import ./model { Due, Model, Schedule, Terms }
+import ./model { Dispatch, Due, Model, Refusal, Schedule, Terms }
 
 with scenarios
 
@@ -645,10 +645,26 @@ fn lines_around(chosen: Terms, issued_on: Int, quantities: [Few; 9]) -> List<(In
 // The first schedule is three weeks old, so those after it are often loaded days after their issue.
 const first_issue = -21
 
+// A schedule's date and total received, counted from what's allowed. A -1 is just too far.
+type FewOrTooFew = Int where -1 <= it <= 9
+data Heading { days_after_last: FewOrTooFew, in_transit: FewOrTooFew }
+
+fn Heading.in_model(self, model: Model) -> (Int, Int) {
+  issued_on = min(model.schedule.issued_on + @days_after_last, model.today)
+  (issued_on, max(model.shipped_by(issued_on) - @in_transit, 0))
+}
+
+// A dispatch leaves up to three days before the current schedule's issue, or some days after it.
+fn dispatch_in_model(model: Model, days: Few, quantity: Int) -> Dispatch {
+  Dispatch { day: min(model.schedule.issued_on - 3 + days, model.today), quantity }
+}
+
 type Action =
-  | load(days_after_last: Few, in_transit: Few, quantities: [Few; 9])
+  | load(Heading, quantities: [Few; 9])
+  | reissue(Heading)
   | cancel_all
-  | ship(Few)
+  | ship(days: Few, quantity: Few)
+  | correct(which: Few, days: Few, quantity: Few)
   | accept(which: Few, quantity: Few)
   | accept_all
   | pass_days(Few)
@@ -659,37 +675,55 @@ fn Supplier.load_schedule(self, release: Str, schedule: Schedule) -> Reply {
   @load(release, schedule.issued_on, schedule.received, schedule.lines)
 }
 
-fn Supplier.accept_as_modeled(self, edit model: Model, day: Int, quantity: Int) {
-  expect @accept(@get("due").int_at("schedule_id"), day, quantity).status() == 201
-  model.accept(day, quantity)
+fn is_outcome(reply: Reply, success: Int, refusal: Refusal?) -> Bool {
+  if refusal is some(code) { is_refusal(reply, 409, code.name) } else { reply.status() == success }
+}
+
+fn Supplier.load_in_both(self, edit model: Model, release: Str, schedule: Schedule) {
+  expect is_outcome(@load_schedule(release, schedule), 201, model.load(schedule))
+}
+
+fn Supplier.accept_in_both(self, edit model: Model, day: Int, quantity: Int) {
+  reply = @accept(@get("due").int_at("schedule_id"), day, quantity)
+  expect is_outcome(reply, 201, model.accept(day, quantity))
 }
 
 fn Supplier.act(self, edit model: Model, name: Str, action: Action) {
   match action {
-    :load(days_after_last, in_transit, quantities) => {
-      issued_on = min(model.schedule.issued_on + days_after_last, model.today)
-      schedule = Schedule {
-        issued_on,
-        received: max(model.shipped - in_transit, 0),
-        lines: lines_around(model.terms, issued_on, quantities),
-      }
-
-      expect @load_schedule(name, schedule).status() == 201
-      model.load(schedule)
+    :load(heading, quantities) => {
+      (issued_on, received) = heading.in_model(model)
+      lines = lines_around(model.terms, issued_on, quantities)
+      @load_in_both(edit model, name, Schedule { issued_on, received, lines })
     }
-    :cancel_all => @act(edit model, name, :load(0, 0, [0; 9]))
-    :ship(quantity) => {
-      expect @ship(name, model.schedule.issued_on, quantity + 1).status() == 201
-      model.shipped += quantity + 1
+    :reissue(heading) => {
+      (issued_on, received) = heading.in_model(model)
+      @load_in_both(edit model, name, model.schedule.reissued(issued_on, received))
+    }
+    :cancel_all =>
+      @act(edit model, name, :load(Heading { days_after_last: 0, in_transit: 0 }, [0; 9]))
+    :ship(days, quantity) => {
+      dispatch = dispatch_in_model(model, days, quantity + 1)
+      expect @ship(name, dispatch.day, dispatch.quantity).status() == 201
+      model.ship(dispatch)
+    }
+    :correct(which, days, quantity) => {
+      if model.dispatches.is_empty() { return }
+      at = which % model.dispatches.size
+      id = @get("dispatches").int_at("items.{model.dispatches.size - 1 - at}.id")
+      dispatch = dispatch_in_model(model, days, quantity)
+      reply = @correct(id, dispatch.day, dispatch.quantity)
+      expect is_outcome(reply, 200, model.correct(at, dispatch))
     }
     :accept(which, quantity) => {
       days = model.flagged_days()
       if days.is_empty() { return }
+
+      // It may be for part of the increase, for all of it, or for one too many.
       day = days[which % days.size]
-      @accept_as_modeled(edit model, day, min(quantity + 1, model.flagged_on(day)))
+      @accept_in_both(edit model, day, 1 + quantity % (model.flagged_on(day) + 1))
     }
     :accept_all => for day in model.flagged_days() {
-      @accept_as_modeled(edit model, day, model.flagged_on(day))
+      @accept_in_both(edit model, day, model.flagged_on(day))
     }
     :pass_days(days) => {
       let_days_pass(days)

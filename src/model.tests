@@ -27,27 +27,36 @@ pub data Schedule {
   lines: List<(Int, Int)>,  // each a day and a quantity
 }
 
+pub data Dispatch { day: Int, quantity: Int }
+
+// The code of the 409 that the service should answer with.
+pub type Refusal = schedule_outdated | received_exceeds_shipped | not_flagged
+
 // The most that the carmaker ever said about one part.
 type Grade = forecast | material | production
 
 pub type Model {
   pub readonly terms: Terms,
   pub today: Int = 0,
-  pub shipped: Int,
+  pub readonly dispatches: List<Dispatch> = [],
   pub readonly schedule: Schedule,
   excuses: List<Excuse> = [],
   parts: List<Grade> = [],
 }
 
 // ## Changes
+// One that's refused changes nothing.
 
 pub fn Model.new(terms: Terms, first: Schedule) -> Model {
-  var model = Model { terms, shipped: terms.opening_quantity, schedule: first }
+  var model = Model { terms, schedule: first }
   model.authorize()
   model
 }
 
-pub fn Model.load(edit self, next: Schedule) {
+pub fn Model.load(edit self, next: Schedule) -> Refusal? {
+  if next.issued_on < @schedule.issued_on { return :schedule_outdated }
+  if next.received > @shipped_by(next.issued_on) { return :received_exceeds_shipped }
+
   var ended = List<Excuse>(), open = List<Excuse>()
   for day in first_day..horizon {
     extra = max(next.wanted_by(day) - max(@agreed_by(day), next.received), 0)
@@ -61,6 +70,7 @@ pub fn Model.load(edit self, next: Schedule) {
   @excuses = ended + open
   @schedule = next
   @authorize()
+  none
 }
 
 fn Model.authorize(edit self) {
@@ -73,14 +83,41 @@ fn Model.authorize(edit self) {
 }
 
 // The excuses are in the order in which they end, so parts that were pulled forward go first.
-pub fn Model.accept(edit self, day: Int, quantity: Int) {
+pub fn Model.accept(edit self, day: Int, quantity: Int) -> Refusal? {
+  if quantity > @flagged_on(day) { return :not_flagged }
   for _ in 0..quantity {
     at = @excuses.find_where(excuse => excuse.from == day) else panic("it's flagged")
     @excuses.remove(at)
   }
+
+  none
 }
 
-// ## Demand
+pub fn Model.ship(edit self, dispatch: Dispatch) { @dispatches.push(dispatch) }
+
+pub fn Model.correct(edit self, at: Size, corrected: Dispatch) -> Refusal? {
+  before = replace(edit @dispatches[at], corrected)
+  if @schedule.received <= @shipped_by(@schedule.issued_on) { return none }
+  @dispatches[at] = before
+  :received_exceeds_shipped
+}
+
+// ## Shipments and demand
+
+pub fn Model.shipped_by(self, day: Int) -> Int {
+  @terms.opening_quantity + @dispatches.sum(sent => if sent.day <= day { sent.quantity } else { 0 })
+}
+
+fn Model.shipped(self) -> Int { @shipped_by(@today) }
+
+// The same lines, less whatever has been received since.
+pub fn Schedule.reissued(self, issued_on: Int, received: Int) -> Schedule {
+  lines = @lines.map(((day, _)) => {
+    (day, max(@wanted_by(day), received) - max(@wanted_by(day - 1), received))
+  })
+
+  Schedule { issued_on, received, lines }
+}
 
 fn Schedule.wanted_by(self, day: Int) -> Int {
   @received + @lines.sum(((due_on, quantity)) => if due_on <= day { quantity } else { 0 })
@@ -124,11 +161,11 @@ pub fn DueLine.is_blank(self) -> Bool { self == DueLine { due_on: @due_on } }
 pub fn Model.due(self) -> Due {
   lines = List.filled_by(horizon - first_day, i => @line_on(first_day + i))
   Due {
-    shipped: @shipped,
+    shipped: @shipped(),
     received: @schedule.received,
-    in_transit: @shipped - @schedule.received,
-    due: max(@schedule.wanted_by(horizon) - @shipped, 0),
-    late: max(@agreed_by(@today - 1) - @shipped, 0),
+    in_transit: @shipped() - @schedule.received,
+    due: max(@schedule.wanted_by(horizon) - @shipped(), 0),
+    late: max(@agreed_by(@today - 1) - @shipped(), 0),
     lines: lines.filter(line => not line.is_blank()),
   }
 }
@@ -137,11 +174,11 @@ fn Model.line_on(self, day: Int) -> DueLine {
   var line = DueLine { due_on: date(day), increase: @flagged_on(day) }
   for part in @schedule.wanted_by(day - 1)..@schedule.wanted_by(day) {
     line.quantity += 1
-    if part < @shipped { line.in_transit += 1 } else { line.due += 1 }
+    if part < @shipped() { line.in_transit += 1 } else { line.due += 1 }
   }
 
   for part in @agreed_by(day - 1)..@agreed_by(day) {
-    if part >= @shipped { line.binding += 1 }
+    if part >= @shipped() { line.binding += 1 }
   }
 
   if day < @today { line.late = line.binding }
@@ -158,7 +195,7 @@ pub data Canceled is Json { finished: Int = 0, material_only: Int = 0, unauthori
 pub fn Model.canceled(self) -> Canceled {
   var canceled = Canceled {}
   for part, grade in @parts {
-    if part < @shipped or part < @schedule.wanted_by(horizon) { continue }
+    if part < @shipped() or part < @schedule.wanted_by(horizon) { continue }
     match grade {
       :production => canceled.finished += 1
       :material => canceled.material_only += 1
