@@ -164,5 +164,19 @@ pub Migrations is db.Schema {
     ),
     db_rules.on_update("claim_is_final", "claim", "false"),
     db_rules.on_delete("claim_is_kept", "claim", "false"),
+    // dispatches.check_receipts tells the caller why. This covers a write that leaves it out.
+    db_rules.always(
+      "receipts_were_dispatched",
+      "agreement",
+      """
+        not exists (
+          select 1 from schedule latest
+          where latest.agreement_id = agreement.id
+            and latest.id = (select max(id) from schedule where agreement_id = agreement.id)
+            and latest.received > agreement.opening_quantity + (
+              select coalesce(sum(quantity), 0) from dispatch
+              where agreement_id = agreement.id and shipped_on <= latest.issued_on))
+        """,
+    ),
   ]
 }

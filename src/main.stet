@@ -2,7 +2,9 @@
 // can share the database. database.stet has the tables, and access.stet says who may do what.
 //
 // What must never happen, and what stops it:
-// - Parts in transit are requested again. netting.net's claims rule that out.
+// - Parts in transit are requested again. netting.net's claims rule that out, as long as the
+//   current schedule has received no more than was dispatched. The database refuses any write that
+//   would change that.
 // - A schedule lowers an authorization. Authorized.after's claims rule that out, and the database
 //   refuses it too.
 // - An increase that wasn't accepted counts as late. Only what a plan has as agreed can be late,

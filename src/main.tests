@@ -474,37 +474,6 @@ test "the windows count from a schedule's issue, and not from the day that it's 
   })
 }
 
-// Sends a statement to the scene's database, as another program might.
-fn is_refused_by_database(statement: sql.Statement) -> Bool {
-  with db.Pool = db.new_pool(), db.Db = test_db.of_scene() {
-    db.transaction(tx => tx.execute(statement)) catch _ { return true }
-  }
-
-  false
-}
-
-fn copy_schedule(production: Int, material: Int) -> sql.Statement {
-  """
-    insert into schedule (
-      agreement_id, release, issued_on, received, production_authorized, material_authorized,
-      highest_forecast, loaded_by)
-    select agreement_id, 'copy', issued_on, 0, {production}, {material}, 300, loaded_by
-    from schedule
-    """
-}
-
-test "the database refuses to lower an authorization" {
-  with_supplier(supplier => {
-    expect authorized(supplier.load("1", 0, 0, [(27, 100), (55, 200)])) == (100, 300)
-    expect not is_refused_by_database("delete from schedule_step")
-    expect is_refused_by_database("delete from schedule")
-    expect is_refused_by_database("update schedule set production_authorized = 99")
-    expect is_refused_by_database(copy_schedule(99, 300))
-    expect is_refused_by_database(copy_schedule(100, 299))
-    expect not is_refused_by_database(copy_schedule(100, 300))
-  })
-}
-
 // ## Compensation
 
 // Each claim's cause and amount, oldest first.
@@ -535,8 +504,8 @@ test "a cut builds a claim, and a deeper one only claims the rest" {
     expect owed.json_at("canceled") == `{"finished":300,"material_only":400,"unauthorized":200}`
     expect owed.json_at("amount") == "5350.00" and owed.text_at("currency") == "EUR"
 
-    expect is_refused_by_database("update claim set amount = 0")
-    expect is_refused_by_database("delete from claim")
+    expect rule_against("update claim set amount = 0") == "claim_is_final"
+    expect rule_against("delete from claim") == "claim_is_kept"
   })
 }
 
@@ -589,6 +558,70 @@ test "a cut and its claim are saved together, whatever fails" {
 
     expect supplier.load("2", 0, 0, [(20, 100)]).status() == if is_saved { 409 } else { 201 }
     expect supplier.claims() == ["schedule 5350.00"]
+  })
+}
+
+// ## Rules that the database keeps
+// No route breaks these, so the tests send what a route that forgot a check would.
+
+// Sends a statement to the scene's database. Returns the rule that refused it, or none if it's
+// saved.
+fn rule_against(statement: sql.Statement) -> Text? {
+  with db.Pool = db.new_pool(), db.Db = test_db.of_scene() {
+    db.transaction(tx => tx.execute(statement)) catch e {
+      return copy "{e}".trim_prefix("it broke the rule ")
+    }
+  }
+
+  none
+}
+
+// Repeats the row of release 2, with other figures and no lines.
+fn another_schedule(day: Int, received: Int, production: Int, material: Int) -> sql.Statement {
+  """
+    insert into schedule (
+      agreement_id, release, issued_on, received, production_authorized, material_authorized,
+      highest_forecast, loaded_by)
+    select
+      agreement_id, 'copy', {date(day)}, {received}, {production}, {material}, highest_forecast,
+      loaded_by
+    from schedule where release = '2'
+    """
+}
+
+test "the database refuses to lower an authorization" {
+  with_supplier(supplier => {
+    expect authorized(supplier.load("1", 0, 0, [(27, 100), (55, 200)])) == (100, 300)
+    expect authorized(supplier.load("2", 0, 0, [])) == (100, 300)
+    expect rule_against("update schedule set production_authorized = 99") == "schedule_is_final"
+    expect rule_against(another_schedule(0, 0, 99, 300)) == "authorizations_never_fall"
+    expect rule_against(another_schedule(0, 0, 100, 299)) == "authorizations_never_fall"
+    expect rule_against(another_schedule(0, 0, 100, 300)) is none
+    expect rule_against("delete from schedule where release = 'copy'") == "schedule_is_kept"
+  })
+}
+
+test "the database refuses to have more received than was dispatched by then" {
+  with_server(() => {
+    supplier = set_up_supplier(terms.replace(`"SA-1"`, `"SA-1", "opening_quantity": 30`))
+    expect supplier.ship("N1", -3, 100).status() == 201
+    expect supplier.load("1", -2, 130, []).status() == 201
+    expect supplier.load("2", -1, 110, [(3, 20)]).status() == 201
+
+    // Another agreement's dispatches and schedules make no difference.
+    id = supplier.planner.post("/agreements", terms.replace("SA-1", "SA-2")).int_at("id")
+    other = Supplier { ..supplier, path: "/agreements/{id}" }
+    expect other.ship("other", -3, 500).status() == 201
+    expect other.load("other", 0, 0, []).status() == 201
+
+    rule = "receipts_were_dispatched"
+    expect rule_against("update dispatch set quantity = 79 where delivery_note = 'N1'") == rule
+    expect rule_against("update dispatch set shipped_on = {date(0)}") == rule
+    expect rule_against("delete from dispatch where delivery_note = 'N1'") == rule
+    expect rule_against(another_schedule(0, 131, 130, 130)) == rule
+
+    // Only the current schedule counts, and its own day is included.
+    expect rule_against("update dispatch set shipped_on = {date(-1)}, quantity = 80") is none
   })
 }
 
