@@ -178,5 +178,36 @@ pub Migrations is db.Schema {
               where agreement_id = agreement.id and shipped_on <= latest.issued_on))
         """,
     ),
+    // This covers a write that leaves out compensation.update_claims. It works out what's owed for
+    // itself, so a change to liability.stet's rule needs a new one here too.
+    db_rules.always(
+      "claims_add_up",
+      "agreement",
+      """
+        not exists (
+          select 1
+          from schedule latest,
+            lateral (
+              select greatest(
+                latest.received,
+                (select max(wanted) from schedule_step
+                  where agreement_id = agreement.id and schedule_id = latest.id),
+                (select agreement.opening_quantity + coalesce(sum(quantity), 0) from dispatch
+                  where agreement_id = agreement.id)) as quantity) sold,
+            (select
+              coalesce(sum(finished), 0) as finished,
+              coalesce(sum(material_only), 0) as material_only,
+              coalesce(sum(amount), 0) as amount
+            from claim where agreement_id = agreement.id) claimed
+          where latest.agreement_id = agreement.id
+            and latest.id = (select max(id) from schedule where agreement_id = agreement.id)
+            and not (
+              claimed.finished = greatest(latest.production_authorized - sold.quantity, 0)
+              and claimed.finished + claimed.material_only
+                = greatest(latest.material_authorized - sold.quantity, 0)
+              and claimed.amount = claimed.finished * agreement.part_price
+                + claimed.material_only * agreement.material_cost))
+        """,
+    ),
   ]
 }

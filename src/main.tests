@@ -625,6 +625,42 @@ test "the database refuses to have more received than was dispatched by then" {
   })
 }
 
+// Repeats the first claim's row, with another charge.
+fn another_claim(finished: Int, material_only: Int, euros: Int) -> sql.Statement {
+  """
+    insert into claim (
+      agreement_id, cause, schedule_id, production_authorized, material_authorized,
+      highest_forecast, wanted, shipped, finished, material_only, amount)
+    select
+      agreement_id, cause, schedule_id, production_authorized, material_authorized,
+      highest_forecast, wanted, shipped, {finished}, {material_only}, {euros}::bigint
+    from claim order by id limit 1
+    """
+}
+
+test "the database refuses claims that don't add up to what's owed" {
+  with_supplier(supplier => {
+    supplier.load_full_demand("1")
+    expect supplier.load("2", 0, 0, [(20, 100)]).status() == 201
+    expect supplier.ship("N1", 0, 90).status() == 201
+
+    // The same cut is claimed again, or just one of a claim's figures is wrong.
+    rule = "claims_add_up"
+    expect rule_against(another_claim(300, 400, 5350)) == rule
+    expect rule_against(another_claim(2, -2, 17)) == rule
+    expect rule_against(another_claim(0, -1, -4)) == rule
+    expect rule_against(another_claim(0, 0, 1)) == rule
+    expect rule_against(another_claim(0, 0, 0)) is none
+
+    // What's owed changes, with no claim or credit for it.
+    expect rule_against(another_schedule(0, 0, 400, 800)) == rule
+    expect rule_against("update dispatch set quantity = 101") == rule
+    expect rule_against("update dispatch set quantity = 100") is none
+    expect supplier.correct(supplier.get("dispatches").int_at("items.0.id"), 0, 101).status() == 200
+    expect rule_against("update dispatch set quantity = 100") == rule
+  })
+}
+
 // ## Against a plain model
 
 type Few = Int where 0 <= it <= 9
