@@ -209,5 +209,16 @@ pub Migrations is db.Schema {
                 + claimed.material_only * agreement.material_cost))
         """,
     ),
+    db_rules.on_insert(
+      "schedules_are_in_order",
+      "schedule",
+      """
+        not exists (
+          select 1 from schedule earlier
+          where earlier.agreement_id = new.agreement_id and earlier.id < new.id
+            and earlier.issued_on > new.issued_on)
+        """,
+    ),
+    db_rules.on_update("agreement_is_final", "agreement", "false"),
   ]
 }

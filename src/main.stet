@@ -13,7 +13,8 @@
 //   cover the first, and compensation.update_claims only charges what hasn't been claimed yet. The
 //   database refuses any write after which the claims don't add up to what's owed.
 // - A delivery note or a release counts twice. Unique keys refuse that.
-// - An old schedule replaces a newer one. load_schedule compares them under the agreement's lock.
+// - An old schedule replaces a newer one. load_schedule compares them under the agreement's lock,
+//   and the database refuses it too.
 // - Someone does another role's job. A table can only be written through access.stet, whose
 //   functions ask for a caller in the right role.
 

@@ -601,6 +601,15 @@ test "the database refuses to lower an authorization" {
   })
 }
 
+test "the database refuses an old schedule, or a change of terms" {
+  with_supplier(supplier => {
+    expect supplier.load("2", -1, 0, []).status() == 201
+    expect rule_against("update agreement set frozen_days = 7") == "agreement_is_final"
+    expect rule_against(another_schedule(-2, 0, 0, 0)) == "schedules_are_in_order"
+    expect rule_against(another_schedule(-1, 0, 0, 0)) is none
+  })
+}
+
 test "the database refuses to have more received than was dispatched by then" {
   with_server(() => {
     supplier = set_up_supplier(terms.replace(`"SA-1"`, `"SA-1", "opening_quantity": 30`))
