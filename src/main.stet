@@ -37,6 +37,20 @@ import ./dispatches
 import ./position
 import ./schedules
 
+// What a write has read is only still true at its commit if it held the agreement's lock by then.
+// So these handlers take the lock before they read any of its records. A new one has to join them.
+claim before access.lock_agreement(_, _) inside schedules.load_schedule,
+    acceptances.accept_increase,
+    dispatches.record_dispatch,
+    corrections.correct_dispatch {
+  access.schedules never called
+    and access.steps never called
+    and access.dispatches never called
+    and access.corrections never called
+    and access.acceptances never called
+    and access.claims never called
+}
+
 fn add_routes(edit router: http.Router<Text>) {
   accounts.add_routes(edit router)
   agreements.add_routes(edit router)

@@ -308,6 +308,20 @@ test "of a correction and a schedule that contradict each other, only one gets t
   })
 }
 
+test "corrections at the same time each keep what they replaced" {
+  with_supplier(supplier => {
+    id = supplier.ship("N1", 0, 100).int_at("id")
+    statuses =
+      simulate(only: [], () => tasks.map_index(2, i => supplier.correct(id, 0, i + 1).status()))
+    expect statuses == [200, 200]
+
+    history = supplier.get("corrections")
+    last = supplier.get("dispatches").int_at("items.0.quantity")
+    expect history.int_at("items.1.old_quantity") == 100
+    expect [history.int_at("items.0.old_quantity"), last].sorted() == [1, 2]
+  })
+}
+
 // ## The frozen period
 
 test "an increase inside the agreement's frozen period is flagged" {
@@ -394,6 +408,20 @@ test "planners who accept at the same time can't accept more than is flagged" {
     id = supplier.load_increase()
     expect tasks.map_index(3, _ => supplier.accept(id, 3, 20).status()).sorted() == [201, 201, 409]
     expect column(supplier.get("due"), "increase") == [10]
+  })
+}
+
+test "an acceptance that races a new schedule either carries over or is refused" {
+  with_supplier(supplier => {
+    id = supplier.load_increase()
+    statuses = simulate(only: [], () => tasks.map_index(2, i => {
+      reply = if i == 0 { supplier.accept(id, 3, 30) } else { supplier.load("3", 0, 0, [(3, 150)]) }
+      reply.status()
+    }))
+
+    flagged = column(supplier.get("due"), "increase")
+    expect (statuses == [201, 201] and flagged == [20])
+      or (statuses == [409, 201] and flagged == [50])
   })
 }
 
