@@ -33,6 +33,7 @@ SPEC.md is a brief, so these are decisions that the owner may want to change.
 - Schedules are ordered by `issued_on`, and those of one day by when they're loaded. Neither a schedule nor a dispatch may be dated in the future.
 - A schedule is refused if it has received more than was dispatched by its date, and so is a correction that would make that so of the current one. Record the missing dispatch first.
 - A schedule may lower the total received. The difference counts as in transit until shipping corrects a dispatch.
+- A delivery note, a release or an agreement's name is compared exactly, so n1 isn't N1. It's refused if it begins or ends with any kind of space, or an invisible character.
 - A schedule's lines may be in any order, but each needs its own date, within five years of its issue.
 - Demand is canceled when the schedule's cumulative total falls, and not when it's put off. So a schedule has to cover the whole horizon.
 - A claim is raised by the change that causes it, and is final. If claimed parts are later wanted or shipped, they're credited. Payments aren't tracked.

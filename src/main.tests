@@ -122,6 +122,19 @@ test "a delivery note counts once, even if it's sent twice at the same time" {
   })
 }
 
+test "a delivery note or a release can't be repeated with an unseen character at its end" {
+  with_supplier(supplier => {
+    expect supplier.ship("N1", 0, 5).status() == 201
+      and supplier.load("N1", 0, 0, []).status() == 201
+    for label in ["N1 ", "N1\u{a0}", "\u{3000}N1", "N1\u{200b}", "\u{feff}N1"] {
+      expect supplier.ship(label, 0, 5).status() == 400
+      expect supplier.load(label, 0, 0, []).status() == 400
+    }
+
+    expect supplier.ship("Überführung № 1", 0, 5).status() == 201
+  })
+}
+
 test "a dispatch can't be empty or in the future" {
   with_supplier(supplier => {
     expect supplier.ship("N1", 0, 0).status() == 400

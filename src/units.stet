@@ -1,4 +1,5 @@
 // The values that requests and rules share. Their limits keep every total and amount within an Int.
+import unicode
 
 // A number of parts, either in one delivery or since the agreement began.
 pub type Quantity = Int where 0 <= it <= 999_999_999
@@ -12,5 +13,8 @@ pub type Days = Int where 0 <= it <= 730
 
 // A name or a number from a document. Some have to be unique, so a stray space is refused.
 pub type Label = Text
-  where 1 <= it.char_count() <= 100 and it == it.trim(),
+  where 1 <= it.char_count() <= 100 and it == unicode.trim_where(it, is_unseen),
     "must have 1 to 100 characters, with no space at either end"
+
+// Pasting from a document often brings along a no-break or a zero-width space.
+fn is_unseen(char: Char) -> Bool { char.is_space() or unicode.is_default_ignorable(char) }
