@@ -9,6 +9,7 @@ import server/access_test { Customer }
 import server/db { Schema }
 import server/scenarios { Reply, TestClient, anonymous, as_user, kill, start, wait }
 import server/test_db
+import server/two_worlds
 import ./examples { date, lines_of }
 import ./model { Dispatch, Due, Model, Refusal, Schedule, Terms }
 
@@ -910,6 +911,30 @@ test "only the admin lists the accounts" {
   })
 }
 
+test "nobody but the admin can tell an account's name" {
+  set_time_limit(5m)
+  two_worlds.run(with_server, worlds => {
+    supplier = set_up_supplier()
+    schedule_id = supplier.load_increase()
+    expect supplier.ship("N1", 0, 5).status() == 201
+    _ = worlds.secretly_either(
+      owner: admin(),
+      outsiders: [supplier.planner, supplier.shipping, anonymous()],
+      () => admin().post("/accounts", `{"name": "Ada", "role": "planner"}`),
+      () => admin().post("/accounts", `{"name": "Zoe Quist", "role": "planner"}`),
+    )
+
+    // An acceptance's inputs have to agree, so the search can't make one up.
+    for (caller, status) in [
+      (supplier.planner, 201),
+      (supplier.shipping, 403),
+      (anonymous(), 401),
+    ] {
+      expect Supplier { ..supplier, planner: caller }.accept(schedule_id, 3, 1).status() == status
+    }
+  })
+}
+
 // Sends every kind of write and turns some pages, so that the access test has a request to copy.
 fn set_up_team(name: Str) -> Customer {
   (planner, shipping) = (hire("{name} plans", :planner), hire("{name} ships", :shipping))
@@ -936,10 +961,14 @@ fn set_up_team(name: Str) -> Customer {
     staff: [admin()],
     staff_only: ["/accounts/*"],
     never_changes: [
-      ([planner], "select * from dispatch"),
-      ([shipping], "select * from agreement"),
-      ([shipping], "select * from schedule"),
-      ([shipping], "select * from schedule_step"),
+      ([planner, shipping], "select id, name, role, token_hash::text from account"),
+      ([planner, admin()], "select * from dispatch"),
+      ([planner, admin()], "select * from correction"),
+      ([shipping, admin()], "select * from agreement"),
+      ([shipping, admin()], "select * from schedule"),
+      ([shipping, admin()], "select * from schedule_step"),
+      ([shipping, admin()], "select * from acceptance"),
+      ([admin()], "select * from claim"),
     ],
   }
 }
