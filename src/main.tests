@@ -7,6 +7,7 @@ import tasks
 import time
 import server/access_test { Customer }
 import server/db { Schema }
+import server/request_search
 import server/scenarios { Reply, TestClient, anonymous, as_user, kill, start, wait }
 import server/test_db
 import server/two_worlds
@@ -978,4 +979,10 @@ fn set_up_team(name: Str) -> Customer {
 test "each route keeps to its role" {
   set_time_limit(5m)
   access_test.run(with_server, set_up_team, [:shared("/*")], read_rows: test_db.rows)
+}
+
+// A handler that leaves out a check runs into one of the database's rules, and that's a 500.
+test "no request breaks a rule or gets a 500" (seed: request_search.Seed) {
+  set_time_limit(5m)
+  request_search.run(with_server, seed, set_up_team, requests: 200)
 }
