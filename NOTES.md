@@ -22,13 +22,13 @@ SPEC.md is a brief, so these are decisions that the owner may want to change.
 6. Only planners load schedules and accept increases, and only shipping staff record dispatches.
 
 ## Other rules
-- The frozen period and both authorization windows count the day of issue as their first day, and take in every earlier date. They only move when a schedule is loaded.
+- The frozen period and both authorization windows count the day of issue as their first day, however much later the schedule is loaded, and take in every earlier date. They only move when a schedule is loaded.
 - An agreement's first schedule has nothing to be compared with, so all of it is agreed.
 - Increases are cumulative. Pulling parts forward into the frozen period is one, and putting them off or repeating a backlog isn't. What's cut is no longer agreed, so restoring it inside the frozen period is an increase.
 - Parts that were pulled forward and not accepted are late after their old date, which shows as a line with a quantity of 0. A later schedule's own lines of 0 are left out.
 - An increase that the carmaker moves to a date after the frozen period is binding.
 - An increase authorizes production and material whether or not it's accepted.
-- An acceptance names the current schedule, carries over to later ones, and can't be undone.
+- An acceptance names the current schedule, carries over to later ones, and can't be undone. If it's for part of an increase, it takes the parts that were pulled forward first.
 - Shipments fill agreed demand before any increase. Lateness is as of today, and no history of it is kept.
 - Schedules are ordered by `issued_on`, and those of one day by when they're loaded. Neither a schedule nor a dispatch may be dated in the future.
 - A schedule is refused if it has received more than was dispatched by its date, and so is a correction that would make that so of the current one. Record the missing dispatch first.

@@ -56,12 +56,28 @@ Of `canceled` parts, the carmaker pays `part_price` for the `finished` ones, whi
 
 ## What's proved and what's tested
 These are proved of the calculations, for all inputs:
-- Shipping what's due by a date brings the total shipped to just what's wanted by then, or nothing is due if that has already left. So parts in transit aren't requested again.
+- Shipping what's due by a date brings the total shipped to just what's wanted by then, or nothing is due if that has already left. So parts in transit aren't requested again. This takes it that no more was received than shipped, which the database checks.
+- Shipping what's binding by a date brings the total to just what's agreed by then. A line is late for what's binding once its date has passed, and for nothing else.
 - A schedule never lowers an authorization, and raises it just enough to cover its window.
-- Inside its frozen period, a schedule that replaces another binds the supplier to no more than was already agreed or received. The excess is flagged, and stays out of what's agreed on later dates for as long as the carmaker wants it on top. Only what's agreed and hasn't left is late.
+- Inside its frozen period, a schedule that replaces another binds the supplier to no more than was already agreed or received. The excess is flagged, and stays out of what's agreed on later dates for as long as the carmaker wants it on top. Nothing is flagged after the frozen period, or on a date by which no more is wanted than was agreed or received.
+- Sending the same demand again, with the same total received, changes nothing that's agreed.
 - Accepting an increase binds the supplier to that much more on its date and never to more, and leaves the other flags alone.
 - Each canceled part is charged by the highest authorization that reached it, and none that's shipped or still wanted is charged. The amount is never negative, or more than the price of the authorized parts that were canceled.
 
-The database checks on every write that authorizations don't fall, that a delivery note or a release is only used once, and that claims aren't changed or deleted.
+The frozen-period proofs count whatever a schedule reports as received as agreed. So they don't cover an increase that was shipped and received without an acceptance, and NOTES.md says what happens to one.
 
-The rest is only tested: saving and reading those figures, summing dispatches, finding the end of the frozen period, refusing an old schedule, keeping the claims equal to what's owed, and the roles. The tests compare the service with a plain model, race callers, inject faults, and run the largest schedules through two copies of the built server.
+Two things are proved of the routes:
+- Loading a schedule counts the frozen period and both windows from its `issued_on`, and takes their lengths from the agreement that it read.
+- A write takes the agreement's lock before it reads any schedule, dispatch, correction, acceptance or claim.
+
+No proof sees what a SQL statement does. The database checks these at run time, before each commit, whichever route or program made the change:
+- An agreement's claims add up to what's owed, in finished parts, material and money.
+- The current schedule has received no more than was dispatched by its date.
+- A new schedule isn't older than the last, and its authorizations aren't lower.
+- A delivery note or a release is only used once in an agreement.
+- An agreement's terms don't change, and a claim or a schedule's heading is never changed or deleted.
+
+The rest is only tested: saving and reading the figures, passing the right ones to each calculation, the totals at the top of `/due`, the flags in a schedule's own reply, what day it is, that a valid request is accepted, the roles, and that only the admin can tell an account's name. The tests:
+- compare every line of `/due`, the authorizations, the claims and the refusals with a plain model, on generated terms, schedules, dispatches, corrections and acceptances
+- try to break the database's rules, with plain statements and with generated requests
+- race callers, inject faults, and run the largest schedules through two copies of the built server.
