@@ -68,7 +68,7 @@ The frozen-period proofs count whatever a schedule reports as received as agreed
 
 Two things are proved of the routes:
 - Loading a schedule counts the frozen period and both windows from its `issued_on`, and takes their lengths from the agreement that it read.
-- A write takes the agreement's lock before it reads any schedule, dispatch, correction, acceptance or claim.
+- A write to an agreement's records takes its lock before it reads any schedule, dispatch, correction, acceptance or claim.
 
 No proof sees what a SQL statement does. The database checks these at run time, before each commit, whichever route or program made the change:
 - An agreement's claims add up to what's owed, in finished parts, material and money.
