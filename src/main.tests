@@ -572,6 +572,17 @@ test "parts that are shipped or wanted after all are credited" {
   })
 }
 
+test "parts that nobody ordered build no claim when they're sent back" {
+  with_supplier(supplier => {
+    expect supplier.load("1", -7, 0, [(-4, 100)]).status() == 201
+    id = supplier.ship("N1", -4, 150).int_at("id")
+    expect supplier.load("2", -1, 150, []).status() == 201
+    expect supplier.load("3", 0, 100, []).status() == 201
+    expect supplier.correct(id, -4, 100).status() == 200
+    expect supplier.claims() == []
+  })
+}
+
 test "a cut that's loaded twice while parts are shipped is claimed once" {
   with_supplier(supplier => {
     supplier.load_full_demand("1")
