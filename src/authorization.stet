@@ -33,6 +33,10 @@ pub fn Authorized.after(
   // A later schedule never lowers what's authorized.
   claim result.production >= @production and result.material >= @material
 
+  // The carmaker pays up to these figures, so only a line that asks for parts can raise one.
+  claim result.production == @production or is_asked_for(result.production, plan)
+  claim result.material == @material or is_asked_for(result.material, plan)
+
   // Each is the least that also covers every date in its window.
   claim is_raised(result.production, @production, plan, issued_on.day_number() + production_days)
   claim is_raised(result.material, @material, plan, issued_on.day_number() + material_days)
@@ -44,6 +48,10 @@ pub fn Authorized.after(
     material: max(@material, plan.wanted_by(eve + material_days)),
     forecast: max(@forecast, plan.total()),
   }
+}
+
+spec fn is_asked_for(mark: Int, plan: Plan) -> Bool {
+  any step in plan.steps { plan.received < mark <= step.wanted }
 }
 
 spec fn is_raised(mark: Int, before: Int, plan: Plan, window_end: Int) -> Bool {
