@@ -28,6 +28,7 @@ SPEC.md is a brief, so these are decisions that the owner may want to change.
 - Parts that were pulled forward and not accepted are late after their old date, which shows as a line with a quantity of 0. A later schedule's own lines of 0 are left out.
 - An increase that the carmaker moves to a date after the frozen period is binding.
 - An increase authorizes production and material whether or not it's accepted.
+- A receipt alone authorizes nothing. A line that asks for parts authorizes its cumulative total, which includes what was received. So an authorization can be less than the total received.
 - An acceptance names the current schedule, carries over to later ones, and can't be undone. If it's for part of an increase, it takes the parts that were pulled forward first.
 - Shipments fill agreed demand before any increase. Lateness is as of today, and no history of it is kept.
 - Schedules are ordered by `issued_on`, and those of one day by when they're loaded. Neither a schedule nor a dispatch may be dated in the future.

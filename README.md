@@ -58,7 +58,7 @@ Of `canceled` parts, the carmaker pays `part_price` for the `finished` ones, whi
 These are proved of the calculations, for all inputs:
 - Shipping what's due by a date brings the total shipped to just what's wanted by then, or nothing is due if that has already left. So parts in transit aren't requested again. This takes it that no more was received than shipped, which the database checks.
 - Shipping what's binding by a date brings the total to just what's agreed by then. A line is late for what's binding once its date has passed, and for nothing else.
-- A schedule never lowers an authorization, and raises it just enough to cover its window.
+- A schedule never lowers an authorization, and raises it just enough to cover the lines that ask for parts in its window. A receipt alone doesn't raise it.
 - Inside its frozen period, a schedule that replaces another binds the supplier to no more than was already agreed or received. The excess is flagged, and stays out of what's agreed on later dates for as long as the carmaker wants it on top. Nothing is flagged after the frozen period, or on a date by which no more is wanted than was agreed or received.
 - Sending the same demand again, with the same total received, changes nothing that's agreed.
 - Accepting an increase binds the supplier to that much more on its date and never to more, and leaves the other flags alone.

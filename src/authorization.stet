@@ -37,17 +37,23 @@ pub fn Authorized.after(
   claim result.production == @production or is_asked_for(result.production, plan)
   claim result.material == @material or is_asked_for(result.material, plan)
 
-  // Each is the least that also covers every date in its window.
+  // Each is the least that also covers all that's asked for in its window.
   claim is_raised(result.production, @production, plan, issued_on.day_number() + production_days)
   claim is_raised(result.material, @material, plan, issued_on.day_number() + material_days)
-  claim result.forecast == max(@forecast, plan.total())
+  claim result.forecast
+    == if plan.total() > plan.received { max(@forecast, plan.total()) } else { @forecast }
 
   eve = issued_on.day_number() - 1
   Authorized {
-    production: max(@production, plan.wanted_by(eve + production_days)),
-    material: max(@material, plan.wanted_by(eve + material_days)),
-    forecast: max(@forecast, plan.total()),
+    production: raised(@production, plan.wanted_by(eve + production_days), plan.received),
+    material: raised(@material, plan.wanted_by(eve + material_days), plan.received),
+    forecast: raised(@forecast, plan.total(), plan.received),
   }
+}
+
+// A receipt alone isn't an order, since the supplier may have shipped more than it was asked for.
+fn raised(mark: Quantity, wanted: Quantity, received: Quantity) -> Quantity {
+  if wanted > received { max(mark, wanted) } else { mark }
 }
 
 spec fn is_asked_for(mark: Int, plan: Plan) -> Bool {
@@ -55,10 +61,10 @@ spec fn is_asked_for(mark: Int, plan: Plan) -> Bool {
 }
 
 spec fn is_raised(mark: Int, before: Int, plan: Plan, window_end: Int) -> Bool {
-  mark >= max(before, plan.received)
+  mark >= before
     and (every step in plan.steps {
-      if step.day() < window_end { mark >= step.wanted }
+      if step.day() < window_end and step.wanted > plan.received { mark >= step.wanted }
     })
-    and (mark == max(before, plan.received)
+    and (mark == before
       or any step in plan.steps { step.day() < window_end and mark == step.wanted })
 }

@@ -10,9 +10,10 @@
 // - An increase that wasn't accepted counts as late. Only what a plan has as agreed can be late,
 //   and frozen.stet's claims keep an increase out of that, until a schedule reports it as received
 //   (see NOTES.md).
-// - The carmaker pays for a part that it didn't authorize, or pays twice. liability.stet's claims
-//   cover the first, and compensation.update_claims only charges what hasn't been claimed yet. The
-//   database refuses any write after which the claims don't add up to what's owed.
+// - The carmaker pays for a part that it didn't authorize, or pays twice. The claims of
+//   authorization.stet and liability.stet cover the first, and compensation.update_claims only
+//   charges what hasn't been claimed yet. The database refuses any write after which the claims
+//   don't add up to what's owed.
 // - A delivery note or a release counts twice. Unique keys refuse that.
 // - An old schedule replaces a newer one. load_schedule compares them under the agreement's lock,
 //   and the database refuses it too.

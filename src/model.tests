@@ -74,12 +74,17 @@ pub fn Model.load(edit self, next: Schedule) -> Refusal? {
 }
 
 fn Model.authorize(edit self) {
-  @parts.grow_to(max(@parts.size, @schedule.wanted_by(horizon)), :forecast)
-  for part in 0..@schedule.wanted_within(@terms.material_days) {
-    if @parts[part] == :forecast { @parts[part] = :material }
+  for (day, quantity) in @schedule.lines {
+    if quantity == 0 { continue }
+    @parts.grow_to(max(@parts.size, @schedule.wanted_by(day)), :forecast)
+    for part in 0..@schedule.wanted_by(day) {
+      if day < @schedule.issued_on + @terms.production_days {
+        @parts[part] = :production
+      } else if day < @schedule.issued_on + @terms.material_days and @parts[part] == :forecast {
+        @parts[part] = :material
+      }
+    }
   }
-
-  for part in 0..@schedule.wanted_within(@terms.production_days) { @parts[part] = :production }
 }
 
 // The excuses are in the order in which they end, so parts that were pulled forward go first.
@@ -122,8 +127,6 @@ pub fn Schedule.reissued(self, issued_on: Int, received: Int) -> Schedule {
 fn Schedule.wanted_by(self, day: Int) -> Int {
   @received + @lines.sum(((due_on, quantity)) => if due_on <= day { quantity } else { 0 })
 }
-
-fn Schedule.wanted_within(self, days: Int) -> Int { @wanted_by(@issued_on + days - 1) }
 
 fn Model.agreed_by(self, day: Int) -> Int {
   @schedule.wanted_by(day) - @excuses.count(excuse => excuse.from <= day < excuse.until)
