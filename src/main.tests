@@ -137,6 +137,13 @@ test "a delivery note or a release can't be repeated with an unseen character at
   })
 }
 
+test "a delivery note can't be repeated with a barcode scanner's separator at its end" {
+  with_supplier(supplier => {
+    expect supplier.ship("N1", 0, 5).status() == 201
+    expect supplier.ship("N1\u{1d}", 0, 5).status() == 400
+  })
+}
+
 test "a dispatch can't be empty or in the future" {
   with_supplier(supplier => {
     expect supplier.ship("N1", 0, 0).status() == 400
