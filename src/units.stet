@@ -16,5 +16,10 @@ pub type Label = Text
   where 1 <= it.char_count() <= 100 and it == unicode.trim_where(it, is_unseen),
     "must have 1 to 100 characters, with no space at either end"
 
-// Pasting from a document often brings along a no-break or a zero-width space.
-fn is_unseen(char: Char) -> Bool { char.is_space() or unicode.is_default_ignorable(char) }
+// Pasting from a document often brings along a no-break or a zero-width space, and a barcode
+// scanner may add a control character.
+fn is_unseen(char: Char) -> Bool {
+  char.is_space()
+    or unicode.is_default_ignorable(char)
+    or unicode.category(char) is :control | :format
+}
