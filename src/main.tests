@@ -491,14 +491,18 @@ test "after an increase is received, the next date is binding if it's past the f
   })
 }
 
-test "an increase that was reported as received stays agreed if the receipt is taken back" {
+test "an increase that was reported as received is flagged again if the receipt is taken back" {
   with_supplier(supplier => {
-    _ = supplier.load_increase()
-    id = supplier.ship("N1", 0, 150).int_at("id")
-    expect supplier.load("3", 0, 150, []).status() == 201
-    expect column(supplier.load("4", 0, 100, [(3, 50)]), "increase") == [0]
-    expect supplier.correct(id, 0, 100).status() == 200
-    expect column(supplier.get("due"), "binding") == [50]
+    expect supplier.load("1", -47, 0, [(-37, 100), (-10, 100)]).status() == 201
+    expect supplier.load("2", -40, 0, [(-37, 150), (-10, 100)]).status() == 201
+    id = supplier.ship("N1", -37, 150).int_at("id")
+    expect supplier.load("3", -33, 150, [(-10, 100)]).status() == 201
+
+    // Of the 60 that are wanted again, only 10 had been agreed.
+    expect supplier.load("4", -26, 90, [(-25, 60), (-10, 100)]).status() == 201
+    expect supplier.correct(id, -37, 90).status() == 200
+    due = supplier.get("due")
+    expect column(due, "late") == [10, 100] and column(due, "increase") == [50, 0]
   })
 }
 
