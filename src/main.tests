@@ -875,10 +875,14 @@ fn Supplier.act(self, edit model: Model, name: Str, action: Action) {
   }
 }
 
-fn Supplier.compare_with(self, model: Model) {
+fn Supplier.due(self) -> Due {
   var due = json.decode<Due>(@get("due").body)
   due.lines.retain(line => not line.is_blank())
-  expect due == model.due()
+  due
+}
+
+fn Supplier.compare_with(self, model: Model) {
+  expect @due() == model.due()
 
   owed = @get("compensation")
   canceled = model.canceled()
@@ -894,6 +898,14 @@ fn Supplier.compare_with(self, model: Model) {
   expect claimed == [["{canceled.finished}", "{canceled.material_only}", money(model.cents_owed())]]
 }
 
+fn set_up_both(chosen: Terms, first: [Few; 9]) -> (Supplier, Model) {
+  supplier = set_up_supplier(agreement_on(chosen))
+  lines = lines_around(chosen, first_issue, first)
+  schedule = Schedule { issued_on: first_issue, received: chosen.opening_quantity, lines }
+  expect supplier.load_schedule("first", schedule).status() == 201
+  (supplier, Model(chosen, schedule))
+}
+
 test "the service agrees with a plain model" (
   drawn: DrawnTerms,
   first: [Few; 9],
@@ -901,18 +913,37 @@ test "the service agrees with a plain model" (
 ) {
   set_time_limit(5m)
   with_server(() => {
-    chosen = drawn.terms()
-    supplier = set_up_supplier(agreement_on(chosen))
-    lines = lines_around(chosen, first_issue, first)
-    schedule = Schedule { issued_on: first_issue, received: chosen.opening_quantity, lines }
-    expect supplier.load_schedule("first", schedule).status() == 201
-
-    var model = Model(chosen, schedule)
+    var (supplier, model) = set_up_both(drawn.terms(), first)
     supplier.compare_with(model)
     for i, action in actions {
       supplier.act(edit model, "step {i}", action)
       supplier.compare_with(model)
     }
+  })
+}
+
+test "receipts that are reported and then taken back leave everything as it was" (
+  drawn: DrawnTerms,
+  first: [Few; 9],
+  second: [Few; 9],
+  accepted: Few?,
+  receipts: [Period; 3],
+) {
+  set_time_limit(5m)
+  with_server(() => {
+    var (supplier, model) = set_up_both(drawn.terms(), first)
+    supplier.act(edit model, "second", :load(Heading { days_after_last: 0, in_transit: 0 }, second))
+    if accepted is some(quantity) { supplier.act(edit model, "accept", :accept(0, quantity)) }
+
+    // The model isn't told of any of this.
+    id = supplier.ship("N1", first_issue, 29).int_at("id")
+    for week, extra in receipts.map(receipt => receipt + 1) + [0] {
+      schedule = model.schedule.reissued(first_issue + 7 * week, model.schedule.received + extra)
+      expect supplier.load_schedule("week {week}", schedule).status() == 201
+    }
+
+    expect supplier.correct(id, first_issue, 0).status() == 200
+    expect supplier.due() == model.due()
   })
 }
 
