@@ -9,7 +9,6 @@ SPEC.md is a brief, so these are decisions that the owner may want to change.
   - A date inside that period is flagged, and is never late unless a planner accepts it.
   - A date after that period isn't flagged. It's binding and can be late, even once a later frozen period takes it in.
   - For example, with 14 frozen days, a schedule of 2026-11-27 wants 400 on 12-07 and 400 on 12-25, one of 12-04 raises the first to 900, and 900 leave on 12-07. One of 12-11 has 900 received and wants 400 on 12-25. Nothing is flagged, and those 400 can go late. With 12-24 in place of 12-25 throughout, they're flagged and never late.
-- **Is an increase still flagged if the carmaker takes back its receipt?** Here it isn't. What a schedule reports as received counts as agreed from then on. So if a later one lowers that total and wants the parts again, they're binding, though no planner accepted them.
 - **Is a part on time when it leaves or when it arrives?** Here it's when it leaves. Transit times aren't kept.
 - **Can a mistyped schedule be taken back?** Here it can't. A later one replaces its demand, but what it authorized stays.
 
@@ -33,7 +32,7 @@ SPEC.md is a brief, so these are decisions that the owner may want to change.
 - Shipments fill agreed demand before any increase. Lateness is as of today, and no history of it is kept.
 - Schedules are ordered by `issued_on`, and those of one day by when they're loaded. Neither a schedule nor a dispatch may be dated in the future.
 - A schedule is refused if it has received more than was dispatched by its date, and so is a correction that would make that so of the current one. Record the missing dispatch first.
-- A schedule may lower the total received. The difference counts as in transit until shipping corrects a dispatch.
+- A schedule may lower the total received. The difference counts as in transit until shipping corrects a dispatch. What's agreed is worked out as if those receipts had never been reported, so an increase among them is flagged again, and parts that came early are binding from their old date. An acceptance since then still counts, up to what's then flagged on its date.
 - A delivery note, a release or an agreement's name is compared exactly, so n1 isn't N1. It's refused if it begins or ends with any kind of space, or an invisible character.
 - A schedule's lines may be in any order, but each needs its own date, within five years of its issue.
 - Demand is canceled when the schedule's cumulative total falls, and not when it's put off. So a schedule has to cover the whole horizon.

@@ -61,10 +61,11 @@ These are proved of the calculations, for all inputs:
 - A schedule never lowers an authorization, and raises it just enough to cover the lines that ask for parts in its window. A receipt alone doesn't raise it.
 - Inside its frozen period, a schedule that replaces another binds the supplier to no more than was already agreed or received. The excess is flagged, and stays out of what's agreed on later dates for as long as the carmaker wants it on top. Nothing is flagged after the frozen period, or on a date by which no more is wanted than was agreed or received.
 - Sending the same demand again, with the same total received, changes nothing that's agreed.
+- If a schedule only reported more as received, working it out again without that receipt gives just what was agreed before it.
 - Accepting an increase binds the supplier to that much more on its date and never to more, and leaves the other flags alone.
 - Each canceled part is charged by the highest authorization that reached it, and none that's shipped or still wanted is charged. The amount is never negative, or more than the price of the authorized parts that were canceled.
 
-The frozen-period proofs count whatever a schedule reports as received as agreed. So they don't cover an increase that was shipped and received without an acceptance, and NOTES.md says what happens to one.
+The frozen-period proofs count whatever a schedule reports as received as agreed. So they don't cover an increase that was shipped and received without an acceptance, and NOTES.md says what happens to one. When a receipt is taken back, finding the schedules and acceptances since it, and going through them in order, is only tested.
 
 Two things are proved of the routes:
 - Loading a schedule counts the frozen period and both windows from its `issued_on`, and takes their lengths from the agreement that it read.
@@ -79,5 +80,6 @@ No proof sees what a SQL statement does. The database checks these at run time, 
 
 The rest is only tested: saving and reading the figures, passing the right ones to each calculation, the totals at the top of `/due`, the flags in a schedule's own reply, what day it is, that a valid request is accepted, the roles, and that only the admin can tell an account's name. The tests:
 - compare every line of `/due`, the authorizations, the claims and the refusals with a plain model, on generated terms, schedules, dispatches, corrections and acceptances
+- report generated receipts and take them back, which has to leave every line and flag as it was
 - try to break the database's rules, with plain statements and with generated requests
 - race callers, inject faults, and run the largest schedules through two copies of the built server.

@@ -18,7 +18,7 @@ pub fn add_routes(edit router: http.Router<Text>) {
   router.query("GET /agreements/:id/acceptances", list_acceptances)
 }
 
-data Acceptance is Json, Row {
+pub data Acceptance is Json, Row {
   id: Int,
   schedule_id: Int,
   due_on: Date,
@@ -57,6 +57,12 @@ fn accept_increase(
 
 fn not_flagged(increase: Quantity) -> error.Error {
   error.conflict("the increase that's flagged on that date is {increase}", code: "not_flagged")
+}
+
+pub fn of_schedule(edit tx: Tx, agreement_id: Int, schedule_id: Int) -> List<Acceptance> {
+  tx.all<Acceptance>("""
+    select * from {access.acceptances(agreement_id)} where schedule_id = {schedule_id} order by id
+    """)
 }
 
 fn list_acceptances(_: SignedIn<Text>, edit tx: Tx, id: Int, paging: Paging) -> Page<Acceptance> {

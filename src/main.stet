@@ -8,8 +8,8 @@
 // - A schedule lowers an authorization. Authorized.after's claims rule that out, and the database
 //   refuses it too.
 // - An increase that wasn't accepted counts as late. Only what a plan has as agreed can be late,
-//   and frozen.stet's claims keep an increase out of that, until a schedule reports it as received
-//   (see NOTES.md).
+//   and frozen.stet's claims keep an increase out of that, unless it's reported as received (see
+//   NOTES.md). If that receipt is taken back, history.stet works out what's agreed without it.
 // - The carmaker pays for a part that it didn't authorize, or pays twice. The claims of
 //   authorization.stet and liability.stet cover the first, and compensation.update_claims only
 //   charges what hasn't been claimed yet. The database refuses any write after which the claims

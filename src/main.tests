@@ -506,6 +506,33 @@ test "an increase that was reported as received is flagged again if the receipt 
   })
 }
 
+test "what was accepted after a receipt stays accepted when the receipt is taken back" {
+  with_supplier(supplier => {
+    _ = supplier.load_increase()
+    id = supplier.ship("N1", 0, 150).int_at("id")
+    expect supplier.accept(supplier.load("3", 0, 150, [(5, 40)]).int_at("id"), 5, 30).status()
+      == 201
+
+    // It's taken back in two steps.
+    expect column(supplier.load("4", 0, 130, [(3, 20), (5, 40)]), "increase") == [20, 10]
+    expect column(supplier.load("5", 0, 100, [(3, 50), (5, 40)]), "increase") == [50, 10]
+    expect supplier.correct(id, 0, 100).status() == 200
+    expect column(supplier.get("due"), "binding") == [0, 30]
+  })
+}
+
+test "parts that came early, or before the first schedule, are binding when they were before" {
+  with_supplier(supplier => {
+    id = supplier.ship("N1", -7, 140).int_at("id")
+    expect supplier.load("1", -7, 40, [(10, 100)]).status() == 201
+    expect supplier.load("2", -1, 140, []).status() == 201
+    expect supplier.load("3", 0, 30, [(3, 110)]).status() == 201
+    expect supplier.correct(id, -7, 30).status() == 200
+    due = supplier.get("due")
+    expect column(due, "binding") == [10, 100] and column(due, "increase") == [100, 0]
+  })
+}
+
 // ## Authorizations
 
 fn authorized(reply: Reply) -> (Int, Int) {

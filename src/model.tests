@@ -35,12 +35,17 @@ pub type Refusal = schedule_outdated | received_exceeds_shipped | not_flagged
 // The most that the carmaker ever said about one part.
 type Grade = forecast | material | production
 
+// A schedule that has been replaced, as it stood then.
+data Replaced { schedule: Schedule, excuses: List<Excuse>, accepted: List<(Int, Int)> }
+
 pub type Model {
   pub readonly terms: Terms,
   pub today: Int = 0,
   pub readonly dispatches: List<Dispatch> = [],
   pub readonly schedule: Schedule,
   excuses: List<Excuse> = [],
+  accepted: List<(Int, Int)> = [],  // each a day and a quantity, in the current schedule
+  past: List<Replaced> = [],
   parts: List<Grade> = [],
 }
 
@@ -57,6 +62,39 @@ pub fn Model.load(edit self, next: Schedule) -> Refusal? {
   if next.issued_on < @schedule.issued_on { return :schedule_outdated }
   if next.received > @shipped_by(next.issued_on) { return :received_exceeds_shipped }
 
+  @past.push(Replaced { schedule: @schedule, excuses: @excuses, accepted: @accepted })
+  @forget_receipts_over(next.received, @past.size - 1)
+  @replace_with(next)
+  @authorize()
+  none
+}
+
+// Goes back to how things would have stood after schedule `at`, without those receipts.
+fn Model.forget_receipts_over(edit self, received: Int, at: Size) {
+  then = @past[at]
+  if at == 0 or then.schedule.received <= received {
+    @schedule = then.schedule
+    @excuses = then.excuses
+    return
+  }
+
+  @forget_receipts_over(received, at - 1)
+  var schedule = Schedule { ..then.schedule, received }
+  for part in received..then.schedule.received {
+    if part < @schedule.received {
+      schedule.received += 1
+    } else if @schedule.day_of(part) is some(day) {
+      schedule.lines.push((day, 1))
+    }
+  }
+
+  @replace_with(schedule)
+  for (day, quantity) in then.accepted {
+    for _ in 0..quantity { _ = @accept(day, 1) }
+  }
+}
+
+fn Model.replace_with(edit self, next: Schedule) {
   var ended = List<Excuse>(), open = List<Excuse>()
   for day in first_day..horizon {
     extra = max(next.wanted_by(day) - max(@agreed_by(day), next.received), 0)
@@ -69,8 +107,7 @@ pub fn Model.load(edit self, next: Schedule) -> Refusal? {
 
   @excuses = ended + open
   @schedule = next
-  @authorize()
-  none
+  @accepted = []
 }
 
 fn Model.authorize(edit self) {
@@ -95,6 +132,7 @@ pub fn Model.accept(edit self, day: Int, quantity: Int) -> Refusal? {
     @excuses.remove(at)
   }
 
+  @accepted.push((day, quantity))
   none
 }
 
@@ -126,6 +164,10 @@ pub fn Schedule.reissued(self, issued_on: Int, received: Int) -> Schedule {
 
 fn Schedule.wanted_by(self, day: Int) -> Int {
   @received + @lines.sum(((due_on, quantity)) => if due_on <= day { quantity } else { 0 })
+}
+
+fn Schedule.day_of(self, part: Int) -> Int? {
+  @lines.map(((day, _)) => day).filter(day => part < @wanted_by(day)).min()
 }
 
 fn Model.agreed_by(self, day: Int) -> Int {

@@ -1,6 +1,6 @@
 // A schedule's demand as cumulative quantities, counted from the start of the agreement. In that
 // form it can be compared with the total shipped, and with any other schedule.
-part frozen
+part frozen, receipts
 
 import json { Json }
 import sql { Row }

@@ -14,6 +14,7 @@ import ./authorization { Authorized }
 import ./calendar
 import ./compensation
 import ./dispatches
+import ./history
 import ./plan { Line, Plan, Step }
 import ./units { Label, Quantity }
 
@@ -48,10 +49,18 @@ fn load_schedule(
   new: NewSchedule,
 ) -> Created<ScheduleView> {
   // A schedule is often loaded days after its issue. Each period still counts from the issue, and
-  // is as long as the agreement says.
+  // is as long as the agreement says. history.replay claims the same of the schedules before this
+  // one.
   claim before Plan.replacing(_, _, first_day, frozen_days) {
-    first_day == new.issued_on
+    (first_day == new.issued_on or history.plan_to_replace never returned _)
       and any agreements.find(_, _) returned terms { frozen_days == terms.frozen_days }
+  }
+
+  // Each but the first is compared with the plan that history.stet finds for its total received.
+  claim before history.plan_to_replace(_, _, received) { received == new.received }
+  claim if succeeds { history.plan_to_replace returned _ }
+  claim after history.plan_to_replace returned some(replaced) {
+    Plan.replacing(_, replaced, new.issued_on) called
   }
 
   claim before Authorized.after(_, _, first_day, production_days, material_days) {
@@ -64,12 +73,12 @@ fn load_schedule(
   agreement = agreements.find(edit tx, id)
   var plan = new.to_plan(calendar.today())
   previous = current(edit tx, id)
-  if previous is some(last) {
-    if new.issued_on < last.issued_on {
-      fail error.conflict("a later schedule is already loaded", code: "schedule_outdated")
-    }
+  if previous is some(last) and new.issued_on < last.issued_on {
+    fail error.conflict("a later schedule is already loaded", code: "schedule_outdated")
+  }
 
-    plan = plan.replacing(read_plan(edit tx, id, last), new.issued_on, agreement.frozen_days)
+  if history.plan_to_replace(edit tx, agreement, new.received) is some(replaced) {
+    plan = plan.replacing(replaced, new.issued_on, agreement.frozen_days)
   }
 
   dispatches.check_receipts(edit tx, agreement, new.received, new.issued_on)
@@ -130,6 +139,18 @@ fn NewSchedule.to_plan(self, today: Date) -> Plan {
 // Ids follow the order of loading, since each is drawn under the agreement's lock.
 pub fn current(edit tx: Tx, agreement_id: Int) -> Schedule? {
   tx.one<Schedule>("select * from {access.schedules(agreement_id)} order by id desc limit 1")
+}
+
+// The last schedule that had received no more than this, and those after it, oldest first. If each
+// had received more, that's all of them.
+pub fn since_received(edit tx: Tx, agreement_id: Int, received: Quantity) -> List<Schedule> {
+  tx.all<Schedule>("""
+    select * from {access.schedules(agreement_id)}
+    where id >= (
+      select coalesce(max(id), 0) from {access.schedules(agreement_id)}
+      where received <= {received})
+    order by id
+    """)
 }
 
 pub fn none_loaded() -> error.Error {

@@ -65,9 +65,11 @@ def check():
     })
     path = f"/agreements/{agreement['id']}"
 
-    def load(release, days, quantity):
+    def load(release, days, quantity, received=0):
         lines = [{"due_on": date(day), "quantity": quantity} for day in days]
-        body = {"release": release, "issued_on": date(0), "received": 0, "lines": lines}
+        if received:
+            lines[0]["quantity"] -= received
+        body = {"release": release, "issued_on": date(0), "received": received, "lines": lines}
         return ok(planner, f"{path}/schedules", body)
 
     load("1", DAYS, 273_000)
@@ -89,6 +91,12 @@ def check():
     assert due["in_transit"] == 2000 and due["due"] == 273_500 * len(DAYS) - 2000
     overdue_days = (datetime.date.fromisoformat(due["today"]) - ISSUED).days - DAYS[0]
     assert due["late"] == 273_000 * overdue_days + 500 - 2000
+
+    load("received", DAYS, 273_500, received=2000)
+    load("taken back", DAYS, 273_500)
+    assert [line["binding"] for line in ok(shipping, f"{path}/due")["lines"]] == [
+        line["binding"] for line in due["lines"]
+    ]
 
     load("3", [], 0)
     owed = (273_500 * len(frozen) - 2000) * PRICE

@@ -1,0 +1,44 @@
+// Finds what a new schedule is compared with. That's the current plan, unless the schedule takes
+// back receipts (see receipts.stet).
+import server/db { Tx }
+import ./acceptances
+import ./agreements { Agreement }
+import ./plan { Plan }
+import ./schedules { Schedule }
+import ./units { Quantity }
+
+// The current plan, as it would be if no schedule had reported more than `received`. Returns none
+// until a schedule is loaded.
+pub fn plan_to_replace(edit tx: Tx, agreement: Agreement, received: Quantity) -> Plan? {
+  recent = schedules.since_received(edit tx, agreement.id.value, received)
+  var plan = schedules.read_plan(edit tx, agreement.id.value, try recent.first())
+  for schedule in recent[1..] { plan = replay(edit tx, agreement, schedule, received, plan) }
+  plan
+}
+
+// Works out a saved schedule's plan again, with less received. What's saved doesn't change.
+fn replay(
+  edit tx: Tx,
+  agreement: Agreement,
+  schedule: Schedule,
+  received: Quantity,
+  previous: Plan,
+) -> Plan {
+  claim before Plan.replacing(_, _, first_day, frozen_days) {
+    first_day == schedule.issued_on and frozen_days == agreement.frozen_days
+  }
+
+  var plan = schedules.read_plan(edit tx, agreement.id.value, schedule)
+    .receiving_only(received, previous)
+    .replacing(previous, schedule.issued_on, agreement.frozen_days)
+
+  for accepted in acceptances.of_schedule(edit tx, agreement.id.value, schedule.id.value) {
+    at = plan.steps.find_where(step => step.due_on == accepted.due_on)
+      else panic("an acceptance is for a date on which parts are wanted")
+
+    // Some of it may have been an increase only because it came on top of the receipts.
+    plan = plan.accepting(at, min(accepted.quantity, plan.increase_at(at)))
+  }
+
+  plan
+}
