@@ -10,7 +10,12 @@ SPEC.md is a brief, so these are decisions that the owner may want to change.
   - A date after that period isn't flagged. It's binding and can be late, even once a later frozen period takes it in.
   - For example, with 14 frozen days, a schedule of 2026-11-27 wants 400 on 12-07 and 400 on 12-25, one of 12-04 raises the first to 900, and 900 leave on 12-07. One of 12-11 has 900 received and wants 400 on 12-25. Nothing is flagged, and those 400 can go late. With 12-24 in place of 12-25 throughout, they're flagged and never late.
 - **Is a part on time when it leaves or when it arrives?** Here it's when it leaves. Transit times aren't kept.
-- **Can a mistyped schedule be taken back?** Here it can't. A later one replaces its demand, but what it authorized stays.
+- **Can a mistyped schedule be taken back?** Here it can't. A later one replaces its demand, but what it authorized stays. So 100,000 typed for 100, and put right at once, raises a claim for 99,900 parts. The alternative is to let a planner void the current schedule.
+- **Should the frozen period count from the day that a schedule is loaded?** Here it counts from the issue. So with 14 frozen days, a schedule that's loaded 20 days after its issue can raise a date that has just passed, and that's late at once, with no flag.
+- **Is demand that's put off for years canceled?** Here it isn't, so a carmaker that keeps moving authorized parts to a distant date never gets a claim. The alternative is a date by which it has to take them.
+- **Are overdue parts still late once a schedule gives them a new date?** Here they aren't until that date has passed. So a schedule that lists the backlog under today's date takes `late` to 0 for the day.
+- **Which of two schedules of one day is the newer?** Here it's the one that's loaded last, since releases are only names. If they're numbered, their order could decide.
+- **Are delivery notes that only look alike the same?** Here they aren't, and both count, if they differ in case, in how an accent is encoded, or by an unseen character in the middle. The alternative is to allow only certain characters.
 
 ## Rules that must always hold
 1. Parts in transit are never requested a second time.
