@@ -144,6 +144,23 @@ test "a delivery note can't be repeated with a barcode scanner's separator at it
   })
 }
 
+test "a delivery note can't be repeated in another case, or with an unseen character inside it" {
+  with_supplier(supplier => {
+    expect supplier.load("1", 0, 0, [(5, 100)]).status() == 201
+    expect supplier.ship("DN-7", 0, 10).status() == 201
+    expect is_refusal(supplier.ship("dn-7", 0, 10), 409, "note_exists")
+    for note in ["DN 7", "DÉ-7", "DN\u{200b}-7"] {
+      expect supplier.ship(note, 0, 10).status() == 400
+    }
+
+    expect supplier.ship("dn-8/b", 0, 5).status() == 201
+    listed = supplier.get("dispatches")
+    expect listed.text_at("items.0.delivery_note") == "dn-8/b"
+    expect listed.text_at("items.1.delivery_note") == "DN-7"
+    expect supplier.get("due").int_at("shipped") == 15
+  })
+}
+
 test "a dispatch can't be empty or in the future" {
   with_supplier(supplier => {
     expect supplier.ship("N1", 0, 0).status() == 400
