@@ -220,5 +220,24 @@ pub Migrations is db.Schema {
         """,
     ),
     db_rules.on_update("agreement_is_final", "agreement", "false"),
+    // "C" only folds the letters from A to Z, whatever the database's locale is.
+    db.step(
+      "index_dispatch_by_note",
+      """
+        create index concurrently if not exists dispatch_by_note
+          on dispatch (agreement_id, lower(delivery_note collate "C"))
+        """,
+    ),
+    // This can't be a unique index, since notes that were saved before it may break it.
+    db_rules.on_insert(
+      "note_counts_once",
+      "dispatch",
+      """
+        not exists (
+          select 1 from dispatch other
+          where other.agreement_id = new.agreement_id and other.id <> new.id
+            and lower(other.delivery_note collate "C") = lower(new.delivery_note collate "C"))
+        """,
+    ),
   ]
 }

@@ -161,6 +161,31 @@ test "a delivery note can't be repeated in another case, or with an unseen chara
   })
 }
 
+// Each sign is as far from its neighbor as a capital is from its small letter, but isn't its twin.
+const note_characters: Str = "aAzZ@`[\{"
+type NoteCharacter = Int where 0 <= it <= 7
+
+test "two delivery notes are the same just if only their letters' case differs" (
+  drawn: [[NoteCharacter; 2]; 12],
+) {
+  set_time_limit(120s)
+  with_supplier(supplier => {
+    var recorded = List<Text>()
+    for picks in drawn {
+      note = picks.map(at => note_characters[at..at + 1]).join("-")
+      reply = supplier.ship(note, 0, 1)
+      if recorded.any(earlier => earlier.equals_no_case_ascii(note)) {
+        expect is_refusal(reply, 409, "note_exists")
+      } else {
+        expect reply.status() == 201 and reply.text_at("delivery_note") == note
+        recorded.push(note)
+      }
+    }
+
+    expect supplier.get("dispatches").int_at("items.size") == recorded.size
+  })
+}
+
 test "a dispatch can't be empty or in the future" {
   with_supplier(supplier => {
     expect supplier.ship("N1", 0, 0).status() == 400
@@ -740,6 +765,21 @@ test "the database refuses to have more received than was dispatched by then" {
 
     // Only the current schedule counts, and its own day is included.
     expect rule_against("update dispatch set shipped_on = {date(-1)}, quantity = 80") is none
+  })
+}
+
+fn another_dispatch(note: Str) -> sql.Statement {
+  """
+    insert into dispatch (agreement_id, delivery_note, shipped_on, quantity, recorded_by)
+    select agreement_id, {note}, shipped_on, quantity, recorded_by from dispatch
+    """
+}
+
+test "the database refuses a delivery note that it has in another case" {
+  with_supplier(supplier => {
+    expect supplier.ship("Dn-7", 0, 5).status() == 201
+    expect rule_against(another_dispatch("dN-7")) == "note_counts_once"
+    expect rule_against(another_dispatch("dN-8")) is none
   })
 }
 
