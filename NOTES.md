@@ -3,7 +3,7 @@
 ## Open questions
 SPEC.md is a brief, so these are decisions that the owner may want to change.
 
-- **Are delivery notes that only look alike the same?** Here they aren't, and both count, if they differ in case, in how an accent is encoded, or by an unseen character in the middle. The alternative is to allow only certain characters.
+- **Is a new delivery note the same as a saved one that only looks like it?** Here it isn't, unless only their case differs. So if DN-7 was saved with a zero-width space before that was refused, DN-7 can still be recorded, and both count until shipping corrects one to 0.
 
 ## Rules that must always hold
 1. Parts in transit are never requested a second time.
@@ -37,7 +37,7 @@ SPEC.md is a brief, so these are decisions that the owner may want to change.
 - Only the current schedule can be withdrawn, and that's final. The last one that still stands becomes current, with its flags and acceptances as they were. If none stands, the agreement answers as before its first. Dispatches and corrections stay.
 - A withdrawal is refused if the schedule that would become current has received more than is now dispatched by its date.
 - A withdrawn schedule and its acceptances stay readable. Its release may be loaded again, and its date doesn't hold back an older schedule.
-- A delivery note, a release or an agreement's name is compared exactly, so n1 isn't N1. It's refused if it begins or ends with any kind of space, or an invisible character.
+- A release or an agreement's name is compared exactly, so n1 isn't N1. It's refused if it begins or ends with any kind of space, or an invisible character.
 - A schedule's lines may be in any order, but each needs its own date, within five years of its issue.
 - Demand is canceled when the schedule's cumulative total falls, and not when it's put off, even for years. So a schedule has to cover the whole horizon.
 - A claim needs no proof of stock. It charges for all that was authorized, canceled and not shipped.

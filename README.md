@@ -50,6 +50,8 @@ Anyone who's signed in may read an agreement's records. A list has `items`, and 
 | `GET /agreements/:id/claims` | | The claims and credits that add up to that |
 | `GET /healthz` | | A readiness check, which needs no token |
 
+A new delivery note has 1 to 100 characters, and only the ASCII ones from `!` to `~`, so no spaces or accents. Any other gets 400. It's shown as it was typed, but two notes of an agreement that differ only in the case of their letters are the same, so the second gets 409 `note_exists`. Dispatches that were saved before these rules all still count, and can be read and corrected.
+
 In a line of `/due`, `quantity` is what the carmaker asks for, and is `in_transit` plus `due`. `increase` is the part that's flagged. `binding` is what the supplier has agreed to for that date and hasn't shipped, and it's `late` once the date has passed.
 
 Of `canceled` parts, the carmaker pays `part_price` for the `finished` ones, which it authorized for production, and `material_cost` for the `material_only` ones. The supplier bears the `unauthorized` ones, which were only forecast.

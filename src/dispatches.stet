@@ -12,7 +12,7 @@ import ./access { Dispatches, Shipper }
 import ./agreements { Agreement, Paging }
 import ./calendar
 import ./compensation
-import ./units { Label, PositiveQuantity, Quantity }
+import ./units { PositiveQuantity, Quantity }
 
 pub fn add_routes(edit router: http.Router<Text>) {
   router.change("POST /agreements/:id/dispatches", record_dispatch)
@@ -28,23 +28,43 @@ pub data Dispatch is Json, Row {
   recorded_at: Moment,
 }
 
-data NewDispatch is Json { delivery_note: Label, shipped_on: Date, quantity: PositiveQuantity }
+// With other characters, two notes could look alike and both count. A saved one may still have any.
+type DeliveryNote = Text
+  where 1 <= it.size <= 100 and it.bytes.all(byte => byte is '!'..='~'),
+    "must have 1 to 100 ASCII characters, from ! to ~"
+
+data NewDispatch is Json {
+  delivery_note: DeliveryNote,
+  shipped_on: Date,
+  quantity: PositiveQuantity,
+}
 
 fn record_dispatch(shipper: Shipper, edit tx: Tx, id: Int, new: NewDispatch) -> Created<Dispatch> {
   locked = access.lock_agreement(edit tx, id)
   agreement = agreements.find(edit tx, id)
   check_change(edit tx, agreement, new.shipped_on, new.quantity)
+  if is_recorded(edit tx, id, new.delivery_note) {
+    fail error.conflict("that delivery note is already recorded", code: "note_exists")
+  }
 
-  added = tx.execute_one<Dispatch>("""
+  added = row.required(tx.execute_one<Dispatch>("""
     insert into {access.dispatches_to_write(shipper, locked)} (
       agreement_id, delivery_note, shipped_on, quantity, recorded_by)
     values ({id}, {new.delivery_note}, {new.shipped_on}, {new.quantity}, {shipper.account_id})
-    on conflict (agreement_id, delivery_note) do nothing returning *
-    """)
-    else fail error.conflict("that delivery note is already recorded", code: "note_exists")
+    returning *
+    """))
 
   compensation.update_claims(edit tx, locked, agreement, :dispatch)
   Created(added)
+}
+
+// Notes that differ only in the case of their letters are the same.
+fn is_recorded(edit tx: Tx, agreement_id: Int, note: DeliveryNote) -> Bool {
+  row.required(tx.one<Bool>("""
+    select exists (
+      select 1 from {access.dispatches(agreement_id)}
+      where lower(delivery_note collate "C") = {note.lower_ascii()})
+    """))
 }
 
 // Checks a new or a corrected dispatch, which changes the total shipped by `difference`.

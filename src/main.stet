@@ -14,7 +14,9 @@
 //   authorization.stet and liability.stet cover the first, and compensation.update_claims only
 //   charges what hasn't been claimed yet. The database refuses any write after which the claims
 //   don't add up to what's owed.
-// - A delivery note or a release counts twice. Unique keys refuse that.
+// - A delivery note counts twice. Its type has no unseen characters, record_dispatch looks for it
+//   in any case under the agreement's lock, and the database refuses it too.
+// - A release counts twice. A unique key refuses that.
 // - An old schedule replaces a newer one. load_schedule compares them under the agreement's lock,
 //   and the database refuses it too.
 // - Someone does another role's job. A table can only be written through access.stet, whose

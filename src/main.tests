@@ -124,6 +124,15 @@ test "a delivery note counts once, even if it's sent twice at the same time" {
   })
 }
 
+test "a delivery note counts once, even if it's sent in two cases at the same time" {
+  with_supplier(supplier => {
+    notes = ["N1", "n1"]
+    statuses =
+      simulate(only: [], () => tasks.map_index(2, i => supplier.ship(notes[i], 0, 5).status()))
+    expect statuses.sorted() == [201, 409]
+  })
+}
+
 test "a delivery note or a release can't be repeated with an unseen character at its end" {
   with_supplier(supplier => {
     expect supplier.ship("N1", 0, 5).status() == 201
@@ -133,7 +142,8 @@ test "a delivery note or a release can't be repeated with an unseen character at
       expect supplier.load(label, 0, 0, []).status() == 400
     }
 
-    expect supplier.ship("Überführung № 1", 0, 5).status() == 201
+    expect supplier.ship("Überführung № 1", 0, 5).status() == 400
+    expect supplier.load("Überführung № 1", 0, 0, []).status() == 201
   })
 }
 
@@ -819,6 +829,45 @@ test "the database refuses claims that don't add up to what's owed" {
   })
 }
 
+// ## Rows that an earlier build saved
+
+// Adds the rows to the first 20 migrations' tables. The server runs the rest when it starts.
+fn with_saved_rows(rows: Sql, scene: fn(Supplier)) {
+  agreement: Sql = """
+    insert into agreement (
+      carmaker, reference, part, opening_quantity, frozen_days, production_days, material_days,
+      currency, part_price, material_cost)
+    values ('Aurora', 'SA-1', 'DISC-300', 0, 14, 28, 56, 'EUR', 12.50, 4.00)
+    """
+
+  test_db.run(main, database.Migrations.steps[..20], inserts: [agreement, rows], () => {
+    (planner, shipping) = (hire("pia", :planner), hire("sam", :shipping))
+    scene(Supplier { planner, shipping, path: "/agreements/1" })
+  })
+}
+
+test "saved dispatches count and can be corrected, whatever their delivery notes are" {
+  rows: Sql = """
+    insert into dispatch (agreement_id, delivery_note, shipped_on, quantity, recorded_by)
+    values
+      (1, 'N1', '2027-02-26', 10, 1), (1, 'n1', '2027-02-26', 20, 1),
+      (1, 'DÉ 7', '2027-02-26', 40, 1)
+    """
+
+  with_saved_rows(rows, supplier => {
+    expect supplier.load("1", 0, 0, [(5, 100)]).status() == 201
+    expect supplier.get("due").int_at("shipped") == 70
+    expect supplier.get("dispatches").text_at("items.0.delivery_note") == "DÉ 7"
+    for at, note in ["N1", "n1", "DÉ 7"] {
+      expect supplier.correct(at + 1, 0, at).text_at("delivery_note") == note
+    }
+
+    expect supplier.get("due").int_at("shipped") == 3
+    expect is_refusal(supplier.ship("n1", 0, 5), 409, "note_exists")
+    expect supplier.ship("N2", 0, 5).status() == 201
+  })
+}
+
 // ## Against a plain model
 
 type Few = Int where 0 <= it <= 9
@@ -1000,7 +1049,7 @@ test "the service agrees with a plain model" (
     var (supplier, model) = set_up_both(drawn.terms(), first)
     supplier.compare_with(model)
     for i, action in actions {
-      supplier.act(edit model, "step {i}", action)
+      supplier.act(edit model, "step-{i}", action)
       supplier.compare_with(model)
     }
   })
