@@ -8,7 +8,9 @@ import time
 import server/access_test { Customer }
 import server/db { Schema }
 import server/request_search
-import server/scenarios { Reply, TestClient, anonymous, as_user, kill, start, wait }
+import server/scenarios {
+  Reply, TestClient, anonymous, as_user, becomes_true, kill, set_peer, start, wait,
+}
 import server/test_db
 import server/two_worlds
 import ./examples { date, lines_of }
@@ -1077,6 +1079,36 @@ test "receipts that are reported and then taken back leave everything as it was"
 
     expect supplier.correct(id, first_issue, 0).status() == 200
     expect supplier.due() == model.due()
+  })
+}
+
+// ## Readiness
+
+// The check's last answer is reused for 250 ms.
+fn readiness() -> Int {
+  wait(1s)
+  anonymous().get("/healthz").status()
+}
+
+test "the service is ready just while it can reach the database" {
+  with_server(() => {
+    expect readiness() == 200
+    set_peer("sql", each(:down, :drop, :stall))
+    expect readiness() == 503 and readiness() == 503
+    set_peer("sql", :ok)
+    expect readiness() == 200
+  })
+}
+
+test "a service that starts without its database is ready once that's back" {
+  with_server(() => {
+    kill()
+    set_peer("sql", :down)
+    start([])
+    expect readiness() == 503
+    set_peer("sql", :ok)
+    expect becomes_true(10s, () => readiness() == 200)
+    expect admin().get("/accounts").status() == 200
   })
 }
 
