@@ -48,7 +48,7 @@ Anyone who's signed in may read an agreement's records. A list has `items`, and 
 | `POST, GET /agreements/:id/acceptances` | planner | Accepting all or part of a flagged increase |
 | `GET /agreements/:id/compensation` | | What's canceled as things stand, and what the carmaker owes for it |
 | `GET /agreements/:id/claims` | | The claims and credits that add up to that |
-| `GET /healthz` | | A readiness check, which needs no token |
+| `GET /healthz` | | A readiness check, which needs no token. It's 200 if the database answers within 2 seconds, and otherwise 503 |
 
 A new delivery note has 1 to 100 characters, and only the ASCII ones from `!` to `~`, so no spaces or accents. Any other gets 400. It's shown as it was typed, but two notes of an agreement that differ only in the case of their letters are the same, so the second gets 409 `note_exists`. Dispatches that were saved before these rules all still count, and can be read and corrected.
 

@@ -26,6 +26,7 @@ import cores
 import keys
 import settings
 import system
+import tasks
 import server/config
 import server/db { Db, Tx }
 import server/http
@@ -64,7 +65,13 @@ fn add_routes(edit router: http.Router<Text>) {
   acceptances.add_routes(edit router)
   position.add_routes(edit router)
   compensation.add_routes(edit router)
-  router.health("/healthz", () => true)
+  router.health("/healthz", reaches_database)
+}
+
+// A database that has gone silent can't be reached either, so this doesn't wait long for it.
+fn reaches_database() -> Bool {
+  _ = tasks.limit_waits(2s, () => db.one<Int>("select 1")) catch _ { return false }
+  true
 }
 
 // HOSTS lists the names that the server answers to, and DATABASE_URL names the database.
@@ -85,20 +92,24 @@ fn main() {
 
   // An agreement's writes take turns by its lock (access.Locked), so they needn't be serializable.
   var opened = db.open_from_settings(db.all_read_committed())
-  opened.migrate<database.Migrations>()
+
+  // If the database is down, this serves 503s until it's back and has been migrated.
+  migrations = opened.migrate_or_defer<database.Migrations>()
 
   // Up to four cores serve requests. They share what's created above, and the database's
   // connections. Each has its own copy of anything that's created inside this call
   // (`stet doc SERVICE.cores`).
   cores.each(config.core_count(port), _ => {
     with Db = opened, settings.Given = settings.give(time_zone) {
-      http.serve(
-        host,
-        port,
-        http_config,
-        request => access.sign_in(request, admin_token),
-        http.json_errors,
-        add_routes,
+      migrations.run_alongside(
+        () => http.serve(
+          host,
+          port,
+          http_config,
+          request => access.sign_in(request, admin_token),
+          http.json_errors,
+          add_routes,
+        )
       )
     }
   })
