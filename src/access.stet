@@ -139,7 +139,12 @@ pub Schedules is row_ids.Table {
   fn column() -> row_ids.Column { Schedules.whole().ids_in("id") }
 }
 
+// The schedules that stand. Everything is worked out from these.
 pub fn schedules(agreement_id: Int) -> sql.Rows<Schedules> {
+  schedules_with_withdrawn(agreement_id).where("withdrawn_at is null")
+}
+
+pub fn schedules_with_withdrawn(agreement_id: Int) -> sql.Rows<Schedules> {
   Schedules.rows().where("agreement_id = {agreement_id}").read_only()
 }
 

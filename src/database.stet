@@ -164,7 +164,6 @@ pub Migrations is db.Schema {
     ),
     db_rules.on_update("claim_is_final", "claim", "false"),
     db_rules.on_delete("claim_is_kept", "claim", "false"),
-    // dispatches.check_receipts tells the caller why. This covers a write that leaves it out.
     db_rules.always(
       "receipts_were_dispatched",
       "agreement",
@@ -178,8 +177,6 @@ pub Migrations is db.Schema {
               where agreement_id = agreement.id and shipped_on <= latest.issued_on))
         """,
     ),
-    // This covers a write that leaves out compensation.update_claims. It works out what's owed for
-    // itself, so a change to liability.stet's rule needs a new one here too.
     db_rules.always(
       "claims_add_up",
       "agreement",
@@ -239,5 +236,119 @@ pub Migrations is db.Schema {
             and lower(other.delivery_note collate "C") = lower(new.delivery_note collate "C"))
         """,
     ),
+    // An older build would take a withdrawn schedule for the current one, so it must not start.
+    db.step(
+      "add_withdrawals",
+      """
+        alter table schedule
+          add withdrawn_reason text,
+          add withdrawn_by bigint references account,
+          add withdrawn_at timestamptz,
+          add constraint withdrawal_is_whole
+            check (num_nulls(withdrawn_reason, withdrawn_by, withdrawn_at) in (0, 3)),
+          drop constraint schedule_agreement_id_release_key;
+        create unique index standing_release on schedule (agreement_id, release)
+          where withdrawn_at is null
+        """,
+    ).block_rollback(),
+    db_rules.on_update(
+      "only_a_withdrawal_changes_a_schedule",
+      "schedule",
+      """
+        old.withdrawn_at is null and new.withdrawn_at is not null
+          and (new.id, new.agreement_id, new.release, new.issued_on, new.received, new.loaded_by,
+            new.loaded_at, new.production_authorized, new.material_authorized, new.highest_forecast)
+          = (old.id, old.agreement_id, old.release, old.issued_on, old.received, old.loaded_by,
+            old.loaded_at, old.production_authorized, old.material_authorized, old.highest_forecast)
+        """,
+    ),
+    db_rules.on_update(
+      "only_the_current_schedule_is_withdrawn",
+      "schedule",
+      """
+        new.withdrawn_at is null or not exists (
+          select 1 from schedule later
+          where later.agreement_id = new.agreement_id and later.id > new.id
+            and later.withdrawn_at is null)
+        """,
+    ),
+    // These four replace rules that are dropped below, and only count the schedules that stand.
+    db_rules.on_insert(
+      "standing_authorizations_never_fall",
+      "schedule",
+      """
+        not exists (
+          select 1 from schedule earlier
+          where earlier.agreement_id = new.agreement_id and earlier.id < new.id
+            and earlier.withdrawn_at is null
+            and (earlier.production_authorized > new.production_authorized
+              or earlier.material_authorized > new.material_authorized))
+        """,
+    ),
+    db_rules.on_insert(
+      "standing_schedules_are_in_order",
+      "schedule",
+      """
+        not exists (
+          select 1 from schedule earlier
+          where earlier.agreement_id = new.agreement_id and earlier.id < new.id
+            and earlier.withdrawn_at is null and earlier.issued_on > new.issued_on)
+        """,
+    ),
+    // dispatches.check_receipts tells the caller why. This covers a write that leaves it out.
+    db_rules.always(
+      "standing_receipts_were_dispatched",
+      "agreement",
+      """
+        not exists (
+          select 1 from schedule latest
+          where latest.agreement_id = agreement.id
+            and latest.id = (
+              select max(id) from schedule
+              where agreement_id = agreement.id and withdrawn_at is null)
+            and latest.received > agreement.opening_quantity + (
+              select coalesce(sum(quantity), 0) from dispatch
+              where agreement_id = agreement.id and shipped_on <= latest.issued_on))
+        """,
+    ),
+    // This covers a write that leaves out compensation.update_claims. It works out what's owed for
+    // itself, so a change to liability.stet's rule needs a new one here too. `greatest` skips a
+    // null, so nothing is owed if no schedule stands.
+    db_rules.always(
+      "claims_add_up_to_what_is_owed",
+      "agreement",
+      """
+        not exists (
+          select 1
+          from
+            (select
+              coalesce(sum(finished), 0) as finished,
+              coalesce(sum(material_only), 0) as material_only,
+              coalesce(sum(amount), 0) as amount
+            from claim where agreement_id = agreement.id) claimed
+            left join schedule latest on latest.agreement_id = agreement.id
+              and latest.id = (
+                select max(id) from schedule
+                where agreement_id = agreement.id and withdrawn_at is null),
+            lateral (
+              select greatest(
+                latest.received,
+                (select max(wanted) from schedule_step
+                  where agreement_id = agreement.id and schedule_id = latest.id),
+                (select agreement.opening_quantity + coalesce(sum(quantity), 0) from dispatch
+                  where agreement_id = agreement.id)) as quantity) sold
+          where not (
+            claimed.finished = greatest(latest.production_authorized - sold.quantity, 0)
+            and claimed.finished + claimed.material_only
+              = greatest(latest.material_authorized - sold.quantity, 0)
+            and claimed.amount = claimed.finished * agreement.part_price
+              + claimed.material_only * agreement.material_cost))
+        """,
+    ),
+    db_rules.drop("authorizations_never_fall"),
+    db_rules.drop("schedules_are_in_order"),
+    db_rules.drop("receipts_were_dispatched"),
+    db_rules.drop("claims_add_up"),
+    db_rules.drop("schedule_is_final"),
   ]
 }

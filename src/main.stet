@@ -16,7 +16,7 @@
 //   don't add up to what's owed.
 // - A delivery note counts twice. Its type has no unseen characters, record_dispatch looks for it
 //   in any case under the agreement's lock, and the database refuses it too.
-// - A release counts twice. A unique key refuses that.
+// - A release counts twice. A unique key on the schedules that stand refuses that.
 // - An old schedule replaces a newer one. load_schedule compares them under the agreement's lock,
 //   and the database refuses it too.
 // - Someone does another role's job. A table can only be written through access.stet, whose
@@ -49,6 +49,7 @@ claim before access.lock_agreement(_, _) inside schedules.load_schedule,
     dispatches.record_dispatch,
     corrections.correct_dispatch {
   access.schedules never called
+    and access.schedules_with_withdrawn never called
     and access.steps never called
     and access.dispatches never called
     and access.corrections never called

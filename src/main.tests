@@ -739,9 +739,10 @@ test "the database refuses to lower an authorization" {
   with_supplier(supplier => {
     expect authorized(supplier.load("1", 0, 0, [(27, 100), (55, 200)])) == (100, 300)
     expect authorized(supplier.load("2", 0, 0, [])) == (100, 300)
-    expect rule_against("update schedule set production_authorized = 99") == "schedule_is_final"
-    expect rule_against(another_schedule(0, 0, 99, 300)) == "authorizations_never_fall"
-    expect rule_against(another_schedule(0, 0, 100, 299)) == "authorizations_never_fall"
+    expect rule_against("update schedule set production_authorized = 99")
+      == "only_a_withdrawal_changes_a_schedule"
+    expect rule_against(another_schedule(0, 0, 99, 300)) == "standing_authorizations_never_fall"
+    expect rule_against(another_schedule(0, 0, 100, 299)) == "standing_authorizations_never_fall"
     expect rule_against(another_schedule(0, 0, 100, 300)) is none
     expect rule_against("delete from schedule where release = 'copy'") == "schedule_is_kept"
   })
@@ -751,7 +752,7 @@ test "the database refuses an old schedule, or a change of terms" {
   with_supplier(supplier => {
     expect supplier.load("2", -1, 0, []).status() == 201
     expect rule_against("update agreement set frozen_days = 7") == "agreement_is_final"
-    expect rule_against(another_schedule(-2, 0, 0, 0)) == "schedules_are_in_order"
+    expect rule_against(another_schedule(-2, 0, 0, 0)) == "standing_schedules_are_in_order"
     expect rule_against(another_schedule(-1, 0, 0, 0)) is none
   })
 }
@@ -769,7 +770,7 @@ test "the database refuses to have more received than was dispatched by then" {
     expect other.ship("other", -3, 500).status() == 201
     expect other.load("other", 0, 0, []).status() == 201
 
-    rule = "receipts_were_dispatched"
+    rule = "standing_receipts_were_dispatched"
     expect rule_against("update dispatch set quantity = 79 where delivery_note = 'N1'") == rule
     expect rule_against("update dispatch set shipped_on = {date(0)}") == rule
     expect rule_against("delete from dispatch where delivery_note = 'N1'") == rule
@@ -815,7 +816,7 @@ test "the database refuses claims that don't add up to what's owed" {
     expect supplier.ship("N1", 0, 90).status() == 201
 
     // The same cut is claimed again, or just one of a claim's figures is wrong.
-    rule = "claims_add_up"
+    rule = "claims_add_up_to_what_is_owed"
     expect rule_against(another_claim(300, 400, 5350)) == rule
     expect rule_against(another_claim(2, -2, 17)) == rule
     expect rule_against(another_claim(0, -1, -4)) == rule
@@ -828,6 +829,65 @@ test "the database refuses claims that don't add up to what's owed" {
     expect rule_against("update dispatch set quantity = 100") is none
     expect supplier.correct(supplier.get("dispatches").int_at("items.0.id"), 0, 101).status() == 200
     expect rule_against("update dispatch set quantity = 100") == rule
+  })
+}
+
+// Marks a release as withdrawn, and may change its heading as well.
+fn withdrawing(release: Str, more_forecast: Int = 0) -> sql.Statement {
+  """
+    update schedule
+    set withdrawn_reason = 'mistyped', withdrawn_by = 1, withdrawn_at = now(),
+      highest_forecast = highest_forecast + {more_forecast}
+    where release = {release}
+    """
+}
+
+test "the database lets only the current schedule be withdrawn, and keeps that final" {
+  with_supplier(supplier => {
+    _ = supplier.load_increase()
+    expect rule_against(withdrawing("1")) == "only_the_current_schedule_is_withdrawn"
+
+    rule = "only_a_withdrawal_changes_a_schedule"
+    expect rule_against(withdrawing("2", more_forecast: 1)) == rule
+    expect rule_against(withdrawing("2")) is none
+    expect supplier.get("due").text_at("release") == "1"
+    expect supplier.get("schedules").text_at("items.0.withdrawn.reason") == "mistyped"
+
+    expect rule_against(withdrawing("2")) == rule
+    restoring: sql.Statement = """
+      update schedule set withdrawn_reason = null, withdrawn_by = null, withdrawn_at = null
+      where release = '2'
+      """
+    expect rule_against(restoring) == rule
+
+    // Release 1 still holds the next schedule to its date and its authorizations, and 2 doesn't.
+    expect supplier.ship("N1", 0, 100).status() == 201
+    expect rule_against(another_schedule(-8, 0, 100, 100)) == "standing_schedules_are_in_order"
+    expect rule_against(another_schedule(-7, 0, 99, 100)) == "standing_authorizations_never_fall"
+    expect rule_against(another_schedule(-7, 0, 100, 100)) is none
+  })
+}
+
+test "the database refuses a withdrawal that leaves more received than was dispatched" {
+  with_supplier(supplier => {
+    id = supplier.ship("N1", 0, 100).int_at("id")
+    expect supplier.load("1", 0, 100, []).status() == 201
+    expect supplier.load("2", 0, 90, []).status() == 201
+    expect supplier.correct(id, 0, 99).status() == 200
+    expect rule_against(withdrawing("2")) == "standing_receipts_were_dispatched"
+  })
+}
+
+test "the database refuses a withdrawal after which the claims don't add up" {
+  with_supplier(supplier => {
+    supplier.load_full_demand("1")
+    expect supplier.load("2", 0, 0, [(20, 100)]).status() == 201
+
+    rule = "claims_add_up_to_what_is_owed"
+    expect rule_against(withdrawing("2")) == rule
+    withdrawing_all: sql.Statement =
+      "update schedule set withdrawn_reason = 'all', withdrawn_by = 1, withdrawn_at = now()"
+    expect rule_against(withdrawing_all) == rule
   })
 }
 

@@ -33,7 +33,7 @@ pub data Schedule is Json, Row {
   release: Text,  // the carmaker's name or number for it
   issued_on: Date,
   received: Quantity,
-  authorized: Authorized,  // by this schedule and all before it
+  authorized: Authorized,  // by this schedule and all that stood before it
   loaded_by: Int,
   loaded_at: Moment,
 }
@@ -93,13 +93,13 @@ fn load_schedule(
     values (
       {id}, {new.release}, {new.issued_on}, {new.received}, {authorized.production},
       {authorized.material}, {authorized.forecast}, {planner.account_id})
-    on conflict (agreement_id, release) do nothing returning *
+    on conflict (agreement_id, release) where withdrawn_at is null do nothing returning *
     """)
     else fail error.conflict("that release is already loaded", code: "release_exists")
 
   save_plan(edit tx, planner, locked, schedule, plan)
   compensation.update_claims(edit tx, locked, agreement, :schedule)
-  Created(view(schedule, plan))
+  Created(view(Heading { schedule: format.Flat(schedule) }, plan))
 }
 
 data StepRow is Row { agreement_id: Int, schedule_id: Int, step: Step }
@@ -164,20 +164,45 @@ pub fn read_plan(edit tx: Tx, agreement_id: Int, schedule: Schedule) -> Plan {
   Plan.restore(schedule.received, steps) else panic("only sound plans are saved")
 }
 
-fn list_schedules(_: SignedIn<Text>, edit tx: Tx, id: Int, paging: Paging) -> Page<Schedule> {
+// ## Showing
+// Only these read a schedule that has been withdrawn.
+
+data Withdrawal is Json { reason: Text, by: Int, at: Moment }
+data Heading is Json { schedule: format.Flat<Schedule>, withdrawn: Withdrawal? = none }
+
+// A withdrawal is part of its schedule's row, so it has no id of its own.
+Heading is row_ids.Searchable { skip withdrawn }
+
+data HeadingRow is Row {
+  schedule: Schedule,
+  withdrawn_reason: Text?,
+  withdrawn_by: Int?,
+  withdrawn_at: Moment?,
+}
+
+fn HeadingRow.heading(self) -> Heading {
+  Heading { schedule: format.Flat(@schedule), withdrawn: @withdrawal() }
+}
+
+fn HeadingRow.withdrawal(self) -> Withdrawal? {
+  Withdrawal { reason: try @withdrawn_reason, by: try @withdrawn_by, at: try @withdrawn_at }
+}
+
+fn list_schedules(_: SignedIn<Text>, edit tx: Tx, id: Int, paging: Paging) -> Page<Heading> {
   _ = agreements.find(edit tx, id)
-  tx.page<Schedule>(access.schedules(id), "id desc", paging.page())
+  page = tx.page<HeadingRow>(access.schedules_with_withdrawn(id), "id desc", paging.page())
+  Page { items: page.items.map(saved => saved.heading()), next: page.next }
 }
 
 fn show_schedule(_: SignedIn<Text>, edit tx: Tx, id: Int, schedule_id: Int) -> ScheduleView {
-  schedule = error.found(tx.find<Schedule>(access.schedules(id), schedule_id))
-  view(schedule, read_plan(edit tx, id, schedule))
+  saved = error.found(tx.find<HeadingRow>(access.schedules_with_withdrawn(id), schedule_id))
+  view(saved.heading(), read_plan(edit tx, id, saved.schedule))
 }
 
-data ScheduleView is Json { schedule: format.Flat<Schedule>, lines: List<LineView> }
+data ScheduleView is Json { heading: format.Flat<Heading>, lines: List<LineView> }
 data LineView is Json { due_on: Date, quantity: Quantity, cumulative: Quantity, increase: Quantity }
 
-fn view(schedule: Schedule, plan: Plan) -> ScheduleView {
+fn view(heading: Heading, plan: Plan) -> ScheduleView {
   lines = List.filled_by(plan.steps.size, at => {
     step = plan.steps[at]
     quantity = step.wanted - plan.wanted_before(at)
@@ -189,5 +214,5 @@ fn view(schedule: Schedule, plan: Plan) -> ScheduleView {
     }
   })
 
-  ScheduleView { schedule: format.Flat(schedule), lines }
+  ScheduleView { heading: format.Flat(heading), lines }
 }
