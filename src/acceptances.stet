@@ -38,9 +38,7 @@ fn accept_increase(
 ) -> Created<Acceptance> {
   locked = access.lock_agreement(edit tx, id)
   schedule = schedules.current(edit tx, id) else fail schedules.none_loaded()
-  if schedule.id.value != new.schedule_id {
-    fail error.conflict("that isn't the current schedule", code: "schedule_outdated")
-  }
+  if schedule.id.value != new.schedule_id { fail schedules.not_current() }
 
   plan = schedules.read_plan(edit tx, id, schedule)
   at = plan.steps.find_where(step => step.due_on == new.due_on) else fail not_flagged(0)

@@ -29,7 +29,7 @@ data Basis is Json, Row {
 
 data Compensation is Json { basis: Basis, canceled: Canceled, amount: Money, currency: Text }
 
-// Returns none until a schedule is loaded.
+// Returns none if no schedule stands.
 fn calculate(edit tx: Tx, agreement: Agreement) -> Compensation? {
   schedule = try schedules.current(edit tx, agreement.id.value)
   basis = Basis {
@@ -48,7 +48,7 @@ fn show_compensation(_: SignedIn<Text>, edit tx: Tx, id: Int) -> Compensation {
   calculate(edit tx, agreements.find(edit tx, id)) else fail schedules.none_loaded()
 }
 
-pub type Cause = schedule | dispatch | correction
+pub type Cause = schedule | dispatch | correction | withdrawal
 pub Cause is Json
 pub Cause is Row
 
@@ -60,6 +60,7 @@ data Claim is Json, Row { id: Int, cause: Cause, basis: Basis, charge: Charge, r
 // Adds a claim if the earlier ones no longer add up to what's owed. Call it at the end of each
 // change to an agreement's demand or shipments.
 pub fn update_claims(edit tx: Tx, locked: Locked, agreement: Agreement, cause: Cause) {
+  // A schedule that stands alone cancels nothing, so withdrawing it leaves nothing to credit.
   owed = calculate(edit tx, agreement) else return
   claimed = row.required(tx.one<Charge>("""
     select

@@ -8,7 +8,7 @@ import ./schedules { Schedule }
 import ./units { Quantity }
 
 // The current plan, as it would be if no schedule had reported more than `received`. Returns none
-// until a schedule is loaded.
+// if no schedule stands.
 pub fn plan_to_replace(edit tx: Tx, agreement: Agreement, received: Quantity) -> Plan? {
   recent = schedules.since_received(edit tx, agreement.id.value, received)
   var plan = schedules.read_plan(edit tx, agreement.id.value, try recent.first())

@@ -2,8 +2,10 @@
 must only panic explicitly
 
 import json { Json }
+import time { Date }
 import ./authorization { Authorized }
-import ./units { Money, Price, Quantity }
+import ./plan { Plan }
+import ./units { Days, Money, Price, Quantity }
 
 // Parts that a schedule once asked for, and that are now neither wanted nor shipped.
 pub data Canceled is Json {
@@ -59,4 +61,18 @@ pub proof fn costs_no_more_than_the_parts(
   claim 0
     <= canceled(authorized, wanted, shipped).amount(part_price, material_cost).units
     <= max(authorized.material - max(wanted, shipped), 0) * part_price.units
+}
+
+// Nothing is owed while only one schedule stands.
+pub proof fn a_first_schedule_cancels_nothing(
+  plan: Plan,
+  issued_on: Date,
+  production_days: Days,
+  material_days: Days,
+  shipped: Quantity,
+) {
+  require production_days <= material_days
+
+  spec authorized = authorization.nothing.after(plan, issued_on, production_days, material_days)
+  claim canceled(authorized, plan.total(), shipped).total() == 0
 }

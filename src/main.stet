@@ -7,6 +7,8 @@
 //   would change that.
 // - A schedule lowers an authorization. Authorized.after's claims rule that out, and the database
 //   refuses it too.
+// - A withdrawn schedule still counts, or takes away what another authorized. access.schedules
+//   leaves it out, and the database only lets the current one be withdrawn (see withdrawals.stet).
 // - An increase that wasn't accepted counts as late. Only what a plan has as agreed can be late,
 //   and frozen.stet's claims keep an increase out of that, unless it's reported as received (see
 //   NOTES.md). If that receipt is taken back, history.stet works out what's agreed without it.
@@ -41,10 +43,12 @@ import ./database
 import ./dispatches
 import ./position
 import ./schedules
+import ./withdrawals
 
 // What a write has read is only still true at its commit if it held the agreement's lock by then.
 // So these handlers take the lock before they read any of its records. A new one has to join them.
 claim before access.lock_agreement(_, _) inside schedules.load_schedule,
+    withdrawals.withdraw_schedule,
     acceptances.accept_increase,
     dispatches.record_dispatch,
     corrections.correct_dispatch {
@@ -63,6 +67,7 @@ fn add_routes(edit router: http.Router<Text>) {
   dispatches.add_routes(edit router)
   corrections.add_routes(edit router)
   schedules.add_routes(edit router)
+  withdrawals.add_routes(edit router)
   acceptances.add_routes(edit router)
   position.add_routes(edit router)
   compensation.add_routes(edit router)

@@ -707,6 +707,172 @@ test "a cut and its claim are saved together, whatever fails" {
   })
 }
 
+// ## Withdrawals
+
+fn Supplier.withdraw(self, schedule_id: Int, reason: Str = "mistyped") -> Reply {
+  body = json.object().text("reason", reason).finish()
+  @planner.post("{@path}/schedules/{schedule_id}/withdrawal", body)
+}
+
+test "withdrawing a mistyped schedule and its replacement leaves nothing owed" {
+  with_supplier(supplier => {
+    expect supplier.load("1", -7, 0, [(5, 100)]).status() == 201
+    mistyped = supplier.load("2", 0, 0, [(5, 100_000)]).int_at("id")
+    replacement = supplier.load("2b", 0, 0, [(5, 100)]).int_at("id")
+    expect is_refusal(supplier.withdraw(mistyped), 409, "schedule_outdated")
+    for id in [replacement, mistyped] {
+      expect supplier.withdraw(id).status() == 201
+      expect supplier.claims() == ["schedule 1248750.00", "withdrawal -1248750.00"]
+    }
+
+    (due, owed) = (supplier.get("due"), supplier.get("compensation"))
+    expect due.text_at("release") == "1" and due.int_at("due") == 100
+    expect column(due, "increase") == [0]
+    expect owed.json_at("basis.authorized") == `{"production":100,"material":100,"forecast":100}`
+    expect owed.json_at("amount") == "0.00"
+
+    expect is_refusal(supplier.load("1", -1, 0, [(5, 100)]), 409, "release_exists")
+    expect supplier.load("2", -1, 0, [(5, 100)]).status() == 201
+    listed = supplier.get("schedules")
+    expect listed.int_at("items.size") == 4
+    expect List.filled_by(4, i => listed.json_at("items.{i}").contains("withdrawn"))
+      == [false, true, true, false]
+  })
+}
+
+test "parts that were cut by mistake are still agreed once that's withdrawn" {
+  with_supplier(supplier => {
+    expect supplier.load("1", -14, 0, [(-2, 1000)]).status() == 201
+    expect supplier.withdraw(supplier.load("2", -7, 0, [(-2, 100)]).int_at("id")).status() == 201
+    expect supplier.load("2", -7, 0, [(-2, 1000)]).status() == 201
+    due = supplier.get("due")
+    expect due.int_at("late") == 1000 and column(due, "increase") == [0]
+    expect supplier.claims() == ["schedule 11250.00", "withdrawal -11250.00"]
+  })
+}
+
+test "a withdrawal claims again for what its schedule credited" {
+  with_supplier(supplier => {
+    expect supplier.load("1", -14, 0, [(5, 300), (30, 400)]).status() == 201
+    expect supplier.load("2", -7, 0, [(5, 100)]).status() == 201
+    expect supplier.withdraw(supplier.load("3", 0, 0, [(5, 1000)]).int_at("id")).status() == 201
+    expect supplier.claims() == ["schedule 4100.00", "schedule -4100.00", "withdrawal 4100.00"]
+
+    owed = supplier.get("compensation")
+    expect owed.json_at("canceled") == `{"finished":200,"material_only":400,"unauthorized":0}`
+    expect owed.json_at("basis.authorized") == `{"production":300,"material":700,"forecast":700}`
+  })
+}
+
+test "a withdrawn schedule's acceptances stay readable, and no longer count" {
+  with_supplier(supplier => {
+    expect supplier.load("1", -14, 0, [(-2, 100)]).status() == 201
+    second = supplier.load("2", -7, 0, [(-2, 150)]).int_at("id")
+    expect supplier.accept(second, -2, 20).status() == 201
+    third = supplier.load("3", -6, 0, [(-2, 500)]).int_at("id")
+    expect supplier.accept(third, -2, 380).status() == 201
+
+    expect supplier.withdraw(third).status() == 201
+    due = supplier.get("due")
+    expect due.int_at("due") == 150 and due.int_at("late") == 120
+    expect column(due, "increase") == [30]
+    expect supplier.get("acceptances").int_at("items.0.quantity") == 380
+
+    expect is_refusal(supplier.accept(third, -2, 30), 409, "schedule_outdated")
+    expect supplier.accept(second, -2, 30).status() == 201
+    expect supplier.get("due").int_at("late") == 150
+  })
+}
+
+test "a receipt is taken back past a withdrawn schedule, and can't return without its dispatch" {
+  with_supplier(supplier => {
+    expect supplier.load("1", -20, 0, [(-10, 400), (-2, 300)]).status() == 201
+    dispatch_id = supplier.ship("N1", -10, 400).int_at("id")
+    expect supplier.withdraw(supplier.load("2", -8, 400, [(-2, 30)]).int_at("id")).status() == 201
+    expect supplier.load("2", -8, 400, [(-2, 300)]).status() == 201
+    third = supplier.load("3", -4, 350, [(-2, 350)]).int_at("id")
+    due = supplier.get("due")
+    expect due.int_at("in_transit") == 50 and due.int_at("due") == 300
+    expect due.int_at("late") == 300 and column(due, "increase") == [0]
+
+    expect supplier.correct(dispatch_id, -10, 350).status() == 200
+    pages = ["due", "schedules", "compensation", "claims"]
+    before = pages.map(page => supplier.get(page).body)
+    expect is_refusal(supplier.withdraw(third), 409, "received_exceeds_shipped")
+    expect pages.map(page => supplier.get(page).body) == before
+
+    // Only what had left by release 2's own date counts.
+    expect supplier.ship("N2", -7, 50).status() == 201
+    expect is_refusal(supplier.withdraw(third), 409, "received_exceeds_shipped")
+    expect supplier.ship("N3", -8, 50).status() == 201
+    expect supplier.withdraw(third).status() == 201
+  })
+}
+
+test "once a planner withdraws its only schedule, an agreement answers as before its first" {
+  with_supplier(supplier => {
+    id = supplier.load("1", 0, 0, [(5, 100_000)]).int_at("id")
+    for (caller, status) in [(supplier.shipping, 403), (admin(), 403), (anonymous(), 401)] {
+      expect Supplier { ..supplier, planner: caller }.withdraw(id).status() == status
+    }
+
+    for reason in ["", "typo ", "x".repeat(101)] {
+      expect supplier.withdraw(id, reason).status() == 400
+    }
+
+    expect supplier.withdraw(id).status() == 201
+    expect is_refusal(supplier.get("due"), 404, "no_schedule")
+    expect is_refusal(supplier.get("compensation"), 404, "no_schedule")
+    expect is_refusal(supplier.accept(id, 5, 1), 404, "no_schedule")
+    expect is_refusal(supplier.withdraw(id), 409, "schedule_outdated")
+
+    again = supplier.load("1", 0, 0, [(2, 100)])
+    expect column(again, "increase") == [0] and authorized(again) == (100, 100)
+  })
+}
+
+test "a withdrawn schedule shows who withdrew it, when and why" {
+  with_supplier(supplier => {
+    loaded = supplier.load("1", 0, 0, [(5, 100)])
+    expect not loaded.body.contains("withdrawn")
+
+    wait(1h)
+    id = loaded.int_at("id")
+    colleague = Supplier { ..supplier, planner: hire("paul", :planner) }
+    reply = colleague.withdraw(id, "zu früh geladen")
+    expect reply.int_at("id") == id and column(reply, "quantity") == [100]
+    expect reply.text_at("withdrawn.reason") == "zu früh geladen"
+    expect reply.int_at("loaded_by") == 2 and reply.int_at("withdrawn.by") == 4
+    expect reply.text_at("withdrawn.at").starts_with("2027-03-01T10:00")
+    expect supplier.get("schedules/{id}").body == reply.body
+    expect supplier.get("schedules").json_at("items.0.withdrawn") == reply.json_at("withdrawn")
+  })
+}
+
+test "a schedule can only be withdrawn from its own agreement" {
+  with_supplier(first => {
+    id = first.planner.post("/agreements", terms.replace("SA-1", "SA-2")).int_at("id")
+    second = Supplier { ..first, path: "/agreements/{id}" }
+    own = first.load("1", 0, 0, []).int_at("id")
+    expect first.withdraw(second.load("1", 0, 0, []).int_at("id")).status() == 404
+    expect first.withdraw(99).status() == 404
+    expect first.withdraw(own).status() == 201
+    expect second.get("due").text_at("release") == "1"
+  })
+}
+
+test "a retried withdrawal or load gets its first reply, and changes nothing" {
+  with_supplier(supplier => {
+    loader = Supplier { ..supplier, planner: supplier.planner.with_header("idempotency-key", "a") }
+    undoer = Supplier { ..supplier, planner: supplier.planner.with_header("idempotency-key", "b") }
+    loaded = loader.load("1", 0, 0, [(5, 100)])
+    withdrawn = undoer.withdraw(loaded.int_at("id"))
+    expect undoer.withdraw(loaded.int_at("id")).body == withdrawn.body
+    expect loader.load("1", 0, 0, [(5, 100)]).body == loaded.body
+    expect is_refusal(supplier.get("due"), 404, "no_schedule")
+  })
+}
+
 // ## Rules that the database keeps
 // No route breaks these, so the tests send what a route that forgot a check would.
 
@@ -927,6 +1093,35 @@ test "saved dispatches count and can be corrected, whatever their delivery notes
     expect supplier.get("due").int_at("shipped") == 3
     expect is_refusal(supplier.ship("n1", 0, 5), 409, "note_exists")
     expect supplier.ship("N2", 0, 5).status() == 201
+  })
+}
+
+test "a saved schedule can be withdrawn" {
+  // It's one statement, since the claims only add up with all of these rows.
+  rows: Sql = """
+    with headings as (
+      insert into schedule (
+        agreement_id, release, issued_on, received, production_authorized, material_authorized,
+        highest_forecast, loaded_by)
+      values
+        (1, '1', '2027-02-15', 0, 1000, 1000, 1000, 1),
+        (1, '2', '2027-02-22', 0, 1000, 1000, 1000, 1)
+    ), steps as (
+      insert into schedule_step (agreement_id, schedule_id, due_on, wanted, agreed)
+      values (1, 1, '2027-02-27', 1000, 1000), (1, 2, '2027-02-27', 100, 100)
+    )
+    insert into claim (
+      agreement_id, cause, schedule_id, production_authorized, material_authorized,
+      highest_forecast, wanted, shipped, finished, material_only, amount)
+    values (1, 'schedule', 2, 1000, 1000, 1000, 100, 0, 900, 0, 11250)
+    """
+
+  with_saved_rows(rows, supplier => {
+    expect not supplier.get("schedules").body.contains("withdrawn")
+    expect supplier.withdraw(2).status() == 201
+    expect supplier.claims() == ["schedule 11250.00", "withdrawal -11250.00"]
+    expect supplier.get("due").int_at("late") == 1000
+    expect column(supplier.load("2", -7, 0, [(-2, 1000)]), "increase") == [0]
   })
 }
 
@@ -1234,6 +1429,8 @@ fn set_up_team(name: Str) -> Customer {
     next = supplier.get("{list}?limit=1").text_at("next")
     expect supplier.get("{list}?after={next}").int_at("items.size") == 1
   }
+
+  expect supplier.withdraw(supplier.load("typo", 0, 0, [(3, 13)]).int_at("id")).status() == 201
 
   Customer {
     people: [planner, shipping],

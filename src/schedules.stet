@@ -157,6 +157,10 @@ pub fn none_loaded() -> error.Error {
   error.new(404, "the agreement has no schedule yet", code: "no_schedule")
 }
 
+pub fn not_current() -> error.Error {
+  error.conflict("that isn't the current schedule", code: "schedule_outdated")
+}
+
 pub fn read_plan(edit tx: Tx, agreement_id: Int, schedule: Schedule) -> Plan {
   steps = tx.all<Step>("""
     select * from {access.steps(agreement_id)} where schedule_id = {schedule.id} order by due_on
@@ -165,13 +169,13 @@ pub fn read_plan(edit tx: Tx, agreement_id: Int, schedule: Schedule) -> Plan {
 }
 
 // ## Showing
-// Only these read a schedule that has been withdrawn.
+// A withdrawn schedule is still shown.
 
-data Withdrawal is Json { reason: Text, by: Int, at: Moment }
-data Heading is Json { schedule: format.Flat<Schedule>, withdrawn: Withdrawal? = none }
+pub data Withdrawal is Json { reason: Text, by: Int, at: Moment }
+pub data Heading is Json { schedule: format.Flat<Schedule>, withdrawn: Withdrawal? = none }
 
 // A withdrawal is part of its schedule's row, so it has no id of its own.
-Heading is row_ids.Searchable { skip withdrawn }
+pub Heading is row_ids.Searchable { skip withdrawn }
 
 data HeadingRow is Row {
   schedule: Schedule,
@@ -195,12 +199,24 @@ fn list_schedules(_: SignedIn<Text>, edit tx: Tx, id: Int, paging: Paging) -> Pa
 }
 
 fn show_schedule(_: SignedIn<Text>, edit tx: Tx, id: Int, schedule_id: Int) -> ScheduleView {
-  saved = error.found(tx.find<HeadingRow>(access.schedules_with_withdrawn(id), schedule_id))
-  view(saved.heading(), read_plan(edit tx, id, saved.schedule))
+  read_view(edit tx, id, schedule_id)
 }
 
-data ScheduleView is Json { heading: format.Flat<Heading>, lines: List<LineView> }
-data LineView is Json { due_on: Date, quantity: Quantity, cumulative: Quantity, increase: Quantity }
+// Fails with 404 if the agreement has no such schedule.
+pub fn read_view(edit tx: Tx, agreement_id: Int, schedule_id: Int) -> ScheduleView {
+  saved =
+    error.found(tx.find<HeadingRow>(access.schedules_with_withdrawn(agreement_id), schedule_id))
+  view(saved.heading(), read_plan(edit tx, agreement_id, saved.schedule))
+}
+
+pub data ScheduleView is Json { heading: format.Flat<Heading>, lines: List<LineView> }
+
+pub data LineView is Json {
+  due_on: Date,
+  quantity: Quantity,
+  cumulative: Quantity,
+  increase: Quantity,
+}
 
 fn view(heading: Heading, plan: Plan) -> ScheduleView {
   lines = List.filled_by(plan.steps.size, at => {
