@@ -873,6 +873,62 @@ test "a retried withdrawal or load gets its first reply, and changes nothing" {
   })
 }
 
+test "planners who withdraw a schedule at the same time withdraw and credit it once" {
+  with_supplier(supplier => {
+    supplier.load_full_demand("1")
+    id = supplier.load("2", 0, 0, [(20, 100)]).int_at("id")
+    statuses = simulate(only: [], () => tasks.map_index(2, _ => supplier.withdraw(id).status()))
+    expect statuses.sorted() == [201, 409]
+    expect supplier.get("due").text_at("release") == "1"
+    expect supplier.claims() == ["schedule 5350.00", "withdrawal -5350.00"]
+  })
+}
+
+test "a withdrawal that races a new schedule either comes first or is refused" {
+  with_supplier(supplier => {
+    expect supplier.load("1", -7, 0, [(3, 1000)]).status() == 201
+    id = supplier.load("2", 0, 0, [(3, 100)]).int_at("id")
+    statuses = simulate(only: [], () => tasks.map_index(2, i => {
+      reply = if i == 0 { supplier.withdraw(id) } else { supplier.load("3", 0, 0, [(3, 1000)]) }
+      reply.status()
+    }))
+
+    flagged = column(supplier.get("due"), "increase")
+    expect (statuses == [201, 201] and flagged == [0])
+      or (statuses == [409, 201] and flagged == [900])
+  })
+}
+
+test "of a withdrawal and a correction that contradict each other, only one gets through" {
+  with_supplier(supplier => {
+    dispatch_id = supplier.ship("N1", 0, 100).int_at("id")
+    expect supplier.load("1", 0, 100, []).status() == 201
+    id = supplier.load("2", 0, 90, []).int_at("id")
+    statuses = simulate(only: [], () => tasks.map_index(2, i => {
+      reply = if i == 0 { supplier.withdraw(id) } else { supplier.correct(dispatch_id, 0, 90) }
+      reply.status()
+    }))
+
+    expect statuses == [201, 409] or statuses == [409, 200]
+  })
+}
+
+test "a withdrawal and its credit are saved together, whatever fails" {
+  set_time_limit(120s)
+  with_supplier(supplier => {
+    supplier.load_full_demand("1")
+    id = supplier.load("2", 0, 0, [(20, 100)]).int_at("id")
+    _ = simulate(() => supplier.withdraw(id))
+
+    wait(1m)
+    is_saved = supplier.get("due").text_at("release") == "1"
+    expect supplier.claims().size == if is_saved { 2 } else { 1 }
+
+    expect supplier.withdraw(id).status() == if is_saved { 409 } else { 201 }
+    expect supplier.claims() == ["schedule 5350.00", "withdrawal -5350.00"]
+  })
+}
+
 // ## Rules that the database keeps
 // No route breaks these, so the tests send what a route that forgot a check would.
 
@@ -1196,6 +1252,7 @@ type Action =
   | load(Heading, quantities: [Few; 9])
   | reissue(Heading)
   | cancel_all
+  | withdraw
   | ship(days: Few, quantity: Few)
   | correct(which: Few, days: Few, quantity: Few)
   | accept(which: Few, quantity: Few)
@@ -1234,6 +1291,9 @@ fn Supplier.act(self, edit model: Model, name: Str, action: Action) {
     }
     :cancel_all =>
       @act(edit model, name, :load(Heading { days_after_last: 0, in_transit: 0 }, [0; 9]))
+    :withdraw => if model.can_withdraw() {
+      expect is_outcome(@withdraw(@get("due").int_at("schedule_id")), 201, model.withdraw())
+    }
     :ship(days, quantity) => {
       dispatch = dispatch_in_model(model, days, quantity + 1)
       expect @ship(name, dispatch.day, dispatch.quantity).status() == 201
@@ -1334,6 +1394,36 @@ test "receipts that are reported and then taken back leave everything as it was"
 
     expect supplier.correct(id, first_issue, 0).status() == 200
     expect supplier.due() == model.due()
+  })
+}
+
+// A schedule that's loaded by mistake, and what happens once it has been withdrawn.
+data Mistake { days_after_last: Few, in_transit: Few, quantities: [Few; 9], then: Action }
+
+test "schedules that are loaded and then withdrawn leave everything as it was, then and later" (
+  drawn: DrawnTerms,
+  first: [Few; 9],
+  mistakes: [Mistake; 4],
+) {
+  set_time_limit(5m)
+  with_server(() => {
+    var (supplier, model) = set_up_both(drawn.terms(), first)
+    for i, mistake in mistakes {
+      // Only a copy of the model is told of the mistake.
+      var misled = copy model
+      heading = Heading { days_after_last: mistake.days_after_last, in_transit: mistake.in_transit }
+      supplier.act(edit misled, "step-{i}", :load(heading, mistake.quantities))
+      supplier.act(edit misled, "step-{i}", :accept_all)
+      expect supplier.withdraw(supplier.get("due").int_at("schedule_id")).status() == 201
+      supplier.compare_with(model)
+
+      supplier.act(edit model, "step-{i}", mistake.then)
+      supplier.compare_with(model)
+    }
+
+    // Taking back every receipt goes through the saved schedules again.
+    supplier.load_in_both(edit model, "last", model.schedule.reissued(model.schedule.issued_on, 0))
+    supplier.compare_with(model)
   })
 }
 

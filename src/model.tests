@@ -54,7 +54,7 @@ pub type Model {
 
 pub fn Model.new(terms: Terms, first: Schedule) -> Model {
   var model = Model { terms, schedule: first }
-  model.authorize()
+  model.authorize(first)
   model
 }
 
@@ -65,7 +65,25 @@ pub fn Model.load(edit self, next: Schedule) -> Refusal? {
   @past.push(Replaced { schedule: @schedule, excuses: @excuses, accepted: @accepted })
   @forget_receipts_over(next.received, @past.size - 1)
   @replace_with(next)
-  @authorize()
+  @authorize(next)
+  none
+}
+
+// The model always has a schedule, so it doesn't withdraw its first.
+pub fn Model.can_withdraw(self) -> Bool { not @past.is_empty() }
+
+pub fn Model.withdraw(edit self) -> Refusal? {
+  last = @past[@past.size - 1]
+  if last.schedule.received > @shipped_by(last.schedule.issued_on) {
+    return :received_exceeds_shipped
+  }
+
+  @schedule = last.schedule
+  @excuses = last.excuses
+  @accepted = last.accepted
+  @parts = []
+  for standing in copy @past { @authorize(standing.schedule) }
+  @past.truncate(@past.size - 1)
   none
 }
 
@@ -110,14 +128,14 @@ fn Model.replace_with(edit self, next: Schedule) {
   @accepted = []
 }
 
-fn Model.authorize(edit self) {
-  for (day, quantity) in @schedule.lines {
+fn Model.authorize(edit self, schedule: Schedule) {
+  for (day, quantity) in schedule.lines {
     if quantity == 0 { continue }
-    @parts.grow_to(max(@parts.size, @schedule.wanted_by(day)), :forecast)
-    for part in 0..@schedule.wanted_by(day) {
-      if day < @schedule.issued_on + @terms.production_days {
+    @parts.grow_to(max(@parts.size, schedule.wanted_by(day)), :forecast)
+    for part in 0..schedule.wanted_by(day) {
+      if day < schedule.issued_on + @terms.production_days {
         @parts[part] = :production
-      } else if day < @schedule.issued_on + @terms.material_days and @parts[part] == :forecast {
+      } else if day < schedule.issued_on + @terms.material_days and @parts[part] == :forecast {
         @parts[part] = :material
       }
     }

@@ -79,9 +79,10 @@ def check():
     acceptance = {"schedule_id": raised["id"], "due_on": date(DAYS[0]), "quantity": 500}
     ok(planner, f"{path}/acceptances", acceptance)
 
-    # Each delivery note goes to both copies at once.
+    # Each delivery note goes to both copies at once, and every other one goes in two cases.
     def ship(n):
-        body = {"delivery_note": f"N{n // 2}", "shipped_on": date(0), "quantity": 10}
+        note = str(n // 2).rjust(100, "n" if n % 4 == 3 else "N")
+        body = {"delivery_note": note, "shipped_on": date(0), "quantity": 10}
         return call(shipping, f"{path}/dispatches", body, copy=n % 2)[0]
 
     with ThreadPoolExecutor(8) as pool:
@@ -102,6 +103,18 @@ def check():
     owed = (273_500 * len(frozen) - 2000) * PRICE
     assert ok(planner, f"{path}/compensation")["amount"] == owed
     assert [claim["charge"]["amount"] for claim in ok(planner, f"{path}/claims")["items"]] == [owed]
+
+    # The list has the newest first, so this withdraws them all.
+    for schedule in ok(planner, f"{path}/schedules")["items"]:
+        if schedule["id"] == raised["id"]:
+            assert [line["binding"] for line in ok(shipping, f"{path}/due")["lines"]] == [
+                line["binding"] for line in due["lines"]
+            ]
+        ok(planner, f"{path}/schedules/{schedule['id']}/withdrawal", {"reason": "é" * 100})
+
+    claims = ok(planner, f"{path}/claims")["items"]
+    assert [claim["charge"]["amount"] for claim in claims] == [-owed, owed]
+    assert call(planner, f"{path}/due")[0] == 404
 
 
 servers = [
