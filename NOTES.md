@@ -4,6 +4,7 @@
 SPEC.md is a brief, so these are decisions that the owner may want to change.
 
 - **Is a new delivery note the same as a saved one that only looks like it?** Here it isn't, unless only their case differs. So if DN-7 was saved with a zero-width space before that was refused, DN-7 can still be recorded, and both count until shipping corrects one to 0.
+- **Should a retried load show that its schedule has since been withdrawn?** Here it doesn't. A request that repeats an `idempotency-key` gets the first reply, without `withdrawn`, and loads nothing. So loading the release again takes a new key.
 
 ## Rules that must always hold
 1. Parts in transit are never requested a second time.

@@ -10,6 +10,8 @@ A brake supplier's HTTP service, on Postgres. Planners load a carmaker's weekly 
 
 It listens on 127.0.0.1:8080, unless you set HOST or PORT. HOSTS lists the names that it answers to. TIME_ZONE, such as Europe/Berlin, decides when a day begins, and is UTC by default.
 
+To upgrade from a build that has no withdrawals, stop its copies first. On the new tables they can't load a schedule, would count a withdrawn one, and won't start again.
+
 ## An example
     call() { token=$1 route=$2; shift 2; curl -s -w '\n' -H "Authorization: Bearer $token" "127.0.0.1:8080$route" "$@"; }
     call $ADMIN_TOKEN /accounts --json '{"name": "Pia", "role": "planner"}'
@@ -32,6 +34,9 @@ It listens on 127.0.0.1:8080, unless you set HOST or PORT. HOSTS lists the names
     call $PIA /agreements/1/acceptances --json '{"schedule_id": 2, "due_on": "2027-01-08", "quantity": 50}'
     call $PIA /agreements/1/claims     # 250 finished parts and material for 400, which is 4725.00
 
+    # That schedule was mistyped. Withdrawing it credits the claim, and release 1 is current again.
+    call $PIA /agreements/1/schedules/2/withdrawal --json '{"reason": "two lines were left out"}'
+
 ## Routes
 Anyone who's signed in may read an agreement's records. A list has `items`, and a `next` to pass as `?after=`. A refusal has an `error`, and a conflict has a `code` too. To retry a write safely, send an `idempotency-key` header.
 
@@ -41,6 +46,7 @@ Anyone who's signed in may read an agreement's records. A list has `items`, and 
 | `POST /accounts/:id/token` | admin | A new token, which ends the last one |
 | `POST, GET /agreements`, `GET /agreements/:id` | planner | The terms for one part. `opening_quantity` is what was shipped before the service kept count |
 | `POST, GET /agreements/:id/schedules`, `GET …/:schedule_id` | planner | Schedules, each with the highest quantities authorized so far |
+| `POST /agreements/:id/schedules/:schedule_id/withdrawal` | planner | Withdrawing the current schedule, with a `reason` |
 | `POST, GET /agreements/:id/dispatches` | shipping | Dispatches |
 | `PUT /agreements/:id/dispatches/:dispatch_id` | shipping | A correction, with `shipped_on`, `quantity` and `reason`. A quantity of 0 cancels the dispatch |
 | `GET /agreements/:id/corrections` | | What each correction replaced |
@@ -49,6 +55,8 @@ Anyone who's signed in may read an agreement's records. A list has `items`, and 
 | `GET /agreements/:id/compensation` | | What's canceled as things stand, and what the carmaker owes for it |
 | `GET /agreements/:id/claims` | | The claims and credits that add up to that |
 | `GET /healthz` | | A readiness check, which needs no token. It's 200 if the database answers within 2 seconds, and otherwise 503 |
+
+Once a schedule is withdrawn, everything is worked out as if it and its acceptances had never been there, and its release may be loaded again. It's still shown, with `withdrawn`, which has `reason`, `by` and `at`. If what's owed changes, a claim or a credit with the cause `withdrawal` makes up the difference. Any schedule but the current one gets 409 `schedule_outdated`, so withdraw the later ones first. If the schedule that would become current has received more than is now dispatched by its date, the answer is 409 `received_exceeds_shipped`.
 
 A new delivery note has 1 to 100 characters, and only the ASCII ones from `!` to `~`, so no spaces or accents. Any other gets 400. It's shown as it was typed, but two notes of an agreement that differ only in the case of their letters are the same, so the second gets 409 `note_exists`. Dispatches that were saved before these rules all still count, and can be read and corrected.
 
@@ -66,6 +74,7 @@ These are proved of the calculations, for all inputs:
 - If a schedule only reported more as received, working it out again without that receipt gives just what was agreed before it.
 - Accepting an increase binds the supplier to that much more on its date and never to more, and leaves the other flags alone.
 - Each canceled part is charged by the highest authorization that reached it, and none that's shipped or still wanted is charged. The amount is never negative, or more than the price of the authorized parts that were canceled.
+- A first schedule cancels nothing, so nothing is owed while it stands alone.
 
 The frozen-period proofs count whatever a schedule reports as received as agreed. So they don't cover an increase that was shipped and received without an acceptance, and NOTES.md says what happens to one. When a receipt is taken back, finding the schedules and acceptances since it, and going through them in order, is only tested.
 
@@ -74,14 +83,18 @@ Two things are proved of the routes:
 - A write to an agreement's records takes its lock before it reads any schedule, dispatch, correction, acceptance or claim.
 
 No proof sees what a SQL statement does. The database checks these at run time, before each commit, whichever route or program made the change:
-- An agreement's claims add up to what's owed, in finished parts, material and money.
+- An agreement's claims add up to what's owed, in finished parts, material and money, and to nothing if no schedule stands.
 - The current schedule has received no more than was dispatched by its date.
-- A new schedule isn't older than the last, and its authorizations aren't lower.
-- A delivery note or a release is only used once in an agreement.
-- An agreement's terms don't change, and a claim or a schedule's heading is never changed or deleted.
+- A new schedule isn't older than any that stands, and its authorizations aren't lower.
+- A new dispatch's delivery note isn't one that its agreement has, whatever the case of its letters.
+- No two schedules that stand in an agreement have the same release.
+- A schedule is only withdrawn if no later one stands, and that's final.
+- An agreement's terms don't change, and a claim or a schedule's heading is never changed or deleted, apart from marking a withdrawal.
 
-The rest is only tested: saving and reading the figures, passing the right ones to each calculation, the totals at the top of `/due`, the flags in a schedule's own reply, what day it is, that a valid request is accepted, the roles, and that only the admin can tell an account's name. The tests:
-- compare every line of `/due`, the authorizations, the claims and the refusals with a plain model, on generated terms, schedules, dispatches, corrections and acceptances
+The rest is only tested: that a withdrawal leaves things as if its schedule had never been loaded, a delivery note's characters, `/healthz`, saving and reading the figures, passing the right ones to each calculation, the totals at the top of `/due`, the flags in a schedule's own reply, what day it is, that a valid request is accepted, the roles, and that only the admin can tell an account's name. The tests:
+- compare every line of `/due`, the authorizations, the claims and the refusals with a plain model, on generated terms, schedules, withdrawals, dispatches, corrections and acceptances
 - report generated receipts and take them back, which has to leave every line and flag as it was
+- load, accept and withdraw generated schedules, which has to leave every figure as it was, then and later
+- start on rows that an earlier build saved
 - try to break the database's rules, with plain statements and with generated requests
 - race callers, inject faults, and run the largest schedules through two copies of the built server.

@@ -19,8 +19,8 @@
 // - A delivery note counts twice. Its type has no unseen characters, record_dispatch looks for it
 //   in any case under the agreement's lock, and the database refuses it too.
 // - A release counts twice. A unique key on the schedules that stand refuses that.
-// - An old schedule replaces a newer one. load_schedule compares them under the agreement's lock,
-//   and the database refuses it too.
+// - An old schedule replaces a newer one that stands. load_schedule compares them under the
+//   agreement's lock, and the database refuses it too.
 // - Someone does another role's job. A table can only be written through access.stet, whose
 //   functions ask for a caller in the right role.
 
