@@ -217,12 +217,13 @@ pub Migrations is db.Schema {
         """,
     ),
     db_rules.on_update("agreement_is_final", "agreement", "false"),
-    // "C" only folds the letters from A to Z, whatever the database's locale is.
+    // "C" only folds the letters from A to Z, whatever the database's locale is. The note comes
+    // first, or Postgres would also use this for an agreement's totals, which is slower.
     db.step(
       "index_dispatch_by_note",
       """
         create index concurrently if not exists dispatch_by_note
-          on dispatch (agreement_id, lower(delivery_note collate "C"))
+          on dispatch (lower(delivery_note collate "C"), agreement_id)
         """,
     ),
     // This can't be a unique index, since notes that were saved before it may break it.
