@@ -189,3 +189,21 @@ pub fn claims(agreement_id: Int) -> sql.Rows<Claims> {
 pub fn claims_to_write(locked: Locked) -> sql.Writable<Claims, sql.Everyone> {
   Claims.rows().restrict_to("agreement_id = {locked.agreement_id}")
 }
+
+pub type ShippingTerms {}
+
+ShippingTerms is tables.Shared {
+  name = "shipping_terms"
+  fixed = ["agreement_id"]
+}
+
+pub fn shipping_terms(agreement_id: Int) -> sql.Rows<ShippingTerms> {
+  ShippingTerms.rows().where("agreement_id = {agreement_id}").read_only()
+}
+
+pub fn shipping_terms_to_write(
+  _: Planner,
+  locked: Locked,
+) -> sql.Writable<ShippingTerms, sql.Everyone> {
+  ShippingTerms.rows().restrict_to("agreement_id = {locked.agreement_id}")
+}

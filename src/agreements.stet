@@ -1,4 +1,5 @@
 // An agreement holds the terms on which one carmaker buys one part. They never change.
+// Its shipping terms do, and are kept apart (shipping_terms.stet).
 import error
 import json { Json }
 import sql { Row }

@@ -351,5 +351,18 @@ pub Migrations is db.Schema {
     db_rules.drop("receipts_were_dispatched"),
     db_rules.drop("claims_add_up"),
     db_rules.drop("schedule_is_final"),
+    // An agreement has no row here until a planner sets its shipping terms.
+    db.step(
+      "create_shipping_terms",
+      """
+        create table shipping_terms (
+          agreement_id bigint primary key references agreement,
+          transit_days integer not null check (transit_days between 0 and 90),
+          pack_size integer not null check (pack_size between 1 and 1000000),
+          pickup_days text[] not null check (
+            cardinality(pickup_days) between 1 and 7
+              and pickup_days <@ array['mon', 'tue', 'wed', 'thu', 'fri', 'sat', 'sun']))
+        """,
+    ),
   ]
 }

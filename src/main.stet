@@ -43,6 +43,7 @@ import ./database
 import ./dispatches
 import ./position
 import ./schedules
+import ./shipping_terms
 import ./withdrawals
 
 // What a write has read is only still true at its commit if it held the agreement's lock by then.
@@ -51,7 +52,8 @@ claim before access.lock_agreement(_, _) inside schedules.load_schedule,
     withdrawals.withdraw_schedule,
     acceptances.accept_increase,
     dispatches.record_dispatch,
-    corrections.correct_dispatch {
+    corrections.correct_dispatch,
+    shipping_terms.set_terms {
   access.schedules never called
     and access.schedules_with_withdrawn never called
     and access.steps never called
@@ -59,6 +61,7 @@ claim before access.lock_agreement(_, _) inside schedules.load_schedule,
     and access.corrections never called
     and access.acceptances never called
     and access.claims never called
+    and access.shipping_terms never called
 }
 
 fn add_routes(edit router: http.Router<Text>) {
@@ -71,6 +74,7 @@ fn add_routes(edit router: http.Router<Text>) {
   acceptances.add_routes(edit router)
   position.add_routes(edit router)
   compensation.add_routes(edit router)
+  shipping_terms.add_routes(edit router)
   router.health("/healthz", reaches_database)
 }
 

@@ -929,6 +929,86 @@ test "a withdrawal and its credit are saved together, whatever fails" {
   })
 }
 
+// ## Shipping terms
+
+const every_day: [Str] = ["mon", "tue", "wed", "thu", "fri", "sat", "sun"]
+
+fn shipping_json(transit_days: Int, pack_size: Int, pickup_days: [Str] = every_day) -> Text {
+  body = json.object().int("transit_days", transit_days).int("pack_size", pack_size)
+  body.put("pickup_days", pickup_days.map(day => Text(day))).finish()
+}
+
+fn Supplier.set_shipping(
+  self,
+  transit_days: Int,
+  pack_size: Int,
+  pickup_days: [Str] = every_day,
+) -> Reply {
+  @planner.put("{@path}/shipping-terms", shipping_json(transit_days, pack_size, pickup_days))
+}
+
+// The same staff, on a new agreement.
+fn Supplier.with_agreement(self, reference: Str) -> Supplier {
+  id = @planner.post("/agreements", terms.replace("SA-1", reference)).int_at("id")
+  Supplier { ..self, path: "/agreements/{id}" }
+}
+
+test "a planner replaces one agreement's shipping terms, which show their days in order" {
+  with_supplier(supplier => {
+    other = supplier.with_agreement("SA-2")
+    expect supplier.get("shipping-terms").body == shipping_json(0, 1)
+
+    set = supplier.set_shipping(3, 48, ["thu", "mon"])
+    expect set.status() == 200 and set.body == shipping_json(3, 48, ["mon", "thu"])
+    expect supplier.shipping.get("{supplier.path}/shipping-terms").body == set.body
+
+    expect supplier.set_shipping(90, 1_000_000, ["sun"]).status() == 200
+    expect supplier.get("shipping-terms").body == shipping_json(90, 1_000_000, ["sun"])
+    expect other.get("shipping-terms").body == shipping_json(0, 1)
+  })
+}
+
+test "shipping terms from anyone else, or that make no sense, change nothing" {
+  with_supplier(supplier => {
+    saved = supplier.set_shipping(3, 48, ["mon"]).body
+    for (caller, status) in [(supplier.shipping, 403), (admin(), 403), (anonymous(), 401)] {
+      expect Supplier { ..supplier, planner: caller }.set_shipping(1, 1).status() == status
+    }
+
+    unknown = Supplier { ..supplier, path: "/agreements/99" }
+    expect unknown.set_shipping(1, 1).status() == 404
+    expect unknown.get("shipping-terms").status() == 404
+
+    for body in [
+      shipping_json(-1, 1),
+      shipping_json(91, 1),
+      shipping_json(0, 0),
+      shipping_json(0, 1_000_001),
+      shipping_json(0, 1, []),
+      shipping_json(0, 1, ["mon", "tue", "mon"]),
+      shipping_json(0, 1, ["Monday"]),
+      `{"pack_size": 1, "pickup_days": ["mon"]}`,
+      `{"transit_days": 0, "pickup_days": ["mon"]}`,
+      `{"transit_days": 0, "pack_size": 1}`,
+    ] {
+      expect supplier.planner.put("{supplier.path}/shipping-terms", body).status() == 400
+    }
+
+    expect supplier.get("shipping-terms").body == saved
+  })
+}
+
+test "of shipping terms that are set at the same time, one is kept whole" {
+  with_supplier(supplier => {
+    replies = simulate(only: [], () => tasks.map_index(2, i => {
+      supplier.set_shipping(i, i + 1, [every_day[i]]).body
+    }))
+
+    expect replies == [shipping_json(0, 1, ["mon"]), shipping_json(1, 2, ["tue"])]
+    expect replies.has(supplier.get("shipping-terms").body)
+  })
+}
+
 // ## Rules that the database keeps
 // No route breaks these, so the tests send what a route that forgot a check would.
 
@@ -1178,6 +1258,13 @@ test "a saved schedule can be withdrawn" {
     expect supplier.claims() == ["schedule 11250.00", "withdrawal -11250.00"]
     expect supplier.get("due").int_at("late") == 1000
     expect column(supplier.load("2", -7, 0, [(-2, 1000)]), "increase") == [0]
+  })
+}
+
+test "a saved agreement has the standard shipping terms until they're set" {
+  with_saved_rows("select 1", supplier => {
+    expect supplier.get("shipping-terms").body == shipping_json(0, 1)
+    expect supplier.set_shipping(2, 48).body == shipping_json(2, 48)
   })
 }
 
@@ -1521,6 +1608,7 @@ fn set_up_team(name: Str) -> Customer {
   }
 
   expect supplier.withdraw(supplier.load("typo", 0, 0, [(3, 13)]).int_at("id")).status() == 201
+  expect supplier.set_shipping(3, 48, ["mon", "thu"]).status() == 200
 
   Customer {
     people: [planner, shipping],
@@ -1534,6 +1622,7 @@ fn set_up_team(name: Str) -> Customer {
       ([shipping, admin()], "select * from schedule"),
       ([shipping, admin()], "select * from schedule_step"),
       ([shipping, admin()], "select * from acceptance"),
+      ([shipping, admin()], "select * from shipping_terms"),
       ([admin()], "select * from claim"),
     ],
   }
