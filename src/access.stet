@@ -207,3 +207,12 @@ pub fn shipping_terms_to_write(
 ) -> sql.Writable<ShippingTerms, sql.Everyone> {
   ShippingTerms.rows().restrict_to("agreement_id = {locked.agreement_id}")
 }
+
+pub type ClosedDays {}
+ClosedDays is tables.Shared { name = "closed_days" }
+
+pub fn closed_days() -> sql.Rows<ClosedDays> { ClosedDays.rows().read_only() }
+
+pub fn closed_days_to_write(_: Planner) -> sql.Writable<ClosedDays, sql.Everyone> {
+  ClosedDays.rows()
+}

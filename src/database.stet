@@ -364,5 +364,15 @@ pub Migrations is db.Schema {
               and pickup_days <@ array['mon', 'tue', 'wed', 'thu', 'fri', 'sat', 'sun']))
         """,
     ),
+    // They're all in one row, so lists that are saved at the same time can't get mixed.
+    db.step(
+      "create_closed_days",
+      """
+        create table closed_days (
+          id integer primary key check (id = 1),
+          dates date[] not null check (cardinality(dates) <= 500));
+        insert into closed_days (id, dates) values (1, array[]::date[])
+        """,
+    ),
   ]
 }

@@ -37,6 +37,7 @@ import ./access { Role }
 import ./accounts
 import ./agreements
 import ./calendar
+import ./closed_days
 import ./compensation
 import ./corrections
 import ./database
@@ -75,6 +76,7 @@ fn add_routes(edit router: http.Router<Text>) {
   position.add_routes(edit router)
   compensation.add_routes(edit router)
   shipping_terms.add_routes(edit router)
+  closed_days.add_routes(edit router)
   router.health("/healthz", reaches_database)
 }
 

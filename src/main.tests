@@ -1009,6 +1009,57 @@ test "of shipping terms that are set at the same time, one is kept whole" {
   })
 }
 
+// ## Closed days
+
+fn closed_json(days: [Int]) -> Text { json.object().put("dates", days.map(date)).finish() }
+
+fn Supplier.close(self, days: [Int]) -> Reply { @planner.put("/closed-days", closed_json(days)) }
+
+test "a planner replaces the closed days, which are shown earliest first" {
+  with_supplier(supplier => {
+    expect supplier.shipping.get("/closed-days").body == `{"dates":[]}`
+    set = supplier.close([9, -3, 2])
+    expect set.status() == 200 and set.body == closed_json([-3, 2, 9])
+    expect supplier.shipping.get("/closed-days").body == set.body
+
+    for days in [List.filled_by(500, i => i + 10), []] {
+      expect supplier.close(days).body == closed_json(days)
+      expect admin().get("/closed-days").body == closed_json(days)
+    }
+  })
+}
+
+test "closed days from anyone else, or that make no sense, change nothing" {
+  with_supplier(supplier => {
+    saved = supplier.close([4]).body
+    for (caller, status) in [(supplier.shipping, 403), (admin(), 403), (anonymous(), 401)] {
+      expect Supplier { ..supplier, planner: caller }.close([]).status() == status
+    }
+
+    expect supplier.close([1, 2, 1]).status() == 400
+    expect supplier.close(List.filled_by(501, i => i)).status() == 400
+    for body in [
+      `{}`,
+      `{"dates": null}`,
+      `{"dates": ["2027-02-30"]}`,
+      `{"dates": ["0000-12-31"]}`,
+    ] {
+      expect supplier.planner.put("/closed-days", body).status() == 400
+    }
+
+    expect supplier.planner.get("/closed-days").body == saved
+    expect anonymous().get("/closed-days").status() == 401
+  })
+}
+
+test "of closed days that are set at the same time, one list is kept whole" {
+  with_supplier(supplier => {
+    replies = simulate(only: [], () => tasks.map_index(2, i => supplier.close([i, 5]).body))
+    expect replies == [closed_json([0, 5]), closed_json([1, 5])]
+    expect replies.has(supplier.planner.get("/closed-days").body)
+  })
+}
+
 // ## Rules that the database keeps
 // No route breaks these, so the tests send what a route that forgot a check would.
 
@@ -1609,6 +1660,7 @@ fn set_up_team(name: Str) -> Customer {
 
   expect supplier.withdraw(supplier.load("typo", 0, 0, [(3, 13)]).int_at("id")).status() == 201
   expect supplier.set_shipping(3, 48, ["mon", "thu"]).status() == 200
+  expect supplier.close([3]).status() == 200
 
   Customer {
     people: [planner, shipping],
@@ -1623,6 +1675,7 @@ fn set_up_team(name: Str) -> Customer {
       ([shipping, admin()], "select * from schedule_step"),
       ([shipping, admin()], "select * from acceptance"),
       ([shipping, admin()], "select * from shipping_terms"),
+      ([shipping, admin()], "select * from closed_days"),
       ([admin()], "select * from claim"),
     ],
   }
