@@ -31,3 +31,7 @@ fn show_closed_days(_: SignedIn<Text>, edit tx: Tx) -> ClosedDays { current(edit
 pub fn current(edit tx: Tx) -> ClosedDays {
   row.required(tx.one<ClosedDays>("select dates from {access.closed_days()}"))
 }
+
+pub fn ClosedDays.day_numbers(self) -> Set<Int> {
+  Set.of(@dates.map(date => Int(date.day_number())))
+}

@@ -9,7 +9,7 @@ import server/access_test { Customer }
 import server/db { Schema }
 import server/request_search
 import server/scenarios {
-  Reply, TestClient, anonymous, as_user, becomes_true, kill, set_peer, start, wait,
+  Reply, TestClient, anonymous, as_user, becomes_true, kill, move_clock, set_peer, start, wait,
 }
 import server/test_db
 import server/two_worlds
@@ -1057,6 +1057,72 @@ test "of closed days that are set at the same time, one list is kept whole" {
     replies = simulate(only: [], () => tasks.map_index(2, i => supplier.close([i, 5]).body))
     expect replies == [closed_json([0, 5]), closed_json([1, 5])]
     expect replies.has(supplier.planner.get("/closed-days").body)
+  })
+}
+
+// ## The day to ship by
+
+// The number of a day in 2027.
+fn day_in(month: Int, day: Int) -> Int {
+  time.days_between(date(0), time.Date { year: 2027, month, day })
+}
+
+fn january(day: Int) -> Int { day_in(1, day) }
+
+// These scenes are on Wednesday 2027-01-06.
+fn in_january(scene: fn(Supplier)) {
+  with_supplier(supplier => {
+    move_clock(24h * january(6))
+    scene(supplier)
+  })
+}
+
+// Each line's `ship_by`, without its year.
+fn Supplier.ship_by(self) -> List<Text> {
+  due = @get("due")
+  List.filled_by(due.int_at("lines.size"), i => {
+    Text(due.text_at("lines.{i}.ship_by").trim_prefix("2027-"))
+  })
+}
+
+// Transit is 3 days, a pack is 48, and pickups are on Monday and Thursday.
+fn Supplier.set_up_twice_a_week(self) {
+  expect @set_shipping(3, 48, ["thu", "mon"]).status() == 200
+  lines = [
+    (january(11), 100),
+    (january(13), 100),
+    (january(14), 30),
+    (january(18), 100),
+    (day_in(2, 15), 500),
+  ]
+  expect @load("1", december(28), 0, lines).status() == 201
+}
+
+test "without shipping terms, a line ships by the day that it's due" {
+  in_january(supplier => {
+    lines = [(january(5), 100), (january(6), 200), (january(7), 300)]
+    expect supplier.load("1", december(28), 0, lines).status() == 201
+    expect supplier.ship_by() == ["01-05", "01-06", "01-07"]
+  })
+}
+
+test "a line ships by the last open pickup day that's in time, and isn't late until it's due" {
+  in_january(supplier => {
+    supplier.set_up_twice_a_week()
+    expect supplier.ship_by() == ["01-07", "01-07", "01-11", "01-14", "02-11"]
+    expect supplier.close([january(7), january(14)]).status() == 200
+    expect supplier.ship_by() == ["01-04", "01-04", "01-11", "01-11", "02-11"]
+    expect supplier.get("due").int_at("late") == 0
+  })
+}
+
+test "a line on the earliest date that can be saved has a day to ship by" {
+  with_supplier(supplier => {
+    first = time.days_between(date(0), time.Date { year: 1, month: 1, day: 1 })
+    expect supplier.load("1", first, 0, [(first - 1, 5)]).status() == 400
+    expect supplier.load("1", first, 0, [(first, 5)]).status() == 201
+    expect supplier.set_shipping(90, 1, ["wed"]).status() == 200
+    expect supplier.ship_by() == ["0000-09-27"]
   })
 }
 

@@ -1,4 +1,5 @@
 // Where an agreement stands today: what's in transit, what's really due, and what's late.
+import format
 import json { Json }
 import time { Date }
 import server/db { Tx }
@@ -6,9 +7,11 @@ import server/http { SignedIn }
 import server/verbs { Verbs }
 import ./agreements
 import ./calendar
+import ./closed_days
 import ./dispatches
 import ./netting { Need }
 import ./schedules
+import ./shipping_terms
 import ./units { Quantity }
 
 pub fn add_routes(edit router: http.Router<Text>) {
@@ -24,8 +27,10 @@ data Due is Json {
   in_transit: Quantity,
   due: Quantity,
   late: Quantity,
-  lines: List<Need>,
+  lines: List<DueLine>,
 }
+
+data DueLine is Json { need: format.Flat<Need>, ship_by: Date }
 
 fn show_due(_: SignedIn<Text>, edit tx: Tx, id: Int) -> Due {
   agreement = agreements.find(edit tx, id)
@@ -33,7 +38,7 @@ fn show_due(_: SignedIn<Text>, edit tx: Tx, id: Int) -> Due {
   plan = schedules.read_plan(edit tx, id, schedule)
   shipped = dispatches.shipped(edit tx, agreement)
   today = calendar.today()
-  lines = netting.net(plan, shipped, today)
+  needs = netting.net(plan, shipped, today)
   Due {
     today,
     schedule_id: schedule.id.value,
@@ -42,7 +47,18 @@ fn show_due(_: SignedIn<Text>, edit tx: Tx, id: Int) -> Due {
     received: plan.received,
     in_transit: shipped - plan.received,
     due: netting.unshipped(plan.total(), shipped),
-    late: lines.sum(need => Int(need.late)),
-    lines,
+    late: needs.sum(need => Int(need.late)),
+    lines: with_ship_by(edit tx, id, needs),
   }
+}
+
+fn with_ship_by(edit tx: Tx, agreement_id: Int, needs: [Need]) -> List<DueLine> {
+  terms = shipping_terms.of_agreement(edit tx, agreement_id)
+  closed = closed_days.current(edit tx).day_numbers()
+  needs.map(need => {
+    // The calendar begins with the year 0, which has room for the longest transit.
+    day = time.DayNumber.of(terms.ship_by(closed, need.due_on.day_number()))
+      else panic("the database has no line or closed day before the year 1")
+    DueLine { need: format.Flat(need), ship_by: Date.from_day_number(day) }
+  })
 }

@@ -1,6 +1,8 @@
-// The days on which an agreement's parts can leave.
+// The days on which an agreement's parts can leave, and the last of them that's in time for a date.
+// Days go by their number, as in plan.stet.
 import json { Json }
 import sql { Row }
+import time
 
 pub type Weekday = mon | tue | wed | thu | fri | sat | sun
 pub Weekday is Json
@@ -22,4 +24,19 @@ pub data ShippingTerms is Json, Row {
 // An agreement has these until a planner sets others.
 pub fn ShippingTerms.standard() -> ShippingTerms {
   ShippingTerms { transit_days: 0, pack_size: 1, pickup_days: copy Weekday.all }
+}
+
+// Day 0 was a Thursday.
+fn weekday(day: Int) -> Weekday { Weekday.all[(day.floor_mod(7) + 3) % 7] }
+
+pub fn ShippingTerms.ships_on(self, closed: Set<Int>, day: Int) -> Bool {
+  @pickup_days.has(weekday(day)) and not closed.has(day)
+}
+
+// The last shipping day on which parts can leave and arrive by `due`. There always is one, since
+// each week has a pickup day and only so many days are closed.
+pub fn ShippingTerms.ship_by(self, closed: Set<Int>, due: time.DayNumber) -> Int {
+  var day = due - @transit_days
+  while not @ships_on(closed, day) { day -= 1 }
+  day
 }
