@@ -150,3 +150,6 @@ pub fn Plan.total(self) -> Quantity {
 
   @wanted_before(@steps.size)
 }
+
+// What the supplier is bound to by the end of the schedule.
+pub fn Plan.agreed_total(self) -> Quantity { @agreed_before(@steps.size) }

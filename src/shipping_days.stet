@@ -40,3 +40,10 @@ pub fn ShippingTerms.ship_by(self, closed: Set<Int>, due: time.DayNumber) -> Int
   while not @ships_on(closed, day) { day -= 1 }
   day
 }
+
+// The last date whose line has to ship by `day`. The next shipping day is in time for a later one.
+pub fn ShippingTerms.last_due(self, closed: Set<Int>, day: Int) -> Int {
+  var next = day + 1
+  while not @ships_on(closed, next) { next += 1 }
+  next + @transit_days - 1
+}
