@@ -112,6 +112,8 @@ pub Dispatches is row_ids.Table {
   fn column() -> row_ids.Column { Dispatches.whole().ids_in("id") }
 }
 
+pub fn all_dispatches() -> sql.Rows<Dispatches> { Dispatches.rows().read_only() }
+
 pub fn dispatches(agreement_id: Int) -> sql.Rows<Dispatches> {
   Dispatches.rows().where("agreement_id = {agreement_id}").read_only()
 }
@@ -140,8 +142,12 @@ pub Schedules is row_ids.Table {
 }
 
 // The schedules that stand. Everything is worked out from these.
+pub fn all_schedules() -> sql.Rows<Schedules> {
+  Schedules.rows().where("withdrawn_at is null").read_only()
+}
+
 pub fn schedules(agreement_id: Int) -> sql.Rows<Schedules> {
-  schedules_with_withdrawn(agreement_id).where("withdrawn_at is null")
+  all_schedules().where("agreement_id = {agreement_id}")
 }
 
 pub fn schedules_with_withdrawn(agreement_id: Int) -> sql.Rows<Schedules> {
@@ -158,6 +164,8 @@ Steps is tables.Shared {
   name = "schedule_step"
   fixed = ["schedule_id", "due_on", "wanted"]
 }
+
+pub fn all_steps() -> sql.Rows<Steps> { Steps.rows().read_only() }
 
 pub fn steps(agreement_id: Int) -> sql.Rows<Steps> {
   Steps.rows().where("agreement_id = {agreement_id}").read_only()
@@ -197,8 +205,8 @@ ShippingTerms is tables.Shared {
   fixed = ["agreement_id"]
 }
 
-pub fn shipping_terms(agreement_id: Int) -> sql.Rows<ShippingTerms> {
-  ShippingTerms.rows().where("agreement_id = {agreement_id}").read_only()
+pub fn shipping_terms(agreement_ids: [Int]) -> sql.Rows<ShippingTerms> {
+  ShippingTerms.rows().where("agreement_id = any({agreement_ids})").read_only()
 }
 
 pub fn shipping_terms_to_write(

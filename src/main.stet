@@ -44,6 +44,7 @@ import ./database
 import ./dispatches
 import ./position
 import ./schedules
+import ./shipping_list
 import ./shipping_terms
 import ./withdrawals
 
@@ -56,9 +57,12 @@ claim before access.lock_agreement(_, _) inside schedules.load_schedule,
     corrections.correct_dispatch,
     shipping_terms.set_terms {
   access.schedules never called
+    and access.all_schedules never called
     and access.schedules_with_withdrawn never called
     and access.steps never called
+    and access.all_steps never called
     and access.dispatches never called
+    and access.all_dispatches never called
     and access.corrections never called
     and access.acceptances never called
     and access.claims never called
@@ -77,6 +81,7 @@ fn add_routes(edit router: http.Router<Text>) {
   compensation.add_routes(edit router)
   shipping_terms.add_routes(edit router)
   closed_days.add_routes(edit router)
+  shipping_list.add_routes(edit router)
   router.health("/healthz", reaches_database)
 }
 

@@ -1126,6 +1126,138 @@ test "a line on the earliest date that can be saved has a day to ship by" {
   })
 }
 
+// ## The shipping list
+
+fn Supplier.list(self, query: Str = "") -> Reply { @shipping.get("/shipping-list{query}") }
+
+// The only item's `behind` and `unaccepted`, and its loads. It's none if the list is empty.
+fn Supplier.listed(self, through: Int? = none) -> (Int, Int, List<Text>)? {
+  page = @list(through.map(day => "?through={date(day)}") else "")
+  if page.int_at("items.size") == 0 { return none }
+
+  expect page.int_at("items.size") == 1
+  loads = List.filled_by(page.int_at("items.0.loads.size"), i => {
+    at = "items.0.loads.{i}"
+    (ship_on, arrives_on) = (page.text_at("{at}.ship_on"), page.text_at("{at}.arrives_on"))
+    days = "{ship_on} to {arrives_on}".replace("2027-", "")
+    "{page.int_at("{at}.quantity")} in {page.int_at("{at}.packs")}, {days}"
+  })
+
+  (page.int_at("items.0.behind"), page.int_at("items.0.unaccepted"), loads)
+}
+
+test "without shipping terms, today's load has what's behind and what's due today" {
+  in_january(supplier => {
+    lines = [(january(5), 100), (january(6), 200), (january(7), 300)]
+    expect supplier.load("1", december(28), 0, lines).status() == 201
+    expect supplier.ship("N1", january(5), 80).status() == 201
+    expect supplier.list().json_at("items")
+      == `[{"agreement_id":1,"carmaker":"Aurora","reference":"SA-1","part":"DISC-300",`
+        + `"release":"1","behind":20,"unaccepted":0,"loads":[`
+        + `{"ship_on":"2027-01-06","arrives_on":"2027-01-06","quantity":220,"packs":220}]}]`
+    expect supplier.listed(january(7))
+      == (20, 0, ["220 in 220, 01-06 to 01-06", "300 in 300, 01-07 to 01-07"])
+  })
+}
+
+const both_loads: List<Text> = ["240 in 5, 01-07 to 01-10", "96 in 2, 01-14 to 01-17"]
+
+test "loads are whole packs on pickup days, less what has left" {
+  in_january(supplier => {
+    supplier.set_up_twice_a_week()
+    expect supplier.listed() is none
+    expect supplier.listed(january(14)) == (0, 0, both_loads)
+
+    sent = supplier.ship("N1", january(6), 240)
+    expect sent.status() == 201
+    expect supplier.listed(january(14)) == (0, 0, ["96 in 2, 01-14 to 01-17"])
+    expect supplier.correct(sent.int_at("id"), january(6), 192).status() == 200
+    expect supplier.listed(january(14))
+      == (0, 0, ["48 in 1, 01-07 to 01-10", "96 in 2, 01-14 to 01-17"])
+  })
+}
+
+test "closed days bring loads forward, and can put parts behind" {
+  in_january(supplier => {
+    supplier.set_up_twice_a_week()
+    expect supplier.close([january(7), january(14)]).status() == 200
+    expect supplier.listed() == (200, 0, [])
+    expect supplier.listed(january(14)) == (200, 0, ["336 in 7, 01-11 to 01-14"])
+
+    expect supplier.close([]).status() == 200
+    expect supplier.listed() is none
+    expect supplier.listed(january(14)) == (0, 0, both_loads)
+  })
+}
+
+test "an increase is only loaded once it's accepted, and while its schedule stands" {
+  in_january(supplier => {
+    saved = supplier.set_shipping(2, 48).body
+    first = supplier.load("1", december(28), 0, [(january(8), 100)]).int_at("id")
+    second = supplier.load("2", january(4), 0, [(january(8), 150)]).int_at("id")
+    expect supplier.listed() == (0, 50, ["100 in 3, 01-06 to 01-08"])
+    expect supplier.accept(second, january(8), 20).status() == 201
+    expect supplier.listed() == (0, 30, ["120 in 3, 01-06 to 01-08"])
+    expect supplier.accept(second, january(8), 30).status() == 201
+    expect supplier.listed() == (0, 0, ["150 in 4, 01-06 to 01-08"])
+    expect supplier.list().text_at("items.0.release") == "2"
+
+    expect supplier.withdraw(second).status() == 201
+    expect supplier.listed() == (0, 0, ["100 in 3, 01-06 to 01-08"])
+    expect supplier.list().text_at("items.0.release") == "1"
+    expect supplier.withdraw(first).status() == 201
+    expect supplier.listed() is none and supplier.get("shipping-terms").body == saved
+  })
+}
+
+test "parts that were pulled forward and not accepted are loaded for their old date" {
+  in_january(supplier => {
+    expect supplier.set_shipping(2, 1).status() == 200
+    expect supplier.load("1", december(28), 0, [(january(8), 100), (january(15), 200)]).status()
+      == 201
+    expect supplier.load("2", january(4), 0, [(january(8), 300)]).status() == 201
+    expect supplier.listed() == (0, 200, ["100 in 100, 01-06 to 01-08"])
+    expect supplier.listed(january(13))
+      == (0, 0, ["100 in 100, 01-06 to 01-08", "200 in 200, 01-13 to 01-15"])
+
+    expect supplier.ship("N1", january(6), 150).status() == 201
+    expect supplier.listed() == (0, 150, [])
+  })
+}
+
+test "a pack isn't filled with parts that were canceled" {
+  in_january(supplier => {
+    expect supplier.set_shipping(0, 48).status() == 200
+    expect supplier.load("1", december(28), 0, [(january(6), 1000)]).status() == 201
+    expect supplier.load("2", january(4), 0, [(january(6), 100)]).status() == 201
+    expect supplier.listed() == (0, 0, ["100 in 3, 01-06 to 01-06"])
+
+    expect supplier.ship("N1", january(6), 100).status() == 201
+    expect supplier.listed() is none
+    expect supplier.claims() == ["schedule 11250.00"]
+    expect supplier.get("compensation").json_at("amount") == "11250.00"
+  })
+}
+
+test "anyone who's signed in reads the list, for up to 60 days ahead" {
+  in_january(supplier => {
+    expect anonymous().get("/shipping-list").status() == 401
+    for caller in [supplier.planner, admin()] {
+      expect caller.get("/shipping-list").status() == 200
+    }
+
+    for through in ["2027-01-06", "2027-03-07"] {
+      expect supplier.list("?through={through}").status() == 200
+    }
+
+    for query in [
+      "through=2027-01-05", "through=2027-03-08", "through=soon", "after=x", "limit=101",
+    ] {
+      expect supplier.list("?{query}").status() == 400
+    }
+  })
+}
+
 // ## Rules that the database keeps
 // No route breaks these, so the tests send what a route that forgot a check would.
 

@@ -168,6 +168,20 @@ pub fn read_plan(edit tx: Tx, agreement_id: Int, schedule: Schedule) -> Plan {
   Plan.restore(schedule.received, steps) else panic("only sound plans are saved")
 }
 
+// The plans of several schedules, in the same order. Each is given by its id and total received.
+pub fn read_plans(edit tx: Tx, headings: [(Int, Quantity)]) -> List<Plan> {
+  rows = tx.all<StepRow>("""
+    select * from {access.all_steps()} where schedule_id = any({headings.map(((id, _)) => id)})
+    order by schedule_id, due_on
+    """)
+
+  var steps = Map<Int, List<Step>>()
+  for row in rows { steps.get_or_insert(row.schedule_id, []).push(row.step) }
+  headings.map(((id, received)) => {
+    Plan.restore(received, steps.swap_remove(id) else []) else panic("only sound plans are saved")
+  })
+}
+
 // ## Showing
 // A withdrawn schedule is still shown.
 

@@ -1,4 +1,5 @@
 // Planners say how an agreement's parts travel. Unlike its other terms, these can change.
+import sql { Row }
 import server/db { Tx }
 import server/http { SignedIn }
 import server/verbs { Verbs }
@@ -32,6 +33,15 @@ fn show_terms(_: SignedIn<Text>, edit tx: Tx, id: Int) -> ShippingTerms {
 }
 
 pub fn of_agreement(edit tx: Tx, agreement_id: Int) -> ShippingTerms {
-  tx.one<ShippingTerms>("select * from {access.shipping_terms(agreement_id)}")
-    else ShippingTerms.standard()
+  of_agreements(edit tx, [agreement_id])[0]
+}
+
+data Saved is Row { agreement_id: Int, terms: ShippingTerms }
+
+// The terms of each of these agreements, in the same order.
+pub fn of_agreements(edit tx: Tx, agreement_ids: [Int]) -> List<ShippingTerms> {
+  saved = tx.all<Saved>("select * from {access.shipping_terms(agreement_ids)}")
+  agreement_ids.map(id => {
+    saved.first_where(row => row.agreement_id == id)?.terms else ShippingTerms.standard()
+  })
 }

@@ -1,0 +1,118 @@
+// One list for shipping, across all agreements: what must leave, on which day, in how many packs.
+import error
+import format
+import json { Json }
+import sql { Row }
+import time { Date }
+import server/db { Page, PageRequest, Tx }
+import server/http { SignedIn }
+import server/verbs { Verbs }
+import ./access
+import ./agreements { Agreement, Paging }
+import ./calendar
+import ./closed_days
+import ./loads { Outlook }
+import ./schedules
+import ./shipping_terms
+import ./units { Quantity }
+
+pub fn add_routes(edit router: http.Router<Text>) { router.query("GET /shipping-list", show_list) }
+
+data Horizon is http.Query { through: Date? }
+
+const max_days_ahead = 60
+
+fn Horizon.last_day(self, today: Date) -> Date {
+  through = @through else today
+  if through < today { fail error.bad_request("through is in the past") }
+  if time.days_between(today, through) > max_days_ahead {
+    fail error.bad_request("through is over {max_days_ahead} days ahead")
+  }
+
+  through
+}
+
+data Item is Json {
+  agreement_id: Int,
+  carmaker: Text,
+  reference: Text,
+  part: Text,
+  release: Text,
+  outlook: format.Flat<Outlook>,
+}
+
+// Room for the largest page, and for the item that shows whether there's another.
+const batch_size = 101
+
+// Any number of agreements may be left out, so this reads batches of them until the page is full.
+fn show_list(_: SignedIn<Text>, edit tx: Tx, horizon: Horizon, paging: Paging) -> Page<Item> {
+  today = calendar.today()
+  through = horizon.last_day(today)
+  closed = closed_days.current(edit tx).day_numbers()
+  wanted = paging.page()
+  var items = List<Item>(), after = wanted.after
+  while items.size <= wanted.limit {
+    batch = tx.page<Scheduled>(scheduled(), "id", PageRequest { after, limit: batch_size })
+    items.append(items_of(edit tx, batch.items, closed, today, through))
+    if batch.next is none { break }
+    after = batch.next
+  }
+
+  // The library writes a page's `next`, so it's asked for this page of the agreements found.
+  found = access.agreements().where("id = any({items.map(item => item.agreement_id)})")
+  next = tx.page<Agreement>(found, "id", wanted).next
+  items.truncate(wanted.limit)
+  Page { items, next }
+}
+
+// An agreement that has a current schedule.
+data Scheduled is Row {
+  id: Int,
+  carmaker: Text,
+  reference: Text,
+  part: Text,
+  schedule_id: Int,
+  release: Text,
+  received: Quantity,
+  shipped: Quantity,
+}
+
+// This does what schedules.current and dispatches.shipped do, for many agreements at once.
+fn scheduled() -> sql.Rows<Scheduled> {
+  """
+    select
+      agreement.id, carmaker, reference, part, latest.id as schedule_id, release, received,
+      opening_quantity + (
+        select coalesce(sum(quantity), 0)::bigint from {access.all_dispatches()}
+        where agreement_id = agreement.id) as shipped
+    from {access.agreements()}, lateral (
+      select id, release, received from {access.all_schedules()}
+      where agreement_id = agreement.id order by id desc limit 1) latest
+    """
+}
+
+fn items_of(
+  edit tx: Tx,
+  batch: [Scheduled],
+  closed: Set<Int>,
+  today: Date,
+  through: Date,
+) -> List<Item> {
+  plans = schedules.read_plans(edit tx, batch.map(row => (row.schedule_id, row.received)))
+  terms = shipping_terms.of_agreements(edit tx, batch.map(row => row.id))
+  var items = List<Item>()
+  for at, row in batch {
+    outlook = loads.outlook(plans[at], row.shipped, terms[at], closed, today, through)
+    if outlook.is_empty() { continue }
+    items.push(Item {
+      agreement_id: row.id,
+      carmaker: row.carmaker,
+      reference: row.reference,
+      part: row.part,
+      release: row.release,
+      outlook: format.Flat(outlook),
+    })
+  }
+
+  items
+}
