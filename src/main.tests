@@ -14,7 +14,7 @@ import server/scenarios {
 import server/test_db
 import server/two_worlds
 import ./examples { date, lines_of }
-import ./model { Dispatch, Due, Model, Refusal, Schedule, Terms }
+import ./model { Dispatch, Due, Item, Model, Refusal, Schedule, Shipping, Terms }
 
 with scenarios
 
@@ -1239,6 +1239,45 @@ test "a pack isn't filled with parts that were canceled" {
   })
 }
 
+test "each item has its own agreement's terms, schedule and total shipped" {
+  in_january(first => {
+    (empty, third) = (first.with_agreement("SA-2"), first.with_agreement("SA-3"))
+    expect third.set_shipping(0, 7).status() == 200 and empty.set_shipping(9, 9).status() == 200
+    expect third.load("c", january(4), 0, [(january(6), 20), (january(7), 20)]).status() == 201
+    expect empty.load("b", january(4), 0, []).status() == 201
+    expect first.load("a", january(4), 0, [(january(6), 50)]).status() == 201
+    expect first.ship("N1", january(5), 5).status() == 201
+    expect third.ship("N1", january(5), 10).status() == 201
+
+    page = first.list()
+    expect page.int_at("items.size") == 2
+    for at, (reference, release, quantity) in [("SA-1", "a", 45), ("SA-3", "c", 14)] {
+      expect page.text_at("items.{at}.reference") == reference
+      expect page.text_at("items.{at}.release") == release
+      expect page.int_at("items.{at}.loads.0.quantity") == quantity
+    }
+  })
+}
+
+test "the list shows one moment, whatever is saved while it's read" {
+  with_supplier(supplier => {
+    expect supplier.load("1", 0, 0, [(0, 100), (20, 100)]).status() == 201
+    expect supplier.ship("N1", 0, 40).status() == 201
+    seen = simulate(only: [], () => tasks.map_index(2, i => {
+      if i == 0 { return supplier.listed() }
+      expect supplier.set_shipping(0, 50).status() == 200
+      expect supplier.close([0]).status() == 200
+      expect supplier.load("2", 0, 40, [(0, 10)]).status() == 201
+      none
+    }))
+
+    expect seen[0] == (0, 0, ["60 in 60, 03-01 to 03-01"])
+      or seen[0] == (0, 0, ["100 in 2, 03-01 to 03-01"])
+      or seen[0] == (60, 0, [])
+      or seen[0] == (10, 0, [])
+  })
+}
+
 test "anyone who's signed in reads the list, for up to 60 days ahead" {
   in_january(supplier => {
     expect anonymous().get("/shipping-list").status() == 401
@@ -1517,6 +1556,52 @@ test "a saved agreement has the standard shipping terms until they're set" {
   })
 }
 
+// The agreements on each page of the shipping list.
+fn Supplier.pages(self, limit: Int) -> List<List<Int>> {
+  var pages = List<List<Int>>(), after = ""
+  loop {
+    page = @list("?limit={limit}&after={after}")
+    pages.push(
+      List.filled_by(page.int_at("items.size"), i => page.int_at("items.{i}.agreement_id"))
+    )
+    after = json.parse(page.body).at("next").opt_text() else return pages
+  }
+}
+
+test "only the shipping list's last page is short, however many agreements are left out" {
+  set_time_limit(120s)
+
+  // Of 500 agreements, the even ones from 122 to 360 want parts today, and the rest in April.
+  rows: Sql = """
+    with added as (
+      insert into agreement (
+        carmaker, reference, part, opening_quantity, frozen_days, production_days, material_days,
+        currency, part_price, material_cost)
+      select 'Aurora', n::text, 'DISC-300', 0, 0, 0, 0, 'EUR', 1, 1 from generate_series(2, 500) n
+      returning id
+    ), headings as (
+      insert into schedule (
+        agreement_id, release, issued_on, received, production_authorized, material_authorized,
+        highest_forecast, loaded_by)
+      select id, '1', '2027-03-01', 0, 0, 0, 10, 1 from added returning id, agreement_id
+    )
+    insert into schedule_step (agreement_id, schedule_id, due_on, wanted, agreed)
+    select
+      agreement_id, id,
+      case when agreement_id % 2 = 0 and agreement_id between 122 and 360
+        then date '2027-03-01' else date '2027-04-01' end,
+      10, 10
+    from headings
+    """
+
+  with_saved_rows(rows, supplier => {
+    ids = List.filled_by(120, i => 122 + 2 * i)
+    for limit in [100, 60, 41, 17] {
+      expect supplier.pages(limit) == ids.chunks(limit).map(page => copy page)
+    }
+  })
+}
+
 // ## Against a plain model
 
 type Few = Int where 0 <= it <= 9
@@ -1730,6 +1815,57 @@ test "receipts that are reported and then taken back leave everything as it was"
 
     expect supplier.correct(id, first_issue, 0).status() == 200
     expect supplier.due() == model.due()
+  })
+}
+
+// One pickup day is certain. The closed days are around today.
+data DrawnShipping {
+  transit_days: Period,
+  pack_size: Period,
+  pickups: [Bool; 7],
+  certain: Few,
+  closed: [Period; 6],
+}
+
+fn Supplier.set_shipping_in_both(self, edit model: Model, drawn: DrawnShipping) {
+  var chosen = Shipping {
+    transit_days: drawn.transit_days,
+    pack_size: drawn.pack_size + 1,
+    pickups: drawn.pickups,
+    closed: Set.of(drawn.closed.map(days => model.today - 7 + days)).keys(),
+  }
+
+  chosen.pickups[drawn.certain % 7] = true
+  days = List.filled_by(7, i => i).filter(i => chosen.pickups[i]).map(i => every_day[i])
+  expect @set_shipping(chosen.transit_days, chosen.pack_size, days).status() == 200
+  expect @close(chosen.closed).status() == 200
+  model.shipping = chosen
+}
+
+type DaysAhead = Int where 0 <= it <= 60
+data Round { action: Action, shipping: DrawnShipping, days_ahead: DaysAhead }
+
+// The model's shipping terms only decide `ship_by` and the list. So this also shows that they
+// change nothing that's due, flagged, late, authorized or owed.
+test "the shipping list agrees with a plain model, whatever its terms and closed days" (
+  drawn: DrawnTerms,
+  first: [Few; 9],
+  second: [Few; 9],
+  rounds: [Round; 6],
+) {
+  set_time_limit(5m)
+  with_server(() => {
+    var (supplier, model) = set_up_both(drawn.terms(), first)
+    supplier.act(edit model, "second", :load(Heading { days_after_last: 9, in_transit: 0 }, second))
+    for i, round in rounds {
+      supplier.set_shipping_in_both(edit model, round.shipping)
+      supplier.act(edit model, "step-{i}", round.action)
+      supplier.compare_with(model)
+      for through in [model.today, model.today + round.days_ahead] {
+        page = supplier.list("?through={date(through)}")
+        expect json.decode<List<Item>>(page.json_at("items")) == model.listed(through)
+      }
+    }
   })
 }
 

@@ -29,6 +29,14 @@ pub data Schedule {
 
 pub data Dispatch { day: Int, quantity: Int }
 
+// Pickups are by the day of the week, from Monday.
+pub data Shipping {
+  transit_days: Int = 0,
+  pack_size: Int = 1,
+  pickups: [Bool; 7] = [true; 7],
+  closed: List<Int> = [],
+}
+
 // The code of the 409 that the service should answer with.
 pub type Refusal = schedule_outdated | received_exceeds_shipped | not_flagged
 
@@ -41,6 +49,7 @@ data Replaced { schedule: Schedule, excuses: List<Excuse>, accepted: List<(Int, 
 pub type Model {
   pub readonly terms: Terms,
   pub today: Int = 0,
+  pub shipping: Shipping = Shipping {},
   pub readonly dispatches: List<Dispatch> = [],
   pub readonly schedule: Schedule,
   excuses: List<Excuse> = [],
@@ -211,6 +220,7 @@ pub data Due is Json {
 
 pub data DueLine is Json {
   due_on: Date,
+  ship_by: Date,
   quantity: Int = 0,
   in_transit: Int = 0,
   due: Int = 0,
@@ -219,7 +229,7 @@ pub data DueLine is Json {
   late: Int = 0,
 }
 
-pub fn DueLine.is_blank(self) -> Bool { self == DueLine { due_on: @due_on } }
+pub fn DueLine.is_blank(self) -> Bool { self == DueLine { due_on: @due_on, ship_by: @ship_by } }
 
 pub fn Model.due(self) -> Due {
   lines = List.filled_by(horizon - first_day, i => @line_on(first_day + i))
@@ -234,7 +244,7 @@ pub fn Model.due(self) -> Due {
 }
 
 fn Model.line_on(self, day: Int) -> DueLine {
-  var line = DueLine { due_on: date(day), increase: @flagged_on(day) }
+  var line = DueLine { due_on: date(day), ship_by: date(@ship_by(day)), increase: @flagged_on(day) }
   for part in @schedule.wanted_by(day - 1)..@schedule.wanted_by(day) {
     line.quantity += 1
     if part < @shipped() { line.in_transit += 1 } else { line.due += 1 }
@@ -271,4 +281,48 @@ pub fn Model.canceled(self) -> Canceled {
 
 pub fn Model.cents_owed(self) -> Int {
   @canceled().finished * @terms.part_cents + @canceled().material_only * @terms.material_cents
+}
+
+// ## The shipping list
+
+fn Model.is_shipping_day(self, day: Int) -> Bool {
+  @shipping.pickups[day.floor_mod(7)] and not @shipping.closed.has(day)
+}
+
+fn Model.ship_by(self, due_on: Int) -> Int {
+  var day = due_on
+  while not @is_shipping_day(day) or day + @shipping.transit_days > due_on { day -= 1 }
+  day
+}
+
+pub data Item is Json { behind: Int = 0, unaccepted: Int = 0, loads: List<Load> = [] }
+pub data Load is Json { ship_on: Date, arrives_on: Date, quantity: Int = 0, packs: Int = 0 }
+
+// The agreement's item, unless it's left out.
+pub fn Model.listed(self, through: Int) -> List<Item> {
+  lines = @due().lines
+  var item = Item {}
+  for line in lines {
+    if line.ship_by < date(@today) { item.behind += line.binding }
+    if line.ship_by <= date(through) { item.unaccepted += line.due - line.binding }
+  }
+
+  var loaded = 0
+  for day in @today..=through {
+    if not @is_shipping_day(day) { continue }
+    needed = lines.filter(line => line.ship_by <= date(day)).sum(line => line.binding)
+    var load = Load { ship_on: date(day), arrives_on: date(day + @shipping.transit_days) }
+    while loaded < needed {
+      load.packs += 1
+      for _ in 0..@shipping.pack_size {
+        if loaded == lines.sum(line => line.binding) { break }
+        load.quantity += 1
+        loaded += 1
+      }
+    }
+
+    if load.packs > 0 { item.loads.push(load) }
+  }
+
+  if item == Item {} { [] } else { [item] }
 }
