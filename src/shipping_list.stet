@@ -16,7 +16,13 @@ import ./schedules
 import ./shipping_terms
 import ./units { Quantity }
 
-pub fn add_routes(edit router: http.Router<Text>) { router.query("GET /shipping-list", show_list) }
+pub fn add_routes(edit router: http.Router<Text>) {
+  // This is the usual time limit. Without one of its own, only two requests on a core could compute
+  // for long at once, and a page may have to go through many long schedules.
+  router.with(http.Options { time_limit: 30s }, group => {
+    group.query("GET /shipping-list", show_list)
+  })
+}
 
 data Horizon is http.Query { through: Date? }
 

@@ -15,13 +15,15 @@ PORTS = [int(os.environ["PORT"]), int(os.environ["PORT"]) + 1]
 ISSUED = datetime.datetime.now(datetime.timezone.utc).date()
 DAYS = range(-1827, 1828)
 PRICE = 10_000_000
+LONG = 100
 
 
-def call(token, path, body=None, copy=0):
+def call(token, path, body=None, copy=0, method=None):
     request = urllib.request.Request(
         f"http://127.0.0.1:{PORTS[copy]}{path}",
         None if body is None else json.dumps(body).encode(),
         {"authorization": f"Bearer {token}", "content-type": "application/json"},
+        method=method,
     )
     try:
         with urllib.request.urlopen(request, timeout=60) as reply:
@@ -56,8 +58,7 @@ def date(day):
     return str(ISSUED + datetime.timedelta(day))
 
 
-def check():
-    planner, shipping = hire("planner"), hire("shipping")
+def check_one_agreement(planner, shipping):
     agreement = ok(planner, "/agreements", {
         "carmaker": "Aurora", "reference": "SA-1", "part": "DISC-300", "currency": "EUR",
         "frozen_days": 730, "production_days": 730, "material_days": 730,
@@ -117,6 +118,73 @@ def check():
     assert call(planner, f"{path}/due")[0] == 404
 
 
+def put(token, path, body):
+    assert call(token, path, body, method="PUT") == (200, body), path
+
+
+def add_scheduled(planner, reference, days, quantity):
+    agreement = call(planner, "/agreements", {
+        "carmaker": "Borealis", "reference": reference, "part": "PAD-20", "currency": "EUR",
+        "frozen_days": 14, "production_days": 28, "material_days": 56,
+        "part_price": 12.5, "material_cost": 4,
+    })[1]
+    lines = [{"due_on": date(day), "quantity": quantity} for day in days]
+    body = {"release": "1", "issued_on": date(0), "received": 0, "lines": lines}
+    assert call(planner, f"/agreements/{agreement['id']}/schedules", body)[0] == 201
+    return agreement["id"]
+
+
+def list_pages(token, through, seconds, after=""):
+    """Returns each page of the shipping list, which has to come within `seconds`."""
+    pages = []
+    while after is not None:
+        began = time.monotonic()
+        pages.append(ok(token, f"/shipping-list?through={date(through)}&after={after}"))
+        assert time.monotonic() - began < seconds
+        after = pages[-1].get("next")
+    return pages
+
+
+def check_many_agreements(planner, shipping):
+    ids = [
+        add_scheduled(planner, f"daily {n}", range(first, first + 120), 10)
+        for n, first in enumerate([85] * 250 + [0] * 250)
+    ]
+    pages = list_pages(shipping, 14, seconds=2)
+    assert [[item["agreement_id"] for item in page["items"]] for page in pages] == [
+        ids[250:350], ids[350:450], ids[450:]
+    ]
+
+
+def check_longest_lists(planner, shipping):
+    """A page of the longest schedules, with a load on every day, and then on none."""
+    with ThreadPoolExecutor(4) as pool:
+        ids = list(pool.map(lambda n: add_scheduled(planner, f"long {n}", DAYS, 273_000), range(LONG)))
+
+    def longest(_):
+        items = [item for page in list_pages(shipping, 60, seconds=30) for item in page["items"]]
+        return [item for item in items if item["agreement_id"] in ids]
+
+    with ThreadPoolExecutor(8) as pool:
+        for items in pool.map(longest, range(8)):
+            assert len(items) == LONG
+            for item in items:
+                loaded = sum(load["quantity"] for load in item["loads"])
+                assert loaded == 273_000 * (61 - DAYS[0])
+
+    # Monday is the only pickup day, and 500 of those in a row are closed.
+    last_open = -ISSUED.weekday() - 7 * 280
+    put(planner, "/closed-days", {"dates": [date(last_open + 7 * n) for n in range(1, 501)]})
+    for id in ids:
+        terms = {"transit_days": 90, "pack_size": 1_000_000, "pickup_days": ["mon"]}
+        put(planner, f"/agreements/{id}/shipping-terms", terms)
+
+    lines = ok(shipping, f"/agreements/{ids[0]}/due")["lines"]
+    behind = sum(line["binding"] for line in lines if line["ship_by"] == date(last_open))
+    assert behind == 273_000 * (last_open + 7 * 501 + 90 - DAYS[0])
+    assert [(item["behind"], item["loads"]) for item in longest(0)] == [(behind, [])] * LONG
+
+
 servers = [
     subprocess.Popen(
         [os.environ["PROGRAM"]],
@@ -127,7 +195,10 @@ servers = [
 try:
     for port in PORTS:
         wait_until_up(port)
-    check()
+    staff = hire("planner"), hire("shipping")
+    check_one_agreement(*staff)
+    check_many_agreements(*staff)
+    check_longest_lists(*staff)
 finally:
     for server in servers:
         server.terminate()
