@@ -55,10 +55,11 @@ fn show_due(_: SignedIn<Text>, edit tx: Tx, id: Int) -> Due {
 fn with_ship_by(edit tx: Tx, agreement_id: Int, needs: [Need]) -> List<DueLine> {
   terms = shipping_terms.of_agreement(edit tx, agreement_id)
   closed = closed_days.current(edit tx).day_numbers()
-  needs.map(need => {
+  days = terms.ship_by_each(closed, needs.map(need => need.due_on.day_number()))
+  List.filled_by(needs.size, at => {
     // The calendar begins with the year 0, which has room for the longest transit.
-    day = time.DayNumber.of(terms.ship_by(closed, need.due_on.day_number()))
+    day = time.DayNumber.of(days[at])
       else panic("the database has no line or closed day before the year 1")
-    DueLine { need: format.Flat(need), ship_by: Date.from_day_number(day) }
+    DueLine { need: format.Flat(needs[at]), ship_by: Date.from_day_number(day) }
   })
 }

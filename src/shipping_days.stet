@@ -47,3 +47,19 @@ pub fn ShippingTerms.last_due(self, closed: Set<Int>, day: Int) -> Int {
   while not @ships_on(closed, next) { next += 1 }
   next + @transit_days - 1
 }
+
+// Each date's `ship_by`. Dates in a row often share one, so a long closure is only crossed once.
+pub fn ShippingTerms.ship_by_each(self, closed: Set<Int>, dues: [time.DayNumber]) -> List<Int> {
+  var days = List<Int>(), day = 0, first = 0, last = -1
+  for due in dues {
+    if not (first <= due <= last) {
+      day = @ship_by(closed, due)
+      first = due
+      last = @last_due(closed, day)
+    }
+
+    days.push(day)
+  }
+
+  days
+}
