@@ -152,4 +152,9 @@ pub fn Plan.total(self) -> Quantity {
 }
 
 // What the supplier is bound to by the end of the schedule.
-pub fn Plan.agreed_total(self) -> Quantity { @agreed_before(@steps.size) }
+pub fn Plan.agreed_total(self) -> Quantity {
+  claim result >= @received and every step in @steps { result >= step.agreed }
+  claim result == @received or any step in @steps { result == step.agreed }
+
+  @agreed_before(@steps.size)
+}

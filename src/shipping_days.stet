@@ -29,13 +29,31 @@ pub fn ShippingTerms.standard() -> ShippingTerms {
 // Day 0 was a Thursday.
 fn weekday(day: Int) -> Weekday { Weekday.all[(day.floor_mod(7) + 3) % 7] }
 
+// The claims count weeks from day 4, which was Monday 1970-01-05.
+pub spec fn ShippingTerms.is_shipping_day(self, closed: Set<Int>, day: Int) -> Bool {
+  not closed.has(day) and any pickup in @pickup_days { Int(pickup) == (day - 4).floor_mod(7) }
+}
+
+// A line has to ship by `day` if no later shipping day is in time for it.
+pub spec fn ShippingTerms.must_ship(self, closed: Set<Int>, due: Int, day: Int) -> Bool {
+  every later in day + 1..=due - @transit_days { not @is_shipping_day(closed, later) }
+}
+
+spec fn ShippingTerms.is_ship_by(self, closed: Set<Int>, due: Int, day: Int) -> Bool {
+  @is_shipping_day(closed, day) and day + @transit_days <= due and @must_ship(closed, due, day)
+}
+
 pub fn ShippingTerms.ships_on(self, closed: Set<Int>, day: Int) -> Bool {
+  claim result == @is_shipping_day(closed, day)
+
   @pickup_days.has(weekday(day)) and not closed.has(day)
 }
 
 // The last shipping day on which parts can leave and arrive by `due`. There always is one, since
 // each week has a pickup day and only so many days are closed.
-pub fn ShippingTerms.ship_by(self, closed: Set<Int>, due: time.DayNumber) -> Int {
+fn ShippingTerms.ship_by(self, closed: Set<Int>, due: time.DayNumber) -> Int {
+  claim @is_ship_by(closed, due, result)
+
   var day = due - @transit_days
   while not @ships_on(closed, day) { day -= 1 }
   day
@@ -43,6 +61,8 @@ pub fn ShippingTerms.ship_by(self, closed: Set<Int>, due: time.DayNumber) -> Int
 
 // The last date whose line has to ship by `day`. The next shipping day is in time for a later one.
 pub fn ShippingTerms.last_due(self, closed: Set<Int>, day: Int) -> Int {
+  claim every due: Int { (due <= result) == @must_ship(closed, due, day) }
+
   var next = day + 1
   while not @ships_on(closed, next) { next += 1 }
   next + @transit_days - 1
@@ -50,8 +70,13 @@ pub fn ShippingTerms.last_due(self, closed: Set<Int>, day: Int) -> Int {
 
 // Each date's `ship_by`. Dates in a row often share one, so a long closure is only crossed once.
 pub fn ShippingTerms.ship_by_each(self, closed: Set<Int>, dues: [time.DayNumber]) -> List<Int> {
+  claim result.size == dues.size
+  claim every at, day in result { @is_ship_by(closed, dues[at], day) }
+
   var days = List<Int>(), day = 0, first = 0, last = -1
   for due in dues {
+    invariant every other in first..=last { @is_ship_by(closed, other, day) }
+
     if not (first <= due <= last) {
       day = @ship_by(closed, due)
       first = due
