@@ -1,6 +1,6 @@
 # Rolling Parts Schedules
 
-A brake supplier's HTTP service, on Postgres. Planners load a carmaker's weekly delivery schedules, and shipping staff record dispatches. The service nets the two to find what's really due, flags increases inside the frozen period, and builds a compensation claim when authorized demand is cut. SPEC.md has the brief, and NOTES.md has the rules and the open questions.
+A brake supplier's HTTP service, on Postgres. Planners load a carmaker's weekly delivery schedules, and shipping staff record dispatches. The service nets the two to find what's really due, flags increases inside the frozen period, and builds a compensation claim when authorized demand is cut. It also lists what must leave, on which day and in how many packs. SPEC.md has the brief, and NOTES.md has the rules and the open questions.
 
 ## Running it
 `stet release` builds the server into out/. It needs Postgres 14 or later, and creates its own tables. Several copies may share a database.
@@ -37,6 +37,11 @@ To upgrade from a build that has no withdrawals, stop its copies first. On the n
     # That schedule was mistyped. Withdrawing it credits the claim, and release 1 is current again.
     call $PIA /agreements/1/schedules/2/withdrawal --json '{"reason": "two lines were left out"}'
 
+    # The journey takes 3 days, in packs of 48, and nothing is picked up on 2027-01-14.
+    call $PIA /agreements/1/shipping-terms -X PUT --json '{"transit_days": 3, "pack_size": 48, "pickup_days": ["mon", "thu"]}'
+    call $PIA /closed-days -X PUT --json '{"dates": ["2027-01-14"]}'
+    call $SAM /shipping-list           # what must leave today
+
 ## Routes
 Anyone who's signed in may read an agreement's records. A list has `items`, and a `next` to pass as `?after=`. A refusal has an `error`, and a conflict has a `code` too. To retry a write safely, send an `idempotency-key` header.
 
@@ -54,13 +59,21 @@ Anyone who's signed in may read an agreement's records. A list has `items`, and 
 | `POST, GET /agreements/:id/acceptances` | planner | Accepting all or part of a flagged increase |
 | `GET /agreements/:id/compensation` | | What's canceled as things stand, and what the carmaker owes for it |
 | `GET /agreements/:id/claims` | | The claims and credits that add up to that |
+| `PUT, GET /agreements/:id/shipping-terms` | planner | `transit_days` (0 to 90), `pack_size` (1 to 1,000,000) and `pickup_days` (one or more of `mon` to `sun`). Until they're set, they're 0, 1 and all seven |
+| `PUT, GET /closed-days` | planner | `dates`, which are up to 500 days on which nothing is picked up, for any agreement |
+| `GET /shipping-list?through=DATE` | | What must leave from today through that date, which is today by default and at most 60 days ahead |
 | `GET /healthz` | | A readiness check, which needs no token. It's 200 if the database answers within 2 seconds, and otherwise 503 |
 
 Once a schedule is withdrawn, everything is worked out as if it and its acceptances had never been there, and its release may be loaded again. It's still shown, with `withdrawn`, which has `reason`, `by` and `at`. If what's owed changes, a claim or a credit with the cause `withdrawal` makes up the difference. Any schedule but the current one gets 409 `schedule_outdated`, so withdraw the later ones first. If the schedule that would become current has received more than is now dispatched by its date, the answer is 409 `received_exceeds_shipped`.
 
 A new delivery note has 1 to 100 characters, and only the ASCII ones from `!` to `~`, so no spaces or accents. Any other gets 400. It's shown as it was typed, but two notes of an agreement that differ only in the case of their letters are the same, so the second gets 409 `note_exists`. Dispatches that were saved before these rules all still count, and can be read and corrected.
 
-In a line of `/due`, `quantity` is what the carmaker asks for, and is `in_transit` plus `due`. `increase` is the part that's flagged. `binding` is what the supplier has agreed to for that date and hasn't shipped, and it's `late` once the date has passed.
+In a line of `/due`, `quantity` is what the carmaker asks for, and is `in_transit` plus `due`. `increase` is the part that's flagged. `binding` is what the supplier has agreed to for that date and hasn't shipped, and it's `late` once the date has passed. `ship_by` is the last shipping day that's at least `transit_days` before that date, and may be in the past. An agreement's shipping days are its pickup days that aren't closed. A PUT of either needs every field, repeats no day, and replaces what was there.
+
+An item of the shipping list is one agreement's current schedule, with `agreement_id`, `carmaker`, `reference`, `part` and `release`. Items are in order of `agreement_id`, only the last page may be short, and an agreement is left out if it has none of these:
+- `behind` is what's binding on lines whose `ship_by` has passed. It may need express freight, and is part of the first load.
+- `unaccepted` is what's due less what's binding, over the lines to ship by `through`. It waits for a planner.
+- `loads` each have `ship_on`, `arrives_on`, `quantity` and `packs`. A shipping day's load is what's binding on the lines to ship by then, less the earlier loads, rounded up to whole packs. Together they never exceed what's binding on the whole schedule, so the last pack may be part-filled.
 
 Of `canceled` parts, the carmaker pays `part_price` for the `finished` ones, which it authorized for production, and `material_cost` for the `material_only` ones. The supplier bears the `unauthorized` ones, which were only forecast.
 
@@ -75,12 +88,16 @@ These are proved of the calculations, for all inputs:
 - Accepting an increase binds the supplier to that much more on its date and never to more, and leaves the other flags alone.
 - Each canceled part is charged by the highest authorization that reached it, and none that's shipped or still wanted is charged. The amount is never negative, or more than the price of the authorized parts that were canceled.
 - A first schedule cancels nothing, so nothing is owed while it stands alone.
+- A date's `ship_by` is a shipping day that's in time for it, and no later one is.
+- If each load leaves as listed, then after every shipping day through `through`, all that was agreed to ship by that day has left. The loads so far exceed what that took by less than a pack, and there are none if it had all left already.
+- The loads never take the total shipped beyond what's agreed on the whole schedule. Each has its own shipping day from today through `through`, arrives `transit_days` later, and is in whole packs unless it finishes what's agreed.
+- `behind` is just what was agreed to ship by yesterday and hasn't left, and `unaccepted` is what's due less what's binding on the lines to ship by `through`.
 
 The frozen-period proofs count whatever a schedule reports as received as agreed. So they don't cover an increase that was shipped and received without an acceptance, and NOTES.md says what happens to one. When a receipt is taken back, finding the schedules and acceptances since it, and going through them in order, is only tested.
 
 Two things are proved of the routes:
 - Loading a schedule counts the frozen period and both windows from its `issued_on`, and takes their lengths from the agreement that it read.
-- A write to an agreement's records takes its lock before it reads any schedule, dispatch, correction, acceptance or claim.
+- A write to an agreement's records takes its lock before it reads any schedule, dispatch, correction, acceptance, claim or shipping terms.
 
 No proof sees what a SQL statement does. The database checks these at run time, before each commit, whichever route or program made the change:
 - An agreement's claims add up to what's owed, in finished parts, material and money, and to nothing if no schedule stands.
@@ -89,12 +106,13 @@ No proof sees what a SQL statement does. The database checks these at run time, 
 - A new dispatch's delivery note isn't one that its agreement has, whatever the case of its letters.
 - No two schedules that stand in an agreement have the same release.
 - A schedule is only withdrawn if no later one stands, and that's final.
-- An agreement's terms don't change, and a claim or a schedule's heading is never changed or deleted, apart from marking a withdrawal.
+- An agreement's terms don't change, apart from its shipping terms, and a claim or a schedule's heading is never changed or deleted, apart from marking a withdrawal.
 
-The rest is only tested: that a withdrawal leaves things as if its schedule had never been loaded, a delivery note's characters, `/healthz`, saving and reading the figures, passing the right ones to each calculation, the totals at the top of `/due`, the flags in a schedule's own reply, what day it is, that a valid request is accepted, the roles, and that only the admin can tell an account's name. The tests:
+The rest is only tested: that a withdrawal leaves things as if its schedule had never been loaded, that shipping terms and closed days change nothing that's due, flagged, late, authorized or owed, which agreements the shipping list has and how it's paged, a delivery note's characters, `/healthz`, saving and reading the figures, passing the right ones to each calculation, the totals at the top of `/due`, the flags in a schedule's own reply, what day it is, that a valid request is accepted, the roles, and that only the admin can tell an account's name. The tests:
 - compare every line of `/due`, the authorizations, the claims and the refusals with a plain model, on generated terms, schedules, withdrawals, dispatches, corrections and acceptances
+- compare `ship_by` and the shipping list with that model, on generated shipping terms and closed days too
 - report generated receipts and take them back, which has to leave every line and flag as it was
 - load, accept and withdraw generated schedules, which has to leave every figure as it was, then and later
 - start on rows that an earlier build saved
 - try to break the database's rules, with plain statements and with generated requests
-- race callers, inject faults, and run the largest schedules through two copies of the built server.
+- race callers, inject faults, and run the largest schedules and a list of 600 agreements through two copies of the built server.

@@ -21,6 +21,10 @@
 // - A release counts twice. A unique key on the schedules that stand refuses that.
 // - An old schedule replaces a newer one that stands. load_schedule compares them under the
 //   agreement's lock, and the database refuses it too.
+// - The shipping list leaves agreed parts behind, or asks for parts that have left or aren't
+//   agreed. The claims of loads.stet rule that out, and each page is read from one snapshot.
+// - Shipping terms or closed days change what's due, flagged, late, authorized or owed. They have
+//   tables of their own, and nothing that works out those figures is given them.
 // - Someone does another role's job. A table can only be written through access.stet, whose
 //   functions ask for a caller in the right role.
 
