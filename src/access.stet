@@ -100,6 +100,24 @@ pub fn lock_agreement(edit tx: Tx, id: Int) -> Locked {
   Locked { agreement_id: error.found(found) }
 }
 
+pub fn agreement_to_change(_: Planner, locked: Locked) -> sql.Writable<Agreements, sql.Everyone> {
+  Agreements.rows().restrict_to("id = {locked.agreement_id}")
+}
+
+pub type PriceChanges {}
+PriceChanges is tables.Shared { name = "price_change" }
+
+pub fn price_changes(agreement_id: Int) -> sql.Rows<PriceChanges> {
+  PriceChanges.rows().where("agreement_id = {agreement_id}").read_only()
+}
+
+pub fn price_changes_to_write(
+  _: Planner,
+  locked: Locked,
+) -> sql.Writable<PriceChanges, sql.Everyone> {
+  PriceChanges.rows().restrict_to("agreement_id = {locked.agreement_id}")
+}
+
 pub type Dispatches {}
 
 Dispatches is tables.Shared {

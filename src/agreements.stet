@@ -1,5 +1,5 @@
-// An agreement holds the terms on which one carmaker buys one part. They never change.
-// Its shipping terms do, and are kept apart (shipping_terms.stet).
+// An agreement holds the terms on which one carmaker buys one part. Only its prices change
+// (prices.stet). So do its shipping terms, which are kept apart (shipping_terms.stet).
 import error
 import json { Json }
 import sql { Row }
@@ -56,10 +56,7 @@ fn add_agreement(planner: Planner, edit tx: Tx, new: NewAgreement) -> Created<Ag
     fail error.bad_request("material_days can't be less than production_days")
   }
 
-  if new.material_cost > new.part_price {
-    fail error.bad_request("material_cost can't be more than part_price")
-  }
-
+  check_prices(new.part_price, new.material_cost)
   added = tx.execute_one<Agreement>("""
     insert into {access.agreements_to_add(planner)} (
       carmaker, reference, part, opening_quantity, frozen_days, production_days, material_days,
@@ -73,6 +70,12 @@ fn add_agreement(planner: Planner, edit tx: Tx, new: NewAgreement) -> Created<Ag
     else fail error.conflict("that agreement already exists", code: "agreement_exists")
 
   Created(added)
+}
+
+pub fn check_prices(part_price: Price, material_cost: Price) {
+  if material_cost > part_price {
+    fail error.bad_request("material_cost can't be more than part_price")
+  }
 }
 
 fn list_agreements(_: SignedIn<Text>, paging: Paging) -> Page<Agreement> {

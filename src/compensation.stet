@@ -1,5 +1,6 @@
 // Compensation claims. Each is the difference between what the carmaker owes now and what has been
-// claimed before, so no part is charged twice. If demand comes back, that's a credit.
+// claimed before, so no part is charged twice. If demand comes back, that's a credit. If the prices
+// change, the difference has an amount and no parts.
 import json { Json }
 import sql { Row }
 import server/db { Page, Tx }
@@ -48,7 +49,7 @@ fn show_compensation(_: SignedIn<Text>, edit tx: Tx, id: Int) -> Compensation {
   calculate(edit tx, agreements.find(edit tx, id)) else fail schedules.none_loaded()
 }
 
-pub type Cause = schedule | dispatch | correction | withdrawal
+pub type Cause = schedule | dispatch | correction | withdrawal | price_change
 pub Cause is Json
 pub Cause is Row
 
@@ -58,7 +59,7 @@ data NewClaim is Row { agreement_id: Int, cause: Cause, basis: Basis, charge: Ch
 data Claim is Json, Row { id: Int, cause: Cause, basis: Basis, charge: Charge, raised_at: Moment }
 
 // Adds a claim if the earlier ones no longer add up to what's owed. Call it at the end of each
-// change to an agreement's demand or shipments.
+// change to an agreement's demand, shipments or prices.
 pub fn update_claims(edit tx: Tx, locked: Locked, agreement: Agreement, cause: Cause) {
   // A schedule that stands alone cancels nothing, so withdrawing it leaves nothing to credit.
   owed = calculate(edit tx, agreement) else return
@@ -76,7 +77,7 @@ pub fn update_claims(edit tx: Tx, locked: Locked, agreement: Agreement, cause: C
     amount: owed.amount - claimed.amount,
   }
 
-  if charge.finished == 0 and charge.material_only == 0 { return }
+  if charge.finished == 0 and charge.material_only == 0 and charge.amount == 0 { return }
   new = NewClaim { agreement_id: locked.agreement_id, cause, basis: owed.basis, charge }
   tx.insert(access.claims_to_write(locked), new)
 }

@@ -374,5 +374,32 @@ pub Migrations is db.Schema {
         insert into closed_days (id, dates) values (1, array[]::date[])
         """,
     ),
+    db.step(
+      "create_price_change",
+      """
+        create table price_change (
+          id bigserial primary key,
+          agreement_id bigint not null references agreement,
+          old_part_price numeric(10, 2) not null,
+          old_material_cost numeric(10, 2) not null,
+          part_price numeric(10, 2) not null,
+          material_cost numeric(10, 2) not null,
+          reason text not null,
+          changed_by bigint not null references account,
+          changed_at timestamptz not null default now());
+        create index price_change_by_agreement on price_change (agreement_id, id)
+        """,
+    ),
+    db_rules.on_update(
+      "only_an_agreements_prices_change",
+      "agreement",
+      """
+        (new.id, new.carmaker, new.reference, new.part, new.opening_quantity, new.frozen_days,
+          new.production_days, new.material_days, new.currency)
+        = (old.id, old.carmaker, old.reference, old.part, old.opening_quantity, old.frozen_days,
+          old.production_days, old.material_days, old.currency)
+        """,
+    ),
+    db_rules.drop("agreement_is_final"),
   ]
 }

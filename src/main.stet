@@ -47,20 +47,24 @@ import ./corrections
 import ./database
 import ./dispatches
 import ./position
+import ./prices
 import ./schedules
 import ./shipping_list
 import ./shipping_terms
 import ./withdrawals
 
 // What a write has read is only still true at its commit if it held the agreement's lock by then.
-// So these handlers take the lock before they read any of its records. A new one has to join them.
+// So these handlers take the lock before they read it or its records. A new one has to join them.
 claim before access.lock_agreement(_, _) inside schedules.load_schedule,
     withdrawals.withdraw_schedule,
     acceptances.accept_increase,
     dispatches.record_dispatch,
     corrections.correct_dispatch,
-    shipping_terms.set_terms {
-  access.schedules never called
+    shipping_terms.set_terms,
+    prices.set_prices {
+  access.agreements never called
+    and access.price_changes never called
+    and access.schedules never called
     and access.all_schedules never called
     and access.schedules_with_withdrawn never called
     and access.steps never called
@@ -76,6 +80,7 @@ claim before access.lock_agreement(_, _) inside schedules.load_schedule,
 fn add_routes(edit router: http.Router<Text>) {
   accounts.add_routes(edit router)
   agreements.add_routes(edit router)
+  prices.add_routes(edit router)
   dispatches.add_routes(edit router)
   corrections.add_routes(edit router)
   schedules.add_routes(edit router)

@@ -1297,6 +1297,134 @@ test "anyone who's signed in reads the list, for up to 60 days ahead" {
   })
 }
 
+// ## Prices
+
+fn prices_json(part_price: Str, material_cost: Str, reason: Str = "2027 prices") -> Text {
+  """
+    \{"part_price": {part_price}, "material_cost": {material_cost}, "reason": {json.quote(reason)}}
+    """
+}
+
+fn Supplier.set_prices(self, part_price: Str, material_cost: Str) -> Reply {
+  @planner.put("{@path}/prices", prices_json(part_price, material_cost))
+}
+
+// Each change's old and new prices, newest first.
+fn Supplier.price_changes(self) -> List<Text> {
+  page = @get("price-changes")
+  List.filled_by(page.int_at("items.size"), i => {
+    ["old_", ""]
+      .map(age => {
+        "{page.json_at("items.{i}.{age}part_price")}/{page.json_at("items.{i}.{age}material_cost")}"
+      })
+      .join(" to ")
+  })
+}
+
+// These scenes are on Thursday 2027-01-07.
+fn on_january_7(scene: fn(Supplier)) {
+  with_supplier(supplier => {
+    move_clock(24h * january(7))
+    scene(supplier)
+  })
+}
+
+// Authorizes 400 for production and 800 for material.
+fn Supplier.load_release_1(self) {
+  lines = [(january(8), 100), (january(22), 300), (day_in(2, 12), 400)]
+  expect @load("1", december(28), 0, lines).status() == 201
+}
+
+// Cancels 300 finished parts and material for 400, and returns the schedule's id.
+fn Supplier.load_release_2(self) -> Int {
+  @load("2", january(4), 0, [(january(8), 100)]).int_at("id")
+}
+
+test "a planner changes an agreement's prices, and that's recorded once" {
+  on_january_7(supplier => {
+    expect supplier.price_changes() == []
+    before = supplier.planner.get(supplier.path).body
+    set = supplier.set_prices("12.10", "4.25")
+    expect set.status() == 200
+    expect set.body == before.replace("12.50", "12.10").replace("4.00", "4.25")
+    expect supplier.shipping.get(supplier.path).body == set.body
+    expect supplier.shipping.get("/agreements").json_at("items.0") == set.body
+
+    listed = supplier.shipping.get("{supplier.path}/price-changes")
+    changed_at = listed.text_at("items.0.changed_at")
+    expect changed_at.starts_with("2027-01-07T09:00")
+    expect listed.json_at("items")
+      == `[{"id":1,"old_part_price":12.50,"old_material_cost":4.00,"part_price":12.10,`
+        + `"material_cost":4.25,"reason":"2027 prices","changed_by":2,"changed_at":`
+        + "{json.quote(changed_at)}}]"
+
+    for body in [prices_json("12.10", "4.25"), prices_json("12.1", "4.25", "another reason")] {
+      again = supplier.planner.put("{supplier.path}/prices", body)
+      expect again.status() == 200 and again.body == set.body
+      expect supplier.get("price-changes").body == listed.body
+    }
+  })
+}
+
+test "prices from anyone else, or that make no sense, change nothing" {
+  on_january_7(supplier => {
+    before = supplier.planner.get(supplier.path).body
+    for (caller, status) in [(supplier.shipping, 403), (admin(), 403), (anonymous(), 401)] {
+      expect Supplier { ..supplier, planner: caller }.set_prices("12.10", "4.25").status() == status
+    }
+
+    expect anonymous().get("{supplier.path}/price-changes").status() == 401
+    unknown = Supplier { ..supplier, path: "/agreements/99" }
+    expect unknown.set_prices("12.10", "4.25").status() == 404
+    expect unknown.get("price-changes").status() == 404
+
+    for body in [
+      prices_json("-1", "0"),
+      prices_json("12.105", "4.25"),
+      prices_json("10000000.01", "4.25"),
+      prices_json("12.10", "-0.01"),
+      prices_json("12.10", "4.255"),
+      prices_json("4.00", "4.01"),
+      prices_json("12.10", "4.25", ""),
+      prices_json("12.10", "4.25", "steel "),
+      prices_json("12.10", "4.25", "st\u{0}eel"),
+      prices_json("12.10", "4.25", "x".repeat(101)),
+      prices_json("12.50", "4.00", ""),
+      `{"material_cost": 4.25, "reason": "steel"}`,
+      `{"part_price": 12.10, "reason": "steel"}`,
+      `{"part_price": 12.10, "material_cost": 4.25}`,
+      `{"part_price": 12.10, "material_cost": 4.25, "reason": "steel", "currency": "EUR"}`,
+    ] {
+      expect supplier.planner.put("{supplier.path}/prices", body).status() == 400
+    }
+
+    expect supplier.planner.get(supplier.path).body == before and supplier.price_changes() == []
+    expect supplier.set_prices("10000000.00", "10000000.00").status() == 200
+    expect supplier.price_changes() == ["12.50/4.00 to 10000000.00/10000000.00"]
+  })
+}
+
+test "new prices for parts that were already claimed are made up by one claim or credit" {
+  on_january_7(supplier => {
+    supplier.load_release_1()
+    id = supplier.load_release_2()
+    first = supplier.get("claims").json_at("items.0")
+    expect supplier.set_prices("12.10", "4.25").status() == 200
+    expect supplier.get("compensation").json_at("amount") == "5330.00"
+
+    claims = supplier.get("claims")
+    expect claims.json_at("items.0.charge") == `{"finished":0,"material_only":0,"amount":-20.00}`
+    expect claims.json_at("items.1") == first
+
+    // The second of these changes leaves just as much owed.
+    expect supplier.set_prices("13.00", "5.00").status() == 200
+    expect supplier.set_prices("17.00", "2.00").status() == 200
+    expect supplier.withdraw(id).status() == 201
+    expect supplier.claims()
+      == ["schedule 5350.00", "price_change -20.00", "price_change 570.00", "withdrawal -5900.00"]
+  })
+}
+
 // ## Rules that the database keeps
 // No route breaks these, so the tests send what a route that forgot a check would.
 
@@ -1341,7 +1469,21 @@ test "the database refuses to lower an authorization" {
 test "the database refuses an old schedule, or a change of terms" {
   with_supplier(supplier => {
     expect supplier.load("2", -1, 0, []).status() == 201
-    expect rule_against("update agreement set frozen_days = 7") == "agreement_is_final"
+    changes: List<sql.Statement> = [
+      "update agreement set carmaker = 'Borealis'",
+      "update agreement set reference = 'SA-2'",
+      "update agreement set part = 'PAD-20'",
+      "update agreement set opening_quantity = 1",
+      "update agreement set frozen_days = 7",
+      "update agreement set production_days = 7",
+      "update agreement set material_days = 70",
+      "update agreement set currency = 'USD'",
+    ]
+
+    for change in changes {
+      expect rule_against(change) == "only_an_agreements_prices_change"
+    }
+
     expect rule_against(another_schedule(-2, 0, 0, 0)) == "standing_schedules_are_in_order"
     expect rule_against(another_schedule(-1, 0, 0, 0)) is none
   })
@@ -1979,6 +2121,7 @@ fn set_up_team(name: Str) -> Customer {
   schedule_id = supplier.load_increase()
   for round in 1..=2 {
     expect supplier.accept(schedule_id, 3, round).status() == 201
+    expect supplier.set_prices("1{round}.00", "4.25").status() == 200
   }
 
   dispatch_id = supplier.ship(name, 0, 5).int_at("id")
@@ -1987,7 +2130,7 @@ fn set_up_team(name: Str) -> Customer {
     expect supplier.load("cut {round}", 0, 0, [(3, 130 - round)]).status() == 201
   }
 
-  for list in ["acceptances", "corrections", "claims"] {
+  for list in ["acceptances", "corrections", "claims", "price-changes"] {
     next = supplier.get("{list}?limit=1").text_at("next")
     expect supplier.get("{list}?after={next}").int_at("items.size") == 1
   }
@@ -2005,6 +2148,7 @@ fn set_up_team(name: Str) -> Customer {
       ([planner, admin()], "select * from dispatch"),
       ([planner, admin()], "select * from correction"),
       ([shipping, admin()], "select * from agreement"),
+      ([shipping, admin()], "select * from price_change"),
       ([shipping, admin()], "select * from schedule"),
       ([shipping, admin()], "select * from schedule_step"),
       ([shipping, admin()], "select * from acceptance"),
