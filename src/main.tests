@@ -1404,6 +1404,61 @@ test "prices from anyone else, or that make no sense, change nothing" {
   })
 }
 
+// Release 1 has been loaded, at the first prices.
+fn Supplier.cut_at_new_prices(self) {
+  (due, listed) = (@get("due").body, @list("?through=2027-01-22").body)
+  expect @set_prices("12.10", "4.25").status() == 200
+  expect @get("due").body == due and @list("?through=2027-01-22").body == listed
+  expect @get("compensation").json_at("basis.authorized")
+    == `{"production":400,"material":800,"forecast":800}`
+
+  id = @load_release_2()
+  expect @get("claims").json_at("items.0.charge")
+    == `{"finished":300,"material_only":400,"amount":5330.00}`
+  expect @get("compensation").json_at("amount") == "5330.00"
+
+  expect @withdraw(id).status() == 201
+  expect @claims() == ["schedule 5330.00", "withdrawal -5330.00"]
+  expect @planner.get(@path).body.ends_with(`"part_price":12.10,"material_cost":4.25}`)
+}
+
+test "a cut is claimed at the new prices, even of parts that were authorized earlier" {
+  on_january_7(supplier => {
+    supplier.load_release_1()
+    supplier.cut_at_new_prices()
+  })
+}
+
+test "a claim and its credit are at the latest of several prices" {
+  on_january_7(supplier => {
+    supplier.load_release_1()
+    expect supplier.set_prices("12.10", "4.25").status() == 200
+    expect supplier.set_prices("13.00", "5.00").status() == 200
+    expect supplier.price_changes() == ["12.10/4.25 to 13.00/5.00", "12.50/4.00 to 12.10/4.25"]
+
+    _ = supplier.load_release_2()
+    expect supplier.ship("N1", january(7), 150).status() == 201
+    expect supplier.claims() == ["schedule 5900.00", "dispatch -650.00"]
+    expect supplier.get("compensation").json_at("amount") == "5250.00"
+  })
+}
+
+test "each agreement has its own prices, even for the same carmaker and part" {
+  on_january_7(first => {
+    second = first.with_agreement("SA-2")
+    for supplier in [first, second] { supplier.load_release_1() }
+    expect first.set_prices("12.50", "0.00").status() == 200
+    for supplier in [first, second] { _ = supplier.load_release_2() }
+    expect first.claims() == ["schedule 3750.00"] and second.claims() == ["schedule 5350.00"]
+    expect second.price_changes() == []
+
+    // Material that was claimed for nothing is charged once it has a cost.
+    expect first.set_prices("12.50", "4.00").status() == 200
+    expect first.claims() == ["schedule 3750.00", "price_change 1600.00"]
+    expect second.claims() == ["schedule 5350.00"]
+  })
+}
+
 test "new prices for parts that were already claimed are made up by one claim or credit" {
   on_january_7(supplier => {
     supplier.load_release_1()
@@ -1422,6 +1477,16 @@ test "new prices for parts that were already claimed are made up by one claim or
     expect supplier.withdraw(id).status() == 201
     expect supplier.claims()
       == ["schedule 5350.00", "price_change -20.00", "price_change 570.00", "withdrawal -5900.00"]
+  })
+}
+
+test "a retried change of prices gets its first reply, and doesn't undo a later one" {
+  with_supplier(supplier => {
+    keyed = Supplier { ..supplier, planner: supplier.planner.with_header("idempotency-key", "k") }
+    first = keyed.set_prices("12.10", "4.25")
+    expect supplier.set_prices("13.00", "5.00").status() == 200
+    expect keyed.set_prices("12.10", "4.25").body == first.body
+    expect supplier.price_changes() == ["12.10/4.25 to 13.00/5.00", "12.50/4.00 to 12.10/4.25"]
   })
 }
 
@@ -1695,6 +1760,28 @@ test "a saved agreement has the standard shipping terms until they're set" {
   with_saved_rows("select 1", supplier => {
     expect supplier.get("shipping-terms").body == shipping_json(0, 1)
     expect supplier.set_shipping(2, 48).body == shipping_json(2, 48)
+  })
+}
+
+test "a saved agreement has no change of prices listed, and can be given new ones" {
+  rows: Sql = """
+    with heading as (
+      insert into schedule (
+        agreement_id, release, issued_on, received, production_authorized, material_authorized,
+        highest_forecast, loaded_by)
+      values (1, '1', '2026-12-28', 0, 400, 800, 800, 1)
+    )
+    insert into schedule_step (agreement_id, schedule_id, due_on, wanted, agreed)
+    values
+      (1, 1, '2027-01-08', 100, 100), (1, 1, '2027-01-22', 400, 400), (1, 1, '2027-02-12', 800, 800)
+    """
+
+  with_saved_rows(rows, supplier => {
+    move_clock(24h * january(7))
+    saved = supplier.planner.get(supplier.path)
+    expect saved.json_at("part_price") == "12.50" and saved.json_at("material_cost") == "4.00"
+    expect supplier.price_changes() == []
+    supplier.cut_at_new_prices()
   })
 }
 
