@@ -400,6 +400,21 @@ pub Migrations is db.Schema {
           old.production_days, old.material_days, old.currency)
         """,
     ),
+    db_rules.on_update(
+      "price_changes_are_recorded",
+      "agreement",
+      """
+        (new.part_price, new.material_cost) = (old.part_price, old.material_cost) or exists (
+          select 1 from price_change latest
+          where latest.agreement_id = new.id
+            and latest.id = (select max(id) from price_change where agreement_id = new.id)
+            and (latest.old_part_price, latest.old_material_cost, latest.part_price,
+              latest.material_cost)
+            = (old.part_price, old.material_cost, new.part_price, new.material_cost))
+        """,
+    ),
+    db_rules.on_update("price_change_is_final", "price_change", "false"),
+    db_rules.on_delete("price_change_is_kept", "price_change", "false"),
     db_rules.drop("agreement_is_final"),
   ]
 }

@@ -25,6 +25,11 @@
 //   agreed. The claims of loads.stet rule that out, and each page is read from one snapshot.
 // - Shipping terms or closed days change what's due, flagged, late, authorized or owed. They have
 //   tables of their own, and nothing that works out those figures is given them.
+// - A price changes with no record, or takes another term with it. The database refuses both, and
+//   keeps every record as it is.
+// - A change of prices changes what's due, flagged, late or authorized, or the shipping list. Only
+//   compensation.stet works anything out from the prices, and set_prices writes none of the rows
+//   that those figures come from.
 // - Someone does another role's job. A table can only be written through access.stet, whose
 //   functions ask for a caller in the right role.
 

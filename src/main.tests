@@ -1629,6 +1629,65 @@ test "the database refuses claims that don't add up to what's owed" {
   })
 }
 
+// Sets the first agreement's prices, and records a change. Each pair is in euros, for the part and
+// for its material.
+fn repricing(
+  prices: (Int, Int),
+  from: (Int, Int),
+  to: (Int, Int),
+  agreement_id: Int = 1,
+) -> sql.Statement {
+  """
+    with recorded as (
+      insert into price_change (
+        agreement_id, old_part_price, old_material_cost, part_price, material_cost, reason,
+        changed_by)
+      values (
+        {agreement_id}, {from.0}::bigint, {from.1}::bigint, {to.0}::bigint, {to.1}::bigint, 'steel',
+        2)
+    )
+    update agreement set part_price = {prices.0}::bigint, material_cost = {prices.1}::bigint
+    where id = 1
+    """
+}
+
+test "the database refuses a change of prices that isn't on record, and keeps the record" {
+  with_supplier(supplier => {
+    _ = supplier.with_agreement("SA-2")
+    rule = "price_changes_are_recorded"
+    expect rule_against("update agreement set part_price = 13") == rule
+    expect rule_against("update agreement set material_cost = 5") == rule
+
+    // An earlier record of the same change doesn't count.
+    for part_price in ["13", "14", "13"] {
+      expect supplier.set_prices(part_price, "4").status() == 200
+    }
+
+    expect rule_against("update agreement set part_price = 14 where id = 1") == rule
+
+    // Just one of the record's figures is wrong, or it's another agreement's.
+    expect rule_against(repricing((15, 5), from: (12, 4), to: (15, 5))) == rule
+    expect rule_against(repricing((15, 5), from: (13, 3), to: (15, 5))) == rule
+    expect rule_against(repricing((15, 5), from: (13, 4), to: (16, 5))) == rule
+    expect rule_against(repricing((15, 5), from: (13, 4), to: (15, 6))) == rule
+    expect rule_against(repricing((15, 5), from: (13, 4), to: (15, 5), agreement_id: 2)) == rule
+    expect rule_against(repricing((15, 5), from: (13, 4), to: (15, 5))) is none
+
+    expect rule_against("update price_change set reason = 'none'") == "price_change_is_final"
+    expect rule_against("delete from price_change") == "price_change_is_kept"
+  })
+}
+
+test "the database refuses a change of prices after which the claims don't add up" {
+  with_supplier(supplier => {
+    expect supplier.set_prices("13", "4").status() == 200
+    supplier.load_full_demand("1")
+    expect supplier.load("2", 0, 0, [(20, 100)]).status() == 201
+    expect rule_against(repricing((13, 5), from: (13, 4), to: (13, 5)))
+      == "claims_add_up_to_what_is_owed"
+  })
+}
+
 // Marks a release as withdrawn, and may change its heading as well.
 fn withdrawing(release: Str, more_forecast: Int = 0) -> sql.Statement {
   """
