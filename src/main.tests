@@ -1,5 +1,6 @@
 // These tests run the real server beside an empty database, on a simulated network and clock. Each
 // begins on Monday 2027-03-01, just after 09:00 UTC.
+import arrays
 import json
 import keys { FakeKeys }
 import sql
@@ -14,7 +15,7 @@ import server/scenarios {
 import server/test_db
 import server/two_worlds
 import ./examples { date, lines_of }
-import ./model { Dispatch, Due, Item, Model, Refusal, Schedule, Shipping, Terms }
+import ./model { Dispatch, Due, Item, Model, Refusal, Schedule, Shipping, Terms, money }
 
 with scenarios
 
@@ -1490,6 +1491,68 @@ test "a retried change of prices gets its first reply, and doesn't undo a later 
   })
 }
 
+test "changes of prices at the same time each keep what they replaced" {
+  with_supplier(supplier => {
+    statuses = simulate(only: [], () => tasks.map_index(2, i => {
+      supplier.set_prices("1{i}", "{i}").status()
+    }))
+
+    expect statuses == [200, 200]
+    last = supplier.planner.get(supplier.path).json_at("part_price")
+    expect supplier.price_changes()
+      == if last == "11.00" {
+        ["10.00/0.00 to 11.00/1.00", "12.50/4.00 to 10.00/0.00"]
+      } else {
+        ["11.00/1.00 to 10.00/0.00", "12.50/4.00 to 11.00/1.00"]
+      }
+  })
+}
+
+test "the same new prices are recorded once, even if they're sent twice at the same time" {
+  with_supplier(supplier => {
+    statuses =
+      simulate(only: [], () => tasks.map_index(2, _ => supplier.set_prices("13", "5").status()))
+    expect statuses == [200, 200] and supplier.price_changes() == ["12.50/4.00 to 13.00/5.00"]
+  })
+}
+
+test "a cut that races a change of prices ends up claimed at the new ones" {
+  with_supplier(supplier => {
+    supplier.load_full_demand("1")
+    statuses = simulate(only: [], () => tasks.map_index(2, i => {
+      reply = if i == 0 {
+        supplier.set_prices("13", "5")
+      } else {
+        supplier.load("2", 0, 0, [(20, 100)])
+      }
+
+      reply.status()
+    }))
+
+    claims = supplier.claims()
+    expect statuses == [200, 201]
+    expect claims == ["schedule 5900.00"] or claims == ["schedule 5350.00", "price_change 550.00"]
+  })
+}
+
+test "new prices, their record and their claim are saved together, whatever fails" {
+  set_time_limit(120s)
+  with_supplier(supplier => {
+    supplier.load_full_demand("1")
+    expect supplier.load("2", 0, 0, [(20, 100)]).status() == 201
+    _ = simulate(() => supplier.set_prices("13", "5"))
+
+    wait(1m)
+    is_saved = supplier.planner.get(supplier.path).json_at("part_price") == "13.00"
+    expect (supplier.price_changes().size, supplier.claims().size)
+      == if is_saved { (1, 2) } else { (0, 1) }
+
+    expect supplier.set_prices("13", "5").status() == 200
+    expect supplier.price_changes() == ["12.50/4.00 to 13.00/5.00"]
+    expect supplier.claims() == ["schedule 5350.00", "price_change 550.00"]
+  })
+}
+
 // ## Rules that the database keeps
 // No route breaks these, so the tests send what a route that forgot a check would.
 
@@ -1917,8 +1980,6 @@ fn DrawnTerms.terms(self) -> Terms {
   }
 }
 
-fn money(cents: Int) -> Text { "{cents / 100}.{(cents % 100).zero_pad(2)}" }
-
 fn agreement_on(chosen: Terms) -> Text {
   """
     \{"carmaker": "Aurora", "reference": "SA-1", "part": "DISC-300", "currency": "EUR",
@@ -1957,6 +2018,9 @@ fn dispatch_in_model(model: Model, days: Few, quantity: Int) -> Dispatch {
   Dispatch { day: min(model.schedule.issued_on - 3 + days, model.today), quantity }
 }
 
+// A price that's none stays as it is, as far as material costs no more than the part.
+data DrawnPrices { part_cents: Cents?, material_cents: Cents? }
+
 type Action =
   | load(Heading, quantities: [Few; 9])
   | reissue(Heading)
@@ -1967,6 +2031,7 @@ type Action =
   | accept(which: Few, quantity: Few)
   | accept_all
   | pass_days(Few)
+  | set_prices(DrawnPrices)
 
 type Actions = List<Action> where it.size <= 16
 
@@ -2030,6 +2095,13 @@ fn Supplier.act(self, edit model: Model, name: Str, action: Action) {
     :pass_days(days) => {
       let_days_pass(days)
       model.today += days
+    }
+    :set_prices(drawn) => {
+      part_cents = drawn.part_cents else model.terms.part_cents
+      material_cents = min(drawn.material_cents else model.terms.material_cents, part_cents)
+      expect @set_prices(money(part_cents), money(material_cents)).status() == 200
+      model.set_prices(part_cents, material_cents)
+      expect @price_changes() == model.price_changes
     }
   }
 }
@@ -2157,8 +2229,46 @@ test "the shipping list agrees with a plain model, whatever its terms and closed
   })
 }
 
-// A schedule that's loaded by mistake, and what happens once it has been withdrawn.
-data Mistake { days_after_last: Few, in_transit: Few, quantities: [Few; 9], then: Action }
+// The model's prices only decide what's owed, and a cut comes first so that something usually is.
+test "a change of prices changes nothing but what's owed, and the claims follow that" (
+  drawn: DrawnTerms,
+  first: [Few; 9],
+  second: [Few; 9],
+  shipping: DrawnShipping,
+  rounds: [(DrawnPrices, Action); 3],
+) {
+  set_time_limit(5m)
+  with_server(() => {
+    var (supplier, model) = set_up_both(drawn.terms(), first)
+    supplier.set_shipping_in_both(edit model, shipping)
+    cut = arrays.map(second, quantity => Few(quantity / 3))
+    supplier.act(edit model, "cut", :load(Heading { days_after_last: 9, in_transit: 0 }, cut))
+    for i, (prices, action) in rounds {
+      pages = [
+        "{supplier.path}/due",
+        "{supplier.path}/schedules",
+        "/shipping-list?through={date(model.today + 60)}",
+      ]
+      before = pages.map(page => supplier.shipping.get(page).body)
+      supplier.act(edit model, "step-{i}", :set_prices(prices))
+      expect pages.map(page => supplier.shipping.get(page).body) == before
+      supplier.compare_with(model)
+
+      supplier.act(edit model, "step-{i}", action)
+      supplier.compare_with(model)
+    }
+  })
+}
+
+// A schedule that's loaded by mistake, any change of prices while it stands, and what happens once
+// it has been withdrawn.
+data Mistake {
+  days_after_last: Few,
+  in_transit: Few,
+  quantities: [Few; 9],
+  prices: DrawnPrices?,
+  then: Action,
+}
 
 test "schedules that are loaded and then withdrawn leave everything as it was, then and later" (
   drawn: DrawnTerms,
@@ -2174,6 +2284,10 @@ test "schedules that are loaded and then withdrawn leave everything as it was, t
       heading = Heading { days_after_last: mistake.days_after_last, in_transit: mistake.in_transit }
       supplier.act(edit misled, "step-{i}", :load(heading, mistake.quantities))
       supplier.act(edit misled, "step-{i}", :accept_all)
+      if mistake.prices is some(prices) {
+        supplier.act(edit model, "step-{i}", :set_prices(prices))
+      }
+
       expect supplier.withdraw(supplier.get("due").int_at("schedule_id")).status() == 201
       supplier.compare_with(model)
 

@@ -52,6 +52,7 @@ pub type Model {
   pub shipping: Shipping = Shipping {},
   pub readonly dispatches: List<Dispatch> = [],
   pub readonly schedule: Schedule,
+  pub readonly price_changes: List<Text> = [],  // newest first
   excuses: List<Excuse> = [],
   accepted: List<(Int, Int)> = [],  // each a day and a quantity, in the current schedule
   past: List<Replaced> = [],
@@ -171,6 +172,17 @@ pub fn Model.correct(edit self, at: Size, corrected: Dispatch) -> Refusal? {
   @dispatches[at] = before
   :received_exceeds_shipped
 }
+
+pub fn Model.set_prices(edit self, part_cents: Int, material_cents: Int) {
+  before = @prices()
+  @terms.part_cents = part_cents
+  @terms.material_cents = material_cents
+  if @prices() != before { @price_changes.insert(0, "{before} to {@prices()}") }
+}
+
+fn Model.prices(self) -> Text { "{money(@terms.part_cents)}/{money(@terms.material_cents)}" }
+
+pub fn money(cents: Int) -> Text { "{cents / 100}.{(cents % 100).zero_pad(2)}" }
 
 // ## Shipments and demand
 
