@@ -185,6 +185,42 @@ def check_longest_lists(planner, shipping):
     assert [(item["behind"], item["loads"]) for item in longest(0)] == [(behind, [])] * LONG
 
 
+def check_prices(planner, shipping):
+    """The largest cut that leaves the longest schedule, at prices from none to the highest."""
+    path = f"/agreements/{add_scheduled(planner, 'repriced', [0], 999_999_999)}"
+    lines = [{"due_on": date(day), "quantity": 1} for day in DAYS]
+    body = {"release": "2", "issued_on": date(0), "received": 0, "lines": lines}
+    ok(planner, f"{path}/schedules", body)
+
+    def set_prices(price):
+        body = {"part_price": price, "material_cost": price, "reason": "é" * 100}
+        return call(planner, f"{path}/prices", body, copy=price % 2, method="PUT")[0]
+
+    def oldest_first(name):
+        items, after = [], ""
+        while after is not None:
+            page = ok(shipping, f"{path}/{name}?after={after}")
+            items, after = items + page["items"], page.get("next")
+        return items[::-1]
+
+    began = time.monotonic()
+    with ThreadPoolExecutor(8) as pool:
+        assert list(pool.map(set_prices, range(1, 251))) == [200] * 250
+    assert [set_prices(price) for price in (PRICE, 0, PRICE)] == [200] * 3
+    print(f"{time.monotonic() - began:.3f} s  253 changes of prices")
+
+    changes = oldest_first("price-changes")
+    prices = [Decimal("12.50")] + [change["part_price"] for change in changes]
+    assert sorted(prices[1:]) == [*range(251), PRICE, PRICE]
+    assert [change["old_part_price"] for change in changes] == prices[:-1]
+
+    canceled = 999_999_999 - len(DAYS)
+    assert [claim["charge"]["amount"] for claim in oldest_first("claims")] == [
+        (new - old) * canceled for old, new in zip([0] + prices, prices)
+    ]
+    assert ok(shipping, f"{path}/compensation")["amount"] == PRICE * canceled
+
+
 servers = [
     subprocess.Popen(
         [os.environ["PROGRAM"]],
@@ -199,6 +235,7 @@ try:
     check_one_agreement(*staff)
     check_many_agreements(*staff)
     check_longest_lists(*staff)
+    check_prices(*staff)
 finally:
     for server in servers:
         server.terminate()
