@@ -10,7 +10,7 @@ A brake supplier's HTTP service, on Postgres. Planners load a carmaker's weekly 
 
 It listens on 127.0.0.1:8080, unless you set HOST or PORT. HOSTS lists the names that it answers to. TIME_ZONE, such as Europe/Berlin, decides when a day begins, and is UTC by default.
 
-To upgrade from a build that has no withdrawals, stop its copies first. On the new tables they can't load a schedule, would count a withdrawn one, and won't start again.
+To upgrade from a build that has no withdrawals, stop its copies first. On the new tables they can't load a schedule, would count a withdrawn one, and won't start again. A build that has no changes of prices can't list a claim with the cause `price_change`, so replace its copies before anyone changes a price.
 
 ## An example
     call() { token=$1 route=$2; shift 2; curl -s -w '\n' -H "Authorization: Bearer $token" "127.0.0.1:8080$route" "$@"; }
@@ -37,6 +37,9 @@ To upgrade from a build that has no withdrawals, stop its copies first. On the n
     # That schedule was mistyped. Withdrawing it credits the claim, and release 1 is current again.
     call $PIA /agreements/1/schedules/2/withdrawal --json '{"reason": "two lines were left out"}'
 
+    # From now on, a cut is claimed at these prices.
+    call $PIA /agreements/1/prices -X PUT --json '{"part_price": 12.10, "material_cost": 4.25, "reason": "2027 prices"}'
+
     # The journey takes 3 days, in packs of 48, and nothing is picked up on 2027-01-14.
     call $PIA /agreements/1/shipping-terms -X PUT --json '{"transit_days": 3, "pack_size": 48, "pickup_days": ["mon", "thu"]}'
     call $PIA /closed-days -X PUT --json '{"dates": ["2027-01-14"]}'
@@ -50,6 +53,8 @@ Anyone who's signed in may read an agreement's records. A list has `items`, and 
 | `POST, GET /accounts` | admin, who alone reads too | People, each with the role `planner`, `shipping` or `admin` |
 | `POST /accounts/:id/token` | admin | A new token, which ends the last one |
 | `POST, GET /agreements`, `GET /agreements/:id` | planner | The terms for one part. `opening_quantity` is what was shipped before the service kept count |
+| `PUT /agreements/:id/prices` | planner | A new `part_price` and `material_cost`, with a `reason`. It needs all three, and answers with the agreement |
+| `GET /agreements/:id/price-changes` | | Each change's old and new prices, with who made it, when and why, newest first |
 | `POST, GET /agreements/:id/schedules`, `GET …/:schedule_id` | planner | Schedules, each with the highest quantities authorized so far |
 | `POST /agreements/:id/schedules/:schedule_id/withdrawal` | planner | Withdrawing the current schedule, with a `reason` |
 | `POST, GET /agreements/:id/dispatches` | shipping | Dispatches |
@@ -77,6 +82,8 @@ An item of the shipping list is one agreement's current schedule, with `agreemen
 
 Of `canceled` parts, the carmaker pays `part_price` for the `finished` ones, which it authorized for production, and `material_cost` for the `material_only` ones. The supplier bears the `unauthorized` ones, which were only forecast.
 
+New prices apply at once, to all that's canceled, whenever it was authorized or claimed. Earlier claims stay as they are. So if what's owed changes, a claim or a credit with the cause `price_change` makes up the difference, and has an amount but no parts. Sending the prices that an agreement already has records nothing.
+
 ## What's proved and what's tested
 These are proved of the calculations, for all inputs:
 - Shipping what's due by a date brings the total shipped to just what's wanted by then, or nothing is due if that has already left. So parts in transit aren't requested again. This takes it that no more was received than shipped, which the database checks.
@@ -97,22 +104,23 @@ The frozen-period proofs count whatever a schedule reports as received as agreed
 
 Two things are proved of the routes:
 - Loading a schedule counts the frozen period and both windows from its `issued_on`, and takes their lengths from the agreement that it read.
-- A write to an agreement's records takes its lock before it reads any schedule, dispatch, correction, acceptance, claim or shipping terms.
+- A write to an agreement's prices or records takes its lock before it reads the agreement, or any schedule, dispatch, correction, acceptance, claim, change of prices or shipping terms.
 
 No proof sees what a SQL statement does. The database checks these at run time, before each commit, whichever route or program made the change:
-- An agreement's claims add up to what's owed, in finished parts, material and money, and to nothing if no schedule stands.
+- An agreement's claims add up to what's owed, in finished parts, material and money at the current prices, and to nothing if no schedule stands.
 - The current schedule has received no more than was dispatched by its date.
 - A new schedule isn't older than any that stands, and its authorizations aren't lower.
 - A new dispatch's delivery note isn't one that its agreement has, whatever the case of its letters.
 - No two schedules that stand in an agreement have the same release.
 - A schedule is only withdrawn if no later one stands, and that's final.
-- An agreement's terms don't change, apart from its shipping terms, and a claim or a schedule's heading is never changed or deleted, apart from marking a withdrawal.
+- An agreement's terms don't change, apart from its prices and shipping terms, and a claim or a schedule's heading is never changed or deleted, apart from marking a withdrawal.
+- An agreement's prices only change if its latest record of a change has those old and new prices, and such a record is never changed or deleted.
 
-The rest is only tested: that a withdrawal leaves things as if its schedule had never been loaded, that shipping terms and closed days change nothing that's due, flagged, late, authorized or owed, which agreements the shipping list has and how it's paged, a delivery note's characters, `/healthz`, saving and reading the figures, passing the right ones to each calculation, the totals at the top of `/due`, the flags in a schedule's own reply, what day it is, that a valid request is accepted, the roles, and that only the admin can tell an account's name. The tests:
-- compare every line of `/due`, the authorizations, the claims and the refusals with a plain model, on generated terms, schedules, withdrawals, dispatches, corrections and acceptances
+The rest is only tested: that a withdrawal leaves things as if its schedule had never been loaded, that shipping terms and closed days change nothing that's due, flagged, late, authorized or owed, that a change of prices leaves what's due, flagged, late and authorized and the shipping list alone, which agreements the shipping list has and how it's paged, a delivery note's characters, `/healthz`, saving and reading the figures, passing the right ones to each calculation, the totals at the top of `/due`, the flags in a schedule's own reply, what day it is, that a valid request is accepted, the roles, and that only the admin can tell an account's name. The tests:
+- compare every line of `/due`, the authorizations, the claims and the refusals with a plain model, on generated terms, schedules, withdrawals, dispatches, corrections, acceptances and changes of prices
 - compare `ship_by` and the shipping list with that model, on generated shipping terms and closed days too
 - report generated receipts and take them back, which has to leave every line and flag as it was
 - load, accept and withdraw generated schedules, which has to leave every figure as it was, then and later
 - start on rows that an earlier build saved
 - try to break the database's rules, with plain statements and with generated requests
-- race callers, inject faults, and run the largest schedules and a list of 600 agreements through two copies of the built server.
+- race callers, inject faults, and run the largest schedules, the highest prices and a list of 600 agreements through two copies of the built server.
