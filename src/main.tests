@@ -1,6 +1,5 @@
 // These tests run the real server beside an empty database, on a simulated network and clock. Each
 // begins on Monday 2027-03-01, just after 09:00 UTC.
-import arrays
 import json
 import keys { FakeKeys }
 import sql
@@ -2241,7 +2240,8 @@ test "a change of prices changes nothing but what's owed, and the claims follow 
   with_server(() => {
     var (supplier, model) = set_up_both(drawn.terms(), first)
     supplier.set_shipping_in_both(edit model, shipping)
-    cut = arrays.map(second, quantity => Few(quantity / 3))
+    var cut = second
+    for edit quantity in cut { quantity /= 3 }
     supplier.act(edit model, "cut", :load(Heading { days_after_last: 9, in_transit: 0 }, cut))
     for i, (prices, action) in rounds {
       pages = [
