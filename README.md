@@ -85,38 +85,70 @@ Of `canceled` parts, the carmaker pays `part_price` for the `finished` ones, whi
 New prices apply at once, to all that's canceled, whenever it was authorized or claimed. Earlier claims stay as they are. So if what's owed changes, a claim or a credit with the cause `price_change` makes up the difference, and has an amount but no parts. Sending the prices that an agreement already has records nothing.
 
 ## What's proved and what's tested
-These are proved of the calculations, for all inputs:
-- Shipping what's due by a date brings the total shipped to just what's wanted by then, or nothing is due if that has already left. So parts in transit aren't requested again. This takes it that no more was received than shipped, which the database checks.
-- Shipping what's binding by a date brings the total to just what's agreed by then. A line is late for what's binding once its date has passed, and for nothing else.
-- A schedule never lowers an authorization, and raises it just enough to cover the lines that ask for parts in its window. A receipt alone doesn't raise it.
-- Inside its frozen period, a schedule that replaces another binds the supplier to no more than was already agreed or received. The excess is flagged, and stays out of what's agreed on later dates for as long as the carmaker wants it on top. Nothing is flagged after the frozen period, or on a date by which no more is wanted than was agreed or received.
-- Sending the same demand again, with the same total received, changes nothing that's agreed.
-- If a schedule only reported more as received, working it out again without that receipt gives just what was agreed before it.
-- Accepting an increase binds the supplier to that much more on its date and never to more, and leaves the other flags alone.
-- Each canceled part is charged by the highest authorization that reached it, and none that's shipped or still wanted is charged. The amount is never negative, or more than the price of the authorized parts that were canceled.
-- A first schedule cancels nothing, so nothing is owed while it stands alone.
-- A date's `ship_by` is a shipping day that's in time for it, and no later one is.
-- If each load leaves as listed, then after every shipping day through `through`, all that was agreed to ship by that day has left. The loads so far exceed what that took by less than a pack, and there are none if it had all left already.
-- The loads never take the total shipped beyond what's agreed on the whole schedule. Each has its own shipping day from today through `through`, arrives `transit_days` later, and is in whole packs unless it finishes what's agreed.
-- `behind` is just what was agreed to ship by yesterday and hasn't left, and `unaccepted` is what's due less what's binding on the lines to ship by `through`.
+Here, what's *wanted* or *agreed* by a date is a running total since the agreement began. Agreed parts are those that the supplier is bound to, and they're *binding* until they leave.
 
-The frozen-period proofs count whatever a schedule reports as received as agreed. So they don't cover an increase that was shipped and received without an acceptance, and NOTES.md says what happens to one. When a receipt is taken back, finding the schedules and acceptances since it, and going through them in order, is only tested.
+### Proved
+These hold of the calculations, for all inputs. That each is given the right figures, and that its answer is saved and shown, is only tested.
+
+What's due:
+- Shipping what's due by a date brings the total shipped to just what's wanted by then. If that much has already left, nothing is due. So parts in transit aren't requested again.
+- In the same way, shipping what's binding by a date brings the total to just what's agreed by then.
+- A line is late for what's binding once its date has passed, and for nothing else.
+
+The frozen period:
+- Inside its frozen period, a schedule that replaces another binds the supplier to no more than was already agreed or received. The excess is flagged. It isn't agreed on later dates either, for as long as the carmaker wants it on top of what was.
+- Nothing is flagged after the frozen period, or on a date by which no more is wanted than was agreed or received.
+- Sending the same demand again, with the same total received, changes nothing that's agreed.
+- Accepting part or all of an increase adds just that much to what's agreed by its date, and leaves the other flags alone. It adds nothing earlier, and at most that much later. That it takes pulled-forward parts first is only tested.
+- Taking back a receipt restores what was agreed before it. That's proved for the whole of one schedule's receipt, if that schedule changed nothing else. Taking back part of one, or going back through several schedules and their acceptances, is only tested.
+
+Who pays:
+- A schedule never lowers an authorization, and raises it just enough to cover the lines that ask for parts in its window. A receipt alone doesn't raise it.
+- A canceled part costs its price if it was authorized for production, its material if only that was authorized, and otherwise nothing. No part that's shipped or still wanted is charged.
+- What's owed is never negative, or more than the price of the authorized parts that were canceled.
+- Nothing is owed while a first schedule stands alone.
+
+The shipping list:
+- A date's `ship_by` is the last shipping day that's in time for it.
+- If each load leaves as listed, then after every shipping day through `through`, all that was agreed to ship by that day has left. The loads so far exceed what was needed by less than a pack, and there are none if nothing was needed.
+- The loads never take the total shipped beyond what's agreed on the whole schedule.
+- Each load has its own shipping day from today through `through`, and arrives `transit_days` later. It's in whole packs unless it finishes what's agreed.
+- `behind` is just what was agreed to ship by yesterday and hasn't left. `unaccepted` is what's due less what's binding, on the lines to ship by `through`.
+
+These proofs take it that no more was received than shipped, and that a new schedule isn't older than the last. The database checks both.
+
+They leave two gaps, both about parts that the carmaker reports as received. NOTES.md has the rules for each.
+- Those parts count as agreed, even if they were an increase that was shipped and never accepted.
+- A line that asks for more on top of them authorizes them too, even if they were never ordered. If they're then sent back, the carmaker can be charged for them.
 
 Two things are proved of the routes:
-- Loading a schedule counts the frozen period and both windows from its `issued_on`, and takes their lengths from the agreement that it read.
-- A write to an agreement's prices or records takes its lock before it reads the agreement, or any schedule, dispatch, correction, acceptance, claim, change of prices or shipping terms.
+- Loading a schedule counts the frozen period and both windows from its `issued_on`, and takes their lengths from the agreement.
+- Each route that changes an agreement or its records asks for a lock before it reads any of them. That the lock makes those writes take turns is only tested, since no proof sees what a SQL statement does.
 
-No proof sees what a SQL statement does. The database checks these at run time, before each commit, whichever route or program made the change:
+### Checked by the database
+It checks these before each commit, whichever route or program made the change:
 - An agreement's claims add up to what's owed, in finished parts, material and money at the current prices, and to nothing if no schedule stands.
 - The current schedule has received no more than was dispatched by its date.
 - A new schedule isn't older than any that stands, and its authorizations aren't lower.
 - A new dispatch's delivery note isn't one that its agreement has, whatever the case of its letters.
 - No two schedules that stand in an agreement have the same release.
 - A schedule is only withdrawn if no later one stands, and that's final.
-- An agreement's terms don't change, apart from its prices and shipping terms, and a claim or a schedule's heading is never changed or deleted, apart from marking a withdrawal.
-- An agreement's prices only change if its latest record of a change has those old and new prices, and such a record is never changed or deleted.
+- A schedule is never deleted, and its release, date, total received and authorizations never change. Its lines have no such check.
+- An agreement's terms don't change, apart from its prices and shipping terms.
+- Its prices only change if its latest record of a change has those old and new prices.
+- A claim, or a record of a change of prices, is never changed or deleted.
 
-The rest is only tested: that a withdrawal leaves things as if its schedule had never been loaded, that shipping terms and closed days change nothing that's due, flagged, late, authorized or owed, that a change of prices leaves what's due, flagged, late and authorized and the shipping list alone, which agreements the shipping list has and how it's paged, a delivery note's characters, `/healthz`, saving and reading the figures, passing the right ones to each calculation, the totals at the top of `/due`, the flags in a schedule's own reply, what day it is, that a valid request is accepted, the roles, and that only the admin can tell an account's name. The tests:
+### Only tested
+Everything else is only tested, including:
+- the roles, that only the admin can tell an account's name, and that a valid request is accepted
+- that a withdrawal leaves things as if its schedule had never been loaded
+- that shipping terms and closed days change nothing that's due, flagged, late, authorized or owed
+- that a change of prices leaves alone what's due, flagged, late and authorized, and the shipping list
+- which agreements the shipping list has, and how it's paged
+- the totals at the top of `/due`, and the flags in a schedule's own reply
+- what day it is, a delivery note's characters, and `/healthz`.
+
+The tests:
 - compare every line of `/due`, the authorizations, the claims and the refusals with a plain model, on generated terms, schedules, withdrawals, dispatches, corrections, acceptances and changes of prices
 - compare `ship_by` and the shipping list with that model, on generated shipping terms and closed days too
 - report generated receipts and take them back, which has to leave every line and flag as it was
