@@ -1,5 +1,50 @@
 # Reviews
 
+## 2027-01-07, second review, at 5299b5a
+**One bug was found.**
+
+### Bug: repeating a schedule makes an unaccepted increase late, once a receipt is taken back
+Each case has a new agreement with 14, 28 and 56 days. Today is 2027-01-07, and nothing is ever accepted.
+
+**Over-shipped parts that are sent back.**
+1. Release 1, of 2026-11-13, has received 0 and wants 100 on 11-20. 400 are dispatched on 11-18.
+2. Release 2, of 11-20, has received 400 and wants 100 on 2027-01-05.
+3. Releases 3, 4 and 5, of 11-27, 12-04 and 12-11, repeat release 2 unchanged.
+4. Release 6, of 2027-01-01, has received 100 and wants 400 on 01-05. The dispatch is corrected to 100.
+
+`/due` should have 300 flagged and 100 late. Release 6 raises that line from 100 to 400 inside its frozen period (rule 3), and NOTES.md says that what's agreed is worked out as if the receipts had never been reported. The program gives that answer if they never were, and also if step 3 is left out.
+
+It has **nothing flagged and 400 late**. Each repeat makes another 100 binding, so one leaves 200 late, and two leave 300.
+
+**Parts that came early and are sent back.**
+1. Release 1, of 2026-11-27, has received 0 and wants 100 on 2027-02-01. They're dispatched on 11-30.
+2. Release 2, of 12-04, has received 100 and wants 100 on 2027-01-05.
+3. Release 3, of 12-11, repeats release 2 unchanged.
+4. Release 4, of 2027-01-01, has received 0 and wants 200 on 01-05. The dispatch is corrected to 0.
+
+`/due` should have 100 flagged and 100 late on 01-05, and 100 binding on 02-01, since NOTES.md says that "parts that came early are binding from their old date". Again, that's its answer without step 3, or if the receipt was never reported.
+
+It has **nothing flagged and 200 late**, and no line for 02-01. The shipping list has 200 `behind` and 0 `unaccepted`, where both should be 100.
+
+**How often.** Of 1,988 random histories that end by taking back receipts, adding one exact repeat of an earlier schedule changed what's binding in 49. In 47 it bound the supplier to more, and in 2 to less by some date.
+
+### What else was tried
+All of it was on the built server, with Postgres, and none of it showed a bug.
+- Taking back one part in each of those histories, which never moved what's binding by more than one.
+- Upgrades from 866c7a8 and 0ab5be4, each with 150 random histories that the old build saved. They read the same and could be carried on. So could a dump that was restored, and the two database rules that I tried on it still held.
+- 12 callers that retried through two copies, while one copy's database connections were cut 25 times, refused and stalled, and the other copy was frozen. Each of 5,378 writes was saved once, the claims added up, and `/healthz` followed the database.
+- 2,000 agreements with a million dispatches (0.9 s for the shipping list), and ten years of one agreement's weekly schedules and daily dispatches (1.3 s to take back every receipt).
+- NUL and half a surrogate pair in text, odd JSON numbers, the years 0, 1 and 9999, another agreement's ids, a retry of the largest schedule, and README.md's example.
+
+### For the owner to decide
+These follow the rules as written, but could hurt a user. Each was seen. They go on from the first review's seven, below.
+
+8. **A mistyped `opening_quantity` can't be put right.** With 50,000 typed for 5,000, 45,000 stay in transit, so nothing is due until that many more are wanted. It can't be changed, there's no dispatch to correct, and entering the agreement again under its own names gets 409 `agreement_exists`.
+9. **A carmaker that restarts its count, as in a new year, silently stops all shipping.** 10,000 were received, and 800 more are wanted. The next schedule wants the same 800 and has received 0. It gets 201, nothing is due, and 6,600.00 is owed although nothing was canceled.
+10. **Parts stay in transit for ever, with no warning.** 100 left on 2026-11-13 for 11-18, and a schedule of 2027-01-04 still hasn't received them. Nothing is due or late until shipping corrects the dispatch.
+11. **Changing ADMIN_TOKEN doesn't shut out whoever had it.** They can get a token from `POST /accounts/1/token`, which is still the admin's after the change. No account can be removed, so each one's token has to be replaced too.
+12. **A misspelled `through` is ignored.** `/shipping-list?thru=2027-01-20` gets 200, and the reply doesn't say how far it reaches. An unknown name in a body gets 400.
+
 ## 2027-01-07, at 8606f57
 **No bug was found.**
 
