@@ -223,8 +223,16 @@ test "the day begins in the supplier's time zone" {
 
 // ## Schedules
 
-fn Supplier.load(self, release: Str, day: Int, received: Int, lines: [(Int, Int)]) -> Reply {
-  body = json.object().text("release", release).text("issued_on", "{date(day)}")
+fn Supplier.load(
+  self,
+  release: Str,
+  day: Int,
+  received: Int,
+  lines: [(Int, Int)],
+  taken_back: Int? = none,
+) -> Reply {
+  var body = json.object().text("release", release).text("issued_on", "{date(day)}")
+  if taken_back is some(quantity) { body = body.int("taken_back", quantity) }
   @planner.post(
     "{@path}/schedules",
     body.int("received", received).put("lines", lines_of(lines)).finish(),
@@ -1322,17 +1330,25 @@ fn Supplier.price_changes(self) -> List<Text> {
 }
 
 // These scenes are on Thursday 2027-01-07.
-fn on_january_7(scene: fn(Supplier)) {
-  with_supplier(supplier => {
+fn on_january_7(scene: fn(Supplier)) { opening_with(0, scene) }
+
+fn opening_with(opening_quantity: Int, scene: fn(Supplier)) {
+  with_server(() => {
+    supplier = set_up_supplier(
+      terms.replace(`"SA-1"`, `"SA-1", "opening_quantity": ` + "{opening_quantity}")
+    )
     move_clock(24h * january(7))
     scene(supplier)
   })
 }
 
-// Authorizes 400 for production and 800 for material.
-fn Supplier.load_release_1(self) {
-  lines = [(january(8), 100), (january(22), 300), (day_in(2, 12), 400)]
-  expect @load("1", december(28), 0, lines).status() == 201
+fn usual_lines() -> List<(Int, Int)> {
+  [(january(8), 100), (january(22), 300), (day_in(2, 12), 400)]
+}
+
+// Authorizes 400 more for production and 800 more for material.
+fn Supplier.load_release_1(self, received: Int = 0) {
+  expect @load("1", december(28), received, usual_lines()).status() == 201
 }
 
 // Cancels 300 finished parts and material for 400, and returns the schedule's id.
@@ -1549,6 +1565,58 @@ test "new prices, their record and their claim are saved together, whatever fail
     expect supplier.set_prices("13", "5").status() == 200
     expect supplier.price_changes() == ["12.50/4.00 to 13.00/5.00"]
     expect supplier.claims() == ["schedule 5350.00", "price_change 550.00"]
+  })
+}
+
+// ## Taking back receipts
+
+fn is_mismatch(reply: Reply) -> Bool { is_refusal(reply, 409, "taken_back_mismatch") }
+
+test "a restarted count is refused, and changes nothing" {
+  opening_with(10_000, supplier => {
+    supplier.load_release_1(received: 10_000)
+    restarted = supplier.load("2", january(4), 0, usual_lines())
+    expect is_mismatch(restarted)
+    expect restarted.text_at("error").contains(" 10000 ")
+      and restarted.text_at("error").contains(" 0")
+    expect is_mismatch(supplier.load("2", january(4), 0, usual_lines(), taken_back: 9_999))
+    due = supplier.get("due")
+    expect due.text_at("release") == "1" and due.int_at("due") == 800 and supplier.claims() == []
+
+    expect is_mismatch(supplier.load("2", january(4), 10_000, usual_lines(), taken_back: 1))
+    expect supplier.load("2", january(4), 10_000, usual_lines()).status() == 201
+    expect supplier.get("due").int_at("due") == 800
+  })
+}
+
+test "a lower total received loads once the planner says by how much, and other refusals come first" {
+  opening_with(10_000, supplier => {
+    supplier.load_release_1(received: 10_000)
+    lines = [(january(8), 150), (january(22), 300), (day_in(2, 12), 400)]
+    expect supplier.load("2", january(4), 9_950, lines, taken_back: -50).status() == 400
+    expect supplier.load("2", january(8), 9_950, lines).status() == 400
+    expect is_refusal(supplier.load("2", december(21), 9_950, lines), 409, "schedule_outdated")
+    expect is_refusal(supplier.load("1", january(4), 9_950, lines), 409, "release_exists")
+    too_many = supplier.load("2", january(4), 10_001, lines, taken_back: 50)
+    expect is_refusal(too_many, 409, "received_exceeds_shipped")
+
+    id = supplier.load("2", january(4), 9_950, lines, taken_back: 50).int_at("id")
+    due = supplier.get("due")
+    expect due.int_at("in_transit") == 50 and due.int_at("due") == 800
+    expect column(due, "increase") == [0, 0, 0] and supplier.claims() == []
+
+    expect supplier.withdraw(id).status() == 201
+    expect is_mismatch(supplier.load("2", january(4), 9_950, lines))
+    expect supplier.load("2", january(4), 9_950, lines, taken_back: 50).status() == 201
+  })
+}
+
+test "nothing is taken back if no schedule stands" {
+  opening_with(100, supplier => {
+    expect is_mismatch(supplier.load("1", january(4), 60, [], taken_back: 40))
+    expect supplier.withdraw(supplier.load("1", january(4), 100, []).int_at("id")).status() == 201
+    expect is_mismatch(supplier.load("1", january(4), 60, [], taken_back: 40))
+    expect supplier.load("1", january(4), 60, [], taken_back: 0).status() == 201
   })
 }
 
