@@ -1620,6 +1620,41 @@ test "nothing is taken back if no schedule stands" {
   })
 }
 
+type Stated = nothing | the_fall | any_figure(Few)
+type Filing = load(received: Few, Stated) | withdraw
+
+test "the total received falls by just what the planner says, or else nothing changes" (
+  filings: [Filing; 8],
+) {
+  set_time_limit(5m)
+  opening_with(9, supplier => {
+    var standing = List<(Int, Int)>()  // each an id and a total received
+    for i, filing in filings {
+      :load(received, stated) = filing else {
+        if standing.pop() is some((id, _)) { expect supplier.withdraw(id).status() == 201 }
+        continue
+      }
+
+      fall = max((standing.last()?.1 else received) - received, 0)
+      taken_back: Int? = match stated {
+        :nothing => none
+        :the_fall => fall
+        :any_figure(figure) => figure
+      }
+
+      pages = ["due", "schedules", "claims"]
+      before = pages.map(page => supplier.get(page).body)
+      reply = supplier.load("{i}", january(4), received, usual_lines(), taken_back)
+      if (taken_back else 0) == fall {
+        expect reply.status() == 201
+        standing.push((reply.int_at("id"), received))
+      } else {
+        expect is_mismatch(reply) and pages.map(page => supplier.get(page).body) == before
+      }
+    }
+  })
+}
+
 // ## Rules that the database keeps
 // No route breaks these, so the tests send what a route that forgot a check would.
 
