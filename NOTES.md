@@ -19,6 +19,7 @@ SPEC.md is a brief, so these are decisions that the owner may want to change.
 11. Shipping terms and closed days never change what's due, flagged, late, authorized or owed.
 12. Every change of an agreement's prices is on record.
 13. A change of prices never changes what's due, flagged, late or authorized, or the shipping list.
+14. The total received never falls by a load unless the planner says by how much.
 
 ## Other rules
 - The frozen period and both authorization windows count the day of issue as their first day, however much later the schedule is loaded, and take in every earlier date. They only move when a schedule is loaded or withdrawn. So a schedule that's loaded after its frozen period can raise a date that has just passed, and that's late at once, with no flag.
@@ -38,7 +39,7 @@ SPEC.md is a brief, so these are decisions that the owner may want to change.
 - A part is on time when it leaves. Overdue parts that get a new date are only late after that date.
 - Schedules are ordered by `issued_on`, and of one day's, the last loaded is the newer. Neither a schedule nor a dispatch may be dated in the future.
 - A schedule is refused if it has received more than was dispatched by its date, and so is a correction that would make that so of the current one. Record the missing dispatch first.
-- A schedule may lower the total received. The difference counts as in transit until shipping corrects a dispatch. What's agreed is worked out as if those receipts had never been reported, so an increase among them is flagged again, and parts that came early are binding from their old date. An acceptance since then still counts, up to what's then flagged on its date.
+- A schedule may lower the total received, if its `taken_back` says by how much. The difference counts as in transit until shipping corrects a dispatch. What's agreed is worked out as if those receipts had never been reported, so an increase among them is flagged again, and parts that came early are binding from their old date. An acceptance since then still counts, up to what's then flagged on its date.
 - Only the current schedule can be withdrawn, and that's final. The last one that still stands becomes current, with its flags and acceptances as they were. If none stands, the agreement answers as before its first. Dispatches and corrections stay.
 - A withdrawal is refused if the schedule that would become current has received more than is now dispatched by its date.
 - A withdrawn schedule and its acceptances stay readable. Its release may be loaded again, and its date doesn't hold back an older schedule.

@@ -69,6 +69,10 @@ Anyone who's signed in may read an agreement's records. A list has `items`, and 
 | `GET /shipping-list?through=DATE` | | What must leave from today through that date, which is today by default and at most 60 days ahead |
 | `GET /healthz` | | A readiness check, which needs no token. It's 200 if the database answers within 2 seconds, and otherwise 503 |
 
+A load may give `taken_back`, which is 0 if it's left out. It has to be how much less the schedule has received than the current one, or 0 if it hasn't received less or none stands. Otherwise, unless it's refused for another reason, it gets 409 `taken_back_mismatch`, with the totals received. Only give it for receipts that the carmaker has really taken back, as after a return.
+
+**If a carmaker restarts its count,** as in a new year, add the old count to the total received of each schedule from then on. So after a restart at 10,000, a schedule that says 250 is loaded with 10,250. A restart is only noticed when the total falls. If the new count has already reached the old one, the schedule loads with no warning.
+
 Once a schedule is withdrawn, everything is worked out as if it and its acceptances had never been there, and its release may be loaded again. It's still shown, with `withdrawn`, which has `reason`, `by` and `at`. If what's owed changes, a claim or a credit with the cause `withdrawal` makes up the difference. Any schedule but the current one gets 409 `schedule_outdated`, so withdraw the later ones first. If the schedule that would become current has received more than is now dispatched by its date, the answer is 409 `received_exceeds_shipped`.
 
 A new delivery note has 1 to 100 characters, and only the ASCII ones from `!` to `~`, so no spaces or accents. Any other gets 400. It's shown as it was typed, but two notes of an agreement that differ only in the case of their letters are the same, so the second gets 409 `note_exists`. Dispatches that were saved before these rules all still count, and can be read and corrected.
@@ -121,7 +125,8 @@ They leave two gaps, both about parts that the carmaker reports as received. NOT
 - Those parts count as agreed, even if they were an increase that was shipped and never accepted.
 - A line that asks for more on top of them authorizes them too, even if they were never ordered. If they're then sent back, the carmaker can be charged for them.
 
-Two things are proved of the routes:
+Three things are proved of the routes:
+- A schedule is only loaded if its `taken_back` is how far the total received falls from the current schedule's. Finding the current one is only tested.
 - Loading a schedule counts the frozen period and both windows from its `issued_on`, and takes their lengths from the agreement.
 - Each route that changes an agreement or its records asks for a lock before it reads any of them. That the lock makes those writes take turns is only tested, since no proof sees what a SQL statement does.
 

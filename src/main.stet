@@ -5,6 +5,8 @@
 // - Parts in transit are requested again. netting.net's claims rule that out, as long as the
 //   current schedule has received no more than was dispatched. The database refuses any write that
 //   would change that.
+// - A carmaker restarts its count, and that's taken for a return. load_schedule claims that the
+//   total received only falls by what the planner says.
 // - A schedule lowers an authorization. Authorized.after's claims rule that out, and the database
 //   refuses it too.
 // - A withdrawn schedule still counts, or takes away what another authorized. access.schedules

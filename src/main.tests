@@ -561,7 +561,7 @@ test "an increase that was reported as received is flagged again if the receipt 
     expect supplier.load("3", -33, 150, [(-10, 100)]).status() == 201
 
     // Of the 60 that are wanted again, only 10 had been agreed.
-    expect supplier.load("4", -26, 90, [(-25, 60), (-10, 100)]).status() == 201
+    expect supplier.load("4", -26, 90, [(-25, 60), (-10, 100)], taken_back: 60).status() == 201
     expect supplier.correct(id, -37, 90).status() == 200
     due = supplier.get("due")
     expect column(due, "late") == [10, 100] and column(due, "increase") == [50, 0]
@@ -576,8 +576,10 @@ test "what was accepted after a receipt stays accepted when the receipt is taken
       == 201
 
     // It's taken back in two steps.
-    expect column(supplier.load("4", 0, 130, [(3, 20), (5, 40)]), "increase") == [20, 10]
-    expect column(supplier.load("5", 0, 100, [(3, 50), (5, 40)]), "increase") == [50, 10]
+    expect column(supplier.load("4", 0, 130, [(3, 20), (5, 40)], taken_back: 20), "increase")
+      == [20, 10]
+    expect column(supplier.load("5", 0, 100, [(3, 50), (5, 40)], taken_back: 30), "increase")
+      == [50, 10]
     expect supplier.correct(id, 0, 100).status() == 200
     expect column(supplier.get("due"), "binding") == [0, 30]
   })
@@ -588,7 +590,7 @@ test "parts that came early, or before the first schedule, are binding when they
     id = supplier.ship("N1", -7, 140).int_at("id")
     expect supplier.load("1", -7, 40, [(10, 100)]).status() == 201
     expect supplier.load("2", -1, 140, []).status() == 201
-    expect supplier.load("3", 0, 30, [(3, 110)]).status() == 201
+    expect supplier.load("3", 0, 30, [(3, 110)], taken_back: 110).status() == 201
     expect supplier.correct(id, -7, 30).status() == 200
     due = supplier.get("due")
     expect column(due, "binding") == [10, 100] and column(due, "increase") == [100, 0]
@@ -677,7 +679,7 @@ test "parts that nobody ordered build no claim when they're sent back" {
     expect supplier.load("1", -7, 0, [(-4, 100)]).status() == 201
     id = supplier.ship("N1", -4, 150).int_at("id")
     expect supplier.load("2", -1, 150, []).status() == 201
-    expect supplier.load("3", 0, 100, []).status() == 201
+    expect supplier.load("3", 0, 100, [], taken_back: 50).status() == 201
     expect supplier.correct(id, -4, 100).status() == 200
     expect supplier.claims() == []
   })
@@ -798,7 +800,7 @@ test "a receipt is taken back past a withdrawn schedule, and can't return withou
     dispatch_id = supplier.ship("N1", -10, 400).int_at("id")
     expect supplier.withdraw(supplier.load("2", -8, 400, [(-2, 30)]).int_at("id")).status() == 201
     expect supplier.load("2", -8, 400, [(-2, 300)]).status() == 201
-    third = supplier.load("3", -4, 350, [(-2, 350)]).int_at("id")
+    third = supplier.load("3", -4, 350, [(-2, 350)], taken_back: 50).int_at("id")
     due = supplier.get("due")
     expect due.int_at("in_transit") == 50 and due.int_at("due") == 300
     expect due.int_at("late") == 300 and column(due, "increase") == [0]
@@ -911,7 +913,7 @@ test "of a withdrawal and a correction that contradict each other, only one gets
   with_supplier(supplier => {
     dispatch_id = supplier.ship("N1", 0, 100).int_at("id")
     expect supplier.load("1", 0, 100, []).status() == 201
-    id = supplier.load("2", 0, 90, []).int_at("id")
+    id = supplier.load("2", 0, 90, [], taken_back: 10).int_at("id")
     statuses = simulate(only: [], () => tasks.map_index(2, i => {
       reply = if i == 0 { supplier.withdraw(id) } else { supplier.correct(dispatch_id, 0, 90) }
       reply.status()
@@ -1620,6 +1622,15 @@ test "nothing is taken back if no schedule stands" {
   })
 }
 
+test "of two schedules that take back the same receipts at the same time, only one does" {
+  opening_with(100, supplier => {
+    supplier.load_release_1(received: 100)
+    replies =
+      tasks.map_index(2, i => supplier.load("2.{i}", january(4), 60 - i, [], taken_back: 40 + i))
+    expect replies.count(reply => reply.status() == 201) == 1 and replies.count(is_mismatch) == 1
+  })
+}
+
 type Stated = nothing | the_fall | any_figure(Few)
 type Filing = load(received: Few, Stated) | withdraw
 
@@ -1724,7 +1735,7 @@ test "the database refuses to have more received than was dispatched by then" {
     supplier = set_up_supplier(terms.replace(`"SA-1"`, `"SA-1", "opening_quantity": 30`))
     expect supplier.ship("N1", -3, 100).status() == 201
     expect supplier.load("1", -2, 130, []).status() == 201
-    expect supplier.load("2", -1, 110, [(3, 20)]).status() == 201
+    expect supplier.load("2", -1, 110, [(3, 20)], taken_back: 20).status() == 201
 
     // Another agreement's dispatches and schedules make no difference.
     id = supplier.planner.post("/agreements", terms.replace("SA-1", "SA-2")).int_at("id")
@@ -1893,7 +1904,7 @@ test "the database refuses a withdrawal that leaves more received than was dispa
   with_supplier(supplier => {
     id = supplier.ship("N1", 0, 100).int_at("id")
     expect supplier.load("1", 0, 100, []).status() == 201
-    expect supplier.load("2", 0, 90, []).status() == 201
+    expect supplier.load("2", 0, 90, [], taken_back: 10).status() == 201
     expect supplier.correct(id, 0, 99).status() == 200
     expect rule_against(withdrawing("2")) == "standing_receipts_were_dispatched"
   })
@@ -2137,8 +2148,11 @@ type Action =
 
 type Actions = List<Action> where it.size <= 16
 
+// The planner says rightly what's taken back.
 fn Supplier.load_schedule(self, release: Str, schedule: Schedule) -> Reply {
-  @load(release, schedule.issued_on, schedule.received, schedule.lines)
+  due = @get("due")
+  fall = if due.status() == 200 { max(due.int_at("received") - schedule.received, 0) } else { 0 }
+  @load(release, schedule.issued_on, schedule.received, schedule.lines, taken_back: fall)
 }
 
 fn is_outcome(reply: Reply, success: Int, refusal: Refusal?) -> Bool {
@@ -2498,6 +2512,8 @@ fn set_up_team(name: Str) -> Customer {
     expect supplier.get("{list}?after={next}").int_at("items.size") == 1
   }
 
+  expect supplier.load("received", 0, 2, [(3, 126)]).status() == 201
+  expect supplier.load("returned", 0, 0, [(3, 128)], taken_back: 2).status() == 201
   expect supplier.withdraw(supplier.load("typo", 0, 0, [(3, 13)]).int_at("id")).status() == 201
   expect supplier.set_shipping(3, 48, ["mon", "thu"]).status() == 200
   expect supplier.close([3]).status() == 200

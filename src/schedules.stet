@@ -40,7 +40,13 @@ pub data Schedule is Json, Row {
 
 // ## Loading
 
-data NewSchedule is Json { release: Label, issued_on: Date, received: Quantity, lines: List<Line> }
+data NewSchedule is Json {
+  release: Label,
+  issued_on: Date,
+  received: Quantity,
+  taken_back: Quantity = 0,  // how much less it has received than the current schedule
+  lines: List<Line>,
+}
 
 fn load_schedule(
   planner: Planner,
@@ -67,6 +73,12 @@ fn load_schedule(
     first_day == new.issued_on and any agreements.find(_, _) returned terms {
       production_days == terms.production_days and material_days == terms.material_days
     }
+  }
+
+  // The total received only falls by what the planner says.
+  claim before save_plan(_, _, _, _, _) {
+    last current(_, _) returned standing
+      and new.taken_back == max((standing?.received else 0) - new.received, 0)
   }
 
   locked = access.lock_agreement(edit tx, id)
@@ -97,6 +109,8 @@ fn load_schedule(
     """)
     else fail error.conflict("that release is already loaded", code: "release_exists")
 
+  // Every other refusal comes first, so this follows the insert, which failing rolls back.
+  new.check_taken_back(previous?.received)
   save_plan(edit tx, planner, locked, schedule, plan)
   compensation.update_claims(edit tx, locked, agreement, :schedule)
   Created(view(Heading { schedule: format.Flat(schedule) }, plan))
@@ -132,6 +146,19 @@ fn NewSchedule.to_plan(self, today: Date) -> Plan {
       :total_too_large => error.bad_request("the cumulative total would be over 999,999,999")
     }
   }
+}
+
+// A lower total may be a return, a typing mistake or a restarted count. Only the planner can tell.
+fn NewSchedule.check_taken_back(self, received_before: Quantity?) {
+  if @taken_back == max((received_before else 0) - @received, 0) { return }
+
+  totals: error.Sentence = if received_before is some(before) {
+    "the current schedule has {before} received and this one has {@received}"
+  } else {
+    "no schedule stands and this one has {@received} received"
+  }
+
+  fail error.conflict("{totals}, but taken_back is {@taken_back}", code: "taken_back_mismatch")
 }
 
 // ## Reading

@@ -66,12 +66,12 @@ def check_one_agreement(planner, shipping):
     })
     path = f"/agreements/{agreement['id']}"
 
-    def load(release, days, quantity, received=0):
+    def load(release, days, quantity, received=0, taken_back=0):
         lines = [{"due_on": date(day), "quantity": quantity} for day in days]
         if received:
             lines[0]["quantity"] -= received
         body = {"release": release, "issued_on": date(0), "received": received, "lines": lines}
-        return ok(planner, f"{path}/schedules", body)
+        return ok(planner, f"{path}/schedules", {**body, "taken_back": taken_back})
 
     load("1", DAYS, 273_000)
     raised = load("2", reversed(DAYS), 273_500)
@@ -95,7 +95,7 @@ def check_one_agreement(planner, shipping):
     assert due["late"] == 273_000 * overdue_days + 500 - 2000
 
     load("received", DAYS, 273_500, received=2000)
-    load("taken back", DAYS, 273_500)
+    load("taken back", DAYS, 273_500, taken_back=2000)
     assert [line["binding"] for line in ok(shipping, f"{path}/due")["lines"]] == [
         line["binding"] for line in due["lines"]
     ]
