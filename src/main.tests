@@ -1666,6 +1666,48 @@ test "the total received falls by just what the planner says, or else nothing ch
   })
 }
 
+// Each line of /due, as its date, quantity, increase, binding and late.
+fn Supplier.due_lines(self) -> List<(Text, Int, Int, Int, Int)> {
+  @due().lines.map(line => ("{line.due_on}", line.quantity, line.increase, line.binding, line.late))
+}
+
+test "an increase is flagged once over-shipped parts are taken back, however many repeats came first" {
+  on_january_7(supplier => {
+    november_20 = december(4) - 14
+    expect supplier.load("1", november_20 - 7, 0, [(november_20, 100)]).status() == 201
+    id = supplier.ship("N1", november_20 - 2, 400).int_at("id")
+    for week in 0..each(1, 2, 3, 4) {
+      reply = supplier.load("{2 + week}", november_20 + 7 * week, 400, [(january(5), 100)])
+      expect reply.status() == 201
+    }
+
+    expect supplier.load("6", january(1), 100, [(january(5), 400)], taken_back: 300).status() == 201
+    expect supplier.correct(id, november_20 - 2, 100).status() == 200
+    expect supplier.due_lines() == [("2027-01-05", 400, 300, 100, 100)]
+    expect supplier.get("due").int_at("due") == 400 and supplier.get("due").int_at("late") == 100
+    expect supplier.listed() is some((100, 300, _))
+  })
+}
+
+test "parts that came early and are taken back after a repeat are binding from their old date" {
+  on_january_7(supplier => {
+    more: List<(Int, Int)> = if each(false, true) { [(day_in(3, 1), 50)] } else { [] }
+    expect supplier.load("1", december(4) - 7, 0, [(day_in(2, 1), 100)]).status() == 201
+    id = supplier.ship("N1", december(4) - 4, 100).int_at("id")
+    expect supplier.load("2", december(4), 100, [(january(5), 100)]).status() == 201
+    expect supplier.load("3", december(11), 100, [(january(5), 100)] + more).status() == 201
+    returned = supplier.load("4", january(1), 0, [(january(5), 200)] + more, taken_back: 100)
+    expect returned.status() == 201
+    expect supplier.correct(id, december(4) - 4, 0).status() == 200
+
+    lines = supplier.due_lines()
+    expect lines.first_items(2)
+      == [("2027-01-05", 200, 100, 100, 100), ("2027-02-01", 0, 0, 100, 0)]
+    expect lines[2..] == more.map(_ => (Text("2027-03-01"), 50, 0, 50, 0))
+    expect supplier.listed() is some((100, 100, _))
+  })
+}
+
 // ## Rules that the database keeps
 // No route breaks these, so the tests send what a route that forgot a check would.
 
