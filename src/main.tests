@@ -2336,6 +2336,61 @@ test "receipts that are reported and then taken back leave everything as it was"
   })
 }
 
+// A schedule whose total received has nothing to do with what was wanted. So parts come early, are
+// over-shipped and are taken back. Each line is some days from its issue, and a quantity.
+data Week {
+  days_after_last: Few,
+  received: Period,
+  lines: [(Period, Few); 2],
+  repeats: [Few?; 2],  // each some days after the issue, and before the next
+  accepted: Few?,
+}
+
+test "a repeated schedule changes nothing, then or after any receipts are taken back" (
+  drawn: DrawnTerms,
+  first: [Few; 9],
+  weeks: [Week; 6],
+) {
+  set_time_limit(5m)
+  with_server(() => {
+    var (supplier, model) = set_up_both(drawn.terms(), first)
+    supplier.act(edit model, "N1", :ship(days: 3, quantity: 0))
+    id = supplier.get("dispatches").int_at("items.0.id")
+    var day = first_issue
+    for i, week in weeks {
+      day = min(day + week.days_after_last / 2, model.today)
+      lines = Map.of(week.lines, ((days, quantity)) => (day - 3 + days, Int(quantity)))
+      schedule = Schedule {
+        issued_on: day,
+        received: week.received,
+        lines: lines.map((due_on, quantity) => (due_on, quantity)),
+      }
+
+      // Parts in transit would hide what's binding, so there are only some during the load.
+      supplier.set_shipped_in_both(edit model, id, 28)
+      supplier.load_in_both(edit model, "{i}", schedule)
+      supplier.set_shipped_in_both(edit model, id, week.received)
+      expect supplier.due() == model.due()
+
+      // The model isn't told of these.
+      for n, repeat in week.repeats {
+        day = min(day + (repeat else continue) / 2, model.today)
+        expect supplier.load("{i}.{n}", day, schedule.received, schedule.lines).status() == 201
+        expect supplier.due() == model.due()
+      }
+
+      if week.accepted is some(quantity) { supplier.act(edit model, "{i}", :accept(0, quantity)) }
+    }
+  })
+}
+
+// Corrects the only dispatch, to bring the total shipped as near to `total` as it can be.
+fn Supplier.set_shipped_in_both(self, edit model: Model, dispatch_id: Int, total: Int) {
+  dispatch = Dispatch { day: first_issue, quantity: max(total - model.terms.opening_quantity, 0) }
+  reply = @correct(dispatch_id, dispatch.day, dispatch.quantity)
+  expect is_outcome(reply, 200, model.correct(0, dispatch))
+}
+
 // One pickup day is certain. The closed days are around today.
 data DrawnShipping {
   transit_days: Period,

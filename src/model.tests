@@ -109,11 +109,13 @@ fn Model.forget_receipts_over(edit self, received: Int, at: Size) {
   @forget_receipts_over(received, at - 1)
   var schedule = Schedule { ..then.schedule, received }
   for part in received..then.schedule.received {
-    if part < @schedule.received {
+    // It's wanted when the last schedule that hadn't received it wanted it, if at all.
+    last = @past[..at].last_where(earlier => earlier.schedule.received <= part) else {
       schedule.received += 1
-    } else if @schedule.day_of(part) is some(day) {
-      schedule.lines.push((day, 1))
+      continue
     }
+
+    if last.schedule.day_of(part) is some(day) { schedule.lines.push((day, 1)) }
   }
 
   @replace_with(schedule)
