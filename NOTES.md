@@ -20,6 +20,7 @@ SPEC.md is a brief, so these are decisions that the owner may want to change.
 12. Every change of an agreement's prices is on record.
 13. A change of prices never changes what's due, flagged, late or authorized, or the shipping list.
 14. The total received never falls by a load unless the planner says by how much.
+15. A schedule that only repeats the one before it never changes what's flagged, binding or late, then or after any receipts are taken back.
 
 ## Other rules
 - The frozen period and both authorization windows count the day of issue as their first day, however much later the schedule is loaded, and take in every earlier date. They only move when a schedule is loaded or withdrawn. So a schedule that's loaded after its frozen period can raise a date that has just passed, and that's late at once, with no flag.
@@ -40,6 +41,8 @@ SPEC.md is a brief, so these are decisions that the owner may want to change.
 - Schedules are ordered by `issued_on`, and of one day's, the last loaded is the newer. Neither a schedule nor a dispatch may be dated in the future.
 - A schedule is refused if it has received more than was dispatched by its date, and so is a correction that would make that so of the current one. Record the missing dispatch first.
 - A schedule may lower the total received, if its `taken_back` says by how much. The difference counts as in transit until shipping corrects a dispatch. What's agreed is worked out as if those receipts had never been reported, so an increase among them is flagged again, and parts that came early are binding from their old date. An acceptance since then still counts, up to what's then flagged on its date.
+- The last parts to be received are the first to be taken back. Each counts as wanted on the date that it had in the last schedule that hadn't received it, and on none if it was over-shipped.
+- A saved schedule's flags aren't worked out again, even if an earlier build got them wrong, and the next schedule is compared with them. To have them worked out again, withdraw it and load it again.
 - Only the current schedule can be withdrawn, and that's final. The last one that still stands becomes current, with its flags and acceptances as they were. If none stands, the agreement answers as before its first. Dispatches and corrections stay.
 - A withdrawal is refused if the schedule that would become current has received more than is now dispatched by its date.
 - A withdrawn schedule and its acceptances stay readable. Its release may be loaded again, and its date doesn't hold back an older schedule.

@@ -102,7 +102,7 @@ What's due:
 The frozen period:
 - Inside its frozen period, a schedule that replaces another binds the supplier to no more than was already agreed or received. The excess is flagged. It isn't agreed on later dates either, for as long as the carmaker wants it on top of what was.
 - Nothing is flagged after the frozen period, or on a date by which no more is wanted than was agreed or received.
-- Sending the same demand again, with the same total received, changes nothing that's agreed.
+- Sending the same demand again, with the same total received, changes nothing that's agreed. Nor does it when that repeat is worked out again with any receipts taken back, and it leaves each received part's date as it was for later schedules. Going through the saved schedules in turn is only tested.
 - Accepting part or all of an increase adds just that much to what's agreed by its date, and leaves the other flags alone. It adds nothing earlier, and at most that much later. That it takes pulled-forward parts first is only tested.
 - Taking back a receipt restores what was agreed before it. That's proved for the whole of one schedule's receipt, if that schedule changed nothing else. Taking back part of one, or going back through several schedules and their acceptances, is only tested.
 
@@ -157,6 +157,7 @@ The tests:
 - compare every line of `/due`, the authorizations, the claims and the refusals with a plain model, on generated terms, schedules, withdrawals, dispatches, corrections, acceptances and changes of prices
 - compare `ship_by` and the shipping list with that model, on generated shipping terms and closed days too
 - report generated receipts and take them back, which has to leave every line and flag as it was
+- repeat generated schedules, with parts that came early, were over-shipped or are taken back, which has to change no line or flag, then or later
 - load, accept and withdraw generated schedules, which has to leave every figure as it was, then and later
 - start on rows that an earlier build saved
 - try to break the database's rules, with plain statements and with generated requests

@@ -191,9 +191,6 @@ pub fn Plan.accepting(self, at: Size, quantity: Quantity) -> Plan {
   Plan { received: @received, steps }
 }
 
-// The day of the first step.
-fn Plan.start(self) -> Int { (@steps.first() else return Int.max_value()).day() }
-
 // The first day after the last step.
 fn Plan.end(self) -> Int { (@steps.last() else return Int.min_value()).day() + 1 }
 

@@ -3,7 +3,7 @@
 import server/db { Tx }
 import ./acceptances
 import ./agreements { Agreement }
-import ./plan { Plan }
+import ./plan { Demand, Plan }
 import ./schedules { Schedule }
 import ./units { Quantity }
 
@@ -12,26 +12,29 @@ import ./units { Quantity }
 pub fn plan_to_replace(edit tx: Tx, agreement: Agreement, received: Quantity) -> Plan? {
   recent = schedules.since_received(edit tx, agreement.id.value, received)
   var plan = schedules.read_plan(edit tx, agreement.id.value, try recent.first())
-  for schedule in recent[1..] { plan = replay(edit tx, agreement, schedule, received, plan) }
+  var demand = Demand.of(plan)
+  for schedule in recent[1..] {
+    demand = demand.followed_by(schedules.read_plan(edit tx, agreement.id.value, schedule))
+    plan = replay(edit tx, agreement, schedule, demand.receiving_only(received), plan)
+  }
+
   plan
 }
 
-// Works out a saved schedule's plan again, with less received. What's saved doesn't change.
+// Works out again what a saved schedule agreed, had it asked for `wanted`. What's saved doesn't
+// change.
 fn replay(
   edit tx: Tx,
   agreement: Agreement,
   schedule: Schedule,
-  received: Quantity,
+  wanted: Plan,
   previous: Plan,
 ) -> Plan {
   claim before Plan.replacing(_, _, first_day, frozen_days) {
     first_day == schedule.issued_on and frozen_days == agreement.frozen_days
   }
 
-  var plan = schedules.read_plan(edit tx, agreement.id.value, schedule)
-    .receiving_only(received, previous)
-    .replacing(previous, schedule.issued_on, agreement.frozen_days)
-
+  var plan = wanted.replacing(previous, schedule.issued_on, agreement.frozen_days)
   for accepted in acceptances.of_schedule(edit tx, agreement.id.value, schedule.id.value) {
     at = plan.steps.find_where(step => step.due_on == accepted.due_on)
       else panic("an acceptance is for a date on which parts are wanted")
