@@ -1708,6 +1708,73 @@ test "parts that came early and are taken back after a repeat are binding from t
   })
 }
 
+// ## The opening quantity
+
+fn Supplier.set_opening(self, quantity: Int) -> Reply {
+  @planner.put("{@path}/opening-quantity", json.object().int("opening_quantity", quantity).finish())
+}
+
+test "a mistyped opening quantity is put right once no schedule stands" {
+  opening_with(50_000, supplier => {
+    entered = supplier.planner.get(supplier.path).body
+    supplier.load_release_1(received: 5_000)
+    due = supplier.get("due")
+    expect due.int_at("in_transit") == 45_000 and due.int_at("due") == 0
+    for quantity in [5_000, 50_000] {
+      expect is_refusal(supplier.set_opening(quantity), 409, "schedule_stands")
+    }
+
+    expect supplier.withdraw(due.int_at("schedule_id")).status() == 201
+    corrected = supplier.set_opening(5_000)
+    expect corrected.status() == 200 and corrected.body == entered.replace("50000", "5000")
+    expect supplier.planner.get(supplier.path).body == corrected.body
+
+    supplier.load_release_1(received: 5_000)
+    again = supplier.get("due")
+    expect again.int_at("in_transit") == 0 and again.int_at("due") == 800
+    expect supplier.claims() == []
+  })
+}
+
+test "only a planner sets an opening quantity, and within the limit on the total shipped" {
+  on_january_7(supplier => {
+    expect supplier.ship("N1", january(7), 10).status() == 201
+    for (caller, status) in [(supplier.shipping, 403), (admin(), 403), (anonymous(), 401)] {
+      expect Supplier { ..supplier, planner: caller }.set_opening(5).status() == status
+    }
+
+    expect Supplier { ..supplier, path: "/agreements/99" }.set_opening(5).status() == 404
+    for quantity in [-1, 1_000_000_000] { expect supplier.set_opening(quantity).status() == 400 }
+    expect supplier.planner.put("{supplier.path}/opening-quantity", `{}`).status() == 400
+    expect is_refusal(supplier.set_opening(999_999_990), 409, "total_too_large")
+    expect supplier.planner.get(supplier.path).int_at("opening_quantity") == 0
+
+    // The new quantity replaces the old one, and isn't added to it.
+    for quantity in [999_999_989, 999_999_989, 0] {
+      expect supplier.set_opening(quantity).int_at("opening_quantity") == quantity
+    }
+  })
+}
+
+test "a new opening quantity leaves dispatches, withdrawn schedules, claims and other agreements alone" {
+  on_january_7(supplier => {
+    other = supplier.with_agreement("SA-2")
+    supplier.load_release_1()
+    expect supplier.ship("N1", january(4), 10).status() == 201
+    expect supplier.withdraw(supplier.load_release_2()).status() == 201
+    expect is_refusal(supplier.set_opening(70), 409, "schedule_stands")
+    expect supplier.withdraw(1).status() == 201
+    expect supplier.claims() == ["schedule 5350.00", "withdrawal -5350.00"]
+    other.load_release_1()
+
+    pages = ["dispatches", "schedules", "schedules/2", "claims", "price-changes"]
+    before = pages.map(page => supplier.get(page).body)
+    expect supplier.set_opening(70).status() == 200
+    expect pages.map(page => supplier.get(page).body) == before
+    expect other.get("due").int_at("shipped") == 0
+  })
+}
+
 // ## Rules that the database keeps
 // No route breaks these, so the tests send what a route that forgot a check would.
 
@@ -2037,6 +2104,14 @@ test "a saved agreement has the standard shipping terms until they're set" {
   with_saved_rows("select 1", supplier => {
     expect supplier.get("shipping-terms").body == shipping_json(0, 1)
     expect supplier.set_shipping(2, 48).body == shipping_json(2, 48)
+  })
+}
+
+test "a saved agreement's opening quantity can be put right" {
+  with_saved_rows("select 1", supplier => {
+    expect supplier.set_opening(5_000).status() == 200
+    expect supplier.load("1", 0, 4_000, []).status() == 201
+    expect supplier.get("due").int_at("in_transit") == 1_000
   })
 }
 
