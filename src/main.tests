@@ -2364,10 +2364,14 @@ fn Supplier.compare_with(self, model: Model) {
 
 fn set_up_both(chosen: Terms, first: [Few; 9]) -> (Supplier, Model) {
   supplier = set_up_supplier(agreement_on(chosen))
+  (supplier, supplier.load_first(chosen, first))
+}
+
+fn Supplier.load_first(self, chosen: Terms, first: [Few; 9]) -> Model {
   lines = lines_around(chosen, first_issue, first)
   schedule = Schedule { issued_on: first_issue, received: chosen.opening_quantity, lines }
-  expect supplier.load_schedule("first", schedule).status() == 201
-  (supplier, Model(chosen, schedule))
+  expect @load_schedule("first", schedule).status() == 201
+  Model(chosen, schedule)
 }
 
 test "the service agrees with a plain model" (
@@ -2464,6 +2468,31 @@ fn Supplier.set_shipped_in_both(self, edit model: Model, dispatch_id: Int, total
   dispatch = Dispatch { day: first_issue, quantity: max(total - model.terms.opening_quantity, 0) }
   reply = @correct(dispatch_id, dispatch.day, dispatch.quantity)
   expect is_outcome(reply, 200, model.correct(0, dispatch))
+}
+
+test "an opening quantity that was put right leaves no trace, and is fixed while a schedule stands" (
+  drawn: DrawnTerms,
+  mistyped: Period,
+  wrong: [Few; 9],
+  first: [Few; 9],
+  rounds: [(Action, Few); 4],
+) {
+  set_time_limit(5m)
+  with_server(() => {
+    chosen = drawn.terms()
+    supplier = set_up_supplier(agreement_on(Terms { ..chosen, opening_quantity: mistyped }))
+    id = supplier.load("first", 0, mistyped, lines_around(chosen, 0, wrong)).int_at("id")
+    expect supplier.withdraw(id).status() == 201
+    expect supplier.set_opening(chosen.opening_quantity).status() == 200
+
+    // The model is only told of the right quantity.
+    var model = supplier.load_first(chosen, first)
+    for i, (action, quantity) in rounds {
+      expect is_refusal(supplier.set_opening(quantity), 409, "schedule_stands")
+      supplier.act(edit model, "step-{i}", action)
+      supplier.compare_with(model)
+    }
+  })
 }
 
 // One pickup day is certain. The closed days are around today.
