@@ -11,7 +11,7 @@ SPEC.md is a brief, so these are decisions that the owner may want to change.
 3. An increase inside the frozen period is flagged, and doesn't count as late unless the supplier accepted it, however often the carmaker repeats it.
 4. The carmaker pays for a canceled part only if it authorized it, and never twice.
 5. An old or repeated schedule never replaces a newer one that still stands, and a delivery note never counts twice.
-6. Only planners load or withdraw schedules, accept increases, change prices and set shipping terms and closed days, and only shipping staff record dispatches.
+6. Only planners load or withdraw schedules, accept increases, change prices and opening quantities, and set shipping terms and closed days, and only shipping staff record dispatches.
 7. Loading a schedule and then withdrawing it leaves what's due, flagged, late, authorized and owed as if it had never been loaded, then and later.
 8. An agreement's claims always add up to what's owed, and none is ever changed or removed.
 9. If each load leaves as the shipping list has it, then after every shipping day through `through`, all that was agreed to ship by that day has left, and the loads so far exceed what that took by less than one pack.
@@ -21,6 +21,7 @@ SPEC.md is a brief, so these are decisions that the owner may want to change.
 13. A change of prices never changes what's due, flagged, late or authorized, or the shipping list.
 14. The total received never falls by a load unless the planner says by how much.
 15. A schedule that only repeats the one before it never changes what's flagged, binding or late, then or after any receipts are taken back.
+16. An opening quantity never changes while a schedule stands.
 
 ## Other rules
 - The frozen period and both authorization windows count the day of issue as their first day, however much later the schedule is loaded, and take in every earlier date. They only move when a schedule is loaded or withdrawn. So a schedule that's loaded after its frozen period can raise a date that has just passed, and that's late at once, with no flag.
@@ -54,7 +55,8 @@ SPEC.md is a brief, so these are decisions that the owner may want to change.
 - A claim needs no proof of stock. It charges for all that was authorized, canceled and not shipped.
 - A claim is raised by the change that causes it, and is final. If claimed parts are later wanted or shipped, they're credited. If a withdrawal or a change of prices changes what's owed, one claim or credit makes up the difference. Payments aren't tracked.
 - What's owed is always at the current prices, whenever the parts were authorized or canceled. So is each new claim or credit. Withdrawing a schedule leaves the prices as they are.
-- An agreement's terms never change, apart from its prices and shipping terms. Material costs no more than the part, and its window is no shorter than production's. Periods are up to 730 days, prices have two decimal places and are up to 10,000,000, and cumulative quantities are up to 999,999,999.
+- An agreement's terms never change, apart from its prices, opening quantity and shipping terms. Material costs no more than the part, and its window is no shorter than production's. Periods are up to 730 days, prices have two decimal places and are up to 10,000,000, and cumulative quantities are up to 999,999,999.
+- An opening quantity keeps no history. While a schedule stands, even the quantity that the agreement already has is refused.
 - Shipping terms and closed days keep no history. The current ones decide every `ship_by`, even one in the past, so changing them can put parts behind at once.
 - A pack may be filled up with parts that are binding but only forecast. So up to a pack less one part can leave before the carmaker has authorized it for production.
 - The shipping list knows no time of day. If today is a shipping day, it has a load for whatever is still needed, even after today's dispatch.

@@ -53,6 +53,7 @@ Anyone who's signed in may read an agreement's records. A list has `items`, and 
 | `POST, GET /accounts` | admin, who alone reads too | People, each with the role `planner`, `shipping` or `admin` |
 | `POST /accounts/:id/token` | admin | A new token, which ends the last one |
 | `POST, GET /agreements`, `GET /agreements/:id` | planner | The terms for one part. `opening_quantity` is what was shipped before the service kept count |
+| `PUT /agreements/:id/opening-quantity` | planner | Putting right a mistyped `opening_quantity`. It answers with the agreement |
 | `PUT /agreements/:id/prices` | planner | A new `part_price` and `material_cost`, with a `reason`. It needs all three, and answers with the agreement |
 | `GET /agreements/:id/price-changes` | | Each change's old and new prices, with who made it, when and why, newest first |
 | `POST, GET /agreements/:id/schedules`, `GET …/:schedule_id` | planner | Schedules, each with the highest quantities authorized so far |
@@ -74,6 +75,8 @@ A load may give `taken_back`, which is 0 if it's left out. It has to be how much
 **If a carmaker restarts its count,** as in a new year, add the old count to the total received of each schedule from then on. So after a restart at 10,000, a schedule that says 250 is loaded with 10,250. A restart is only noticed when the total falls. If the new count has already reached the old one, the schedule loads with no warning.
 
 Once a schedule is withdrawn, everything is worked out as if it and its acceptances had never been there, and its release may be loaded again. It's still shown, with `withdrawn`, which has `reason`, `by` and `at`. If what's owed changes, a claim or a credit with the cause `withdrawal` makes up the difference. Any schedule but the current one gets 409 `schedule_outdated`, so withdraw the later ones first. If the schedule that would become current has received more than is now dispatched by its date, the answer is 409 `received_exceeds_shipped`.
+
+A new opening quantity gets 409 `schedule_stands` while any schedule stands, so withdraw them all first, and load them again afterward. Their acceptances have to be made again too. It gets 409 `total_too_large` if the total shipped would pass 999,999,999. Dispatches, withdrawn schedules and claims stay as they are.
 
 A new delivery note has 1 to 100 characters, and only the ASCII ones from `!` to `~`, so no spaces or accents. Any other gets 400. It's shown as it was typed, but two notes of an agreement that differ only in the case of their letters are the same, so the second gets 409 `note_exists`. Dispatches that were saved before these rules all still count, and can be read and corrected.
 
@@ -139,7 +142,8 @@ It checks these before each commit, whichever route or program made the change:
 - No two schedules that stand in an agreement have the same release.
 - A schedule is only withdrawn if no later one stands, and that's final.
 - A schedule is never deleted, and its release, date, total received and authorizations never change. Its lines have no such check.
-- An agreement's terms don't change, apart from its prices and shipping terms.
+- An agreement's terms don't change, apart from its prices, opening quantity and shipping terms.
+- Its opening quantity doesn't change while a schedule stands.
 - Its prices only change if its latest record of a change has those old and new prices.
 - A claim, or a record of a change of prices, is never changed or deleted.
 

@@ -1,5 +1,6 @@
-// An agreement holds the terms on which one carmaker buys one part. Only its prices change
-// (prices.stet). So do its shipping terms, which are kept apart (shipping_terms.stet).
+// An agreement holds the terms on which one carmaker buys one part. Only its prices
+// (prices.stet) and its opening quantity (opening_quantities.stet) change. So do its shipping
+// terms, which are kept apart (shipping_terms.stet).
 import error
 import json { Json }
 import sql { Row }

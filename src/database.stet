@@ -416,5 +416,25 @@ pub Migrations is db.Schema {
     db_rules.on_update("price_change_is_final", "price_change", "false"),
     db_rules.on_delete("price_change_is_kept", "price_change", "false"),
     db_rules.drop("agreement_is_final"),
+    // These two replace the rule that's dropped below.
+    db_rules.on_update(
+      "agreed_terms_are_final",
+      "agreement",
+      """
+        (new.id, new.carmaker, new.reference, new.part, new.frozen_days, new.production_days,
+          new.material_days, new.currency)
+        = (old.id, old.carmaker, old.reference, old.part, old.frozen_days, old.production_days,
+          old.material_days, old.currency)
+        """,
+    ),
+    db_rules.on_update(
+      "a_schedule_fixes_the_opening_quantity",
+      "agreement",
+      """
+        new.opening_quantity = old.opening_quantity or not exists (
+          select 1 from schedule where agreement_id = new.id and withdrawn_at is null)
+        """,
+    ),
+    db_rules.drop("only_an_agreements_prices_change"),
   ]
 }

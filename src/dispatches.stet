@@ -70,6 +70,11 @@ fn is_recorded(edit tx: Tx, agreement_id: Int, note: DeliveryNote) -> Bool {
 // Checks a new or a corrected dispatch, which changes the total shipped by `difference`.
 pub fn check_change(edit tx: Tx, agreement: Agreement, shipped_on: Date, difference: Int) {
   if shipped_on > calendar.today() { fail error.bad_request("shipped_on is in the future") }
+  check_total(edit tx, agreement, difference)
+}
+
+// Checks that the total shipped can change by `difference`.
+pub fn check_total(edit tx: Tx, agreement: Agreement, difference: Int) {
   if Quantity.of(shipped(edit tx, agreement) + difference) is none {
     fail error.conflict("the total shipped would be over 999,999,999", code: "total_too_large")
   }

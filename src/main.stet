@@ -33,6 +33,8 @@
 // - A change of prices changes what's due, flagged, late or authorized, or the shipping list. Only
 //   compensation.stet works anything out from the prices, and set_prices writes none of the rows
 //   that those figures come from.
+// - An opening quantity changes while a schedule stands. set_opening_quantity looks for one under
+//   the agreement's lock, and the database refuses it too.
 // - Someone does another role's job. A table can only be written through access.stet, whose
 //   functions ask for a caller in the right role.
 
@@ -54,6 +56,7 @@ import ./compensation
 import ./corrections
 import ./database
 import ./dispatches
+import ./opening_quantities
 import ./position
 import ./prices
 import ./schedules
@@ -69,7 +72,8 @@ claim before access.lock_agreement(_, _) inside schedules.load_schedule,
     dispatches.record_dispatch,
     corrections.correct_dispatch,
     shipping_terms.set_terms,
-    prices.set_prices {
+    prices.set_prices,
+    opening_quantities.set_opening_quantity {
   access.agreements never called
     and access.price_changes never called
     and access.schedules never called
@@ -89,6 +93,7 @@ fn add_routes(edit router: http.Router<Text>) {
   accounts.add_routes(edit router)
   agreements.add_routes(edit router)
   prices.add_routes(edit router)
+  opening_quantities.add_routes(edit router)
   dispatches.add_routes(edit router)
   corrections.add_routes(edit router)
   schedules.add_routes(edit router)

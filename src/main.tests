@@ -1775,6 +1775,34 @@ test "a new opening quantity leaves dispatches, withdrawn schedules, claims and 
   })
 }
 
+test "of a lower opening quantity and a schedule that needs the old one, only one gets through" {
+  opening_with(100, supplier => {
+    statuses = simulate(only: [], () => tasks.map_index(2, i => {
+      reply = if i == 0 {
+        supplier.set_opening(10)
+      } else {
+        supplier.load("1", january(4), 100, [])
+      }
+
+      reply.status()
+    }))
+
+    opening = supplier.planner.get(supplier.path).int_at("opening_quantity")
+    expect (statuses == [200, 409] and opening == 10) or (statuses == [409, 201] and opening == 100)
+  })
+}
+
+test "an opening quantity and a dispatch at the same time can't take the total past its limit" {
+  with_supplier(supplier => {
+    statuses = simulate(only: [], () => tasks.map_index(2, i => {
+      reply = if i == 0 { supplier.set_opening(999_999_999) } else { supplier.ship("N1", 0, 1) }
+      reply.status()
+    }))
+
+    expect statuses == [200, 409] or statuses == [409, 201]
+  })
+}
+
 // ## Rules that the database keeps
 // No route breaks these, so the tests send what a route that forgot a check would.
 
@@ -1823,19 +1851,27 @@ test "the database refuses an old schedule, or a change of terms" {
       "update agreement set carmaker = 'Borealis'",
       "update agreement set reference = 'SA-2'",
       "update agreement set part = 'PAD-20'",
-      "update agreement set opening_quantity = 1",
       "update agreement set frozen_days = 7",
       "update agreement set production_days = 7",
       "update agreement set material_days = 70",
       "update agreement set currency = 'USD'",
     ]
 
-    for change in changes {
-      expect rule_against(change) == "only_an_agreements_prices_change"
-    }
+    for change in changes { expect rule_against(change) == "agreed_terms_are_final" }
 
     expect rule_against(another_schedule(-2, 0, 0, 0)) == "standing_schedules_are_in_order"
     expect rule_against(another_schedule(-1, 0, 0, 0)) is none
+  })
+}
+
+test "the database refuses a new opening quantity just while a schedule stands" {
+  with_supplier(supplier => {
+    change: sql.Statement = "update agreement set opening_quantity = 1 where id = 1"
+    id = supplier.load("1", 0, 0, []).int_at("id")
+    expect supplier.with_agreement("SA-2").load("1", 0, 0, []).status() == 201
+    expect rule_against(change) == "a_schedule_fixes_the_opening_quantity"
+    expect supplier.withdraw(id).status() == 201
+    expect rule_against(change) is none
   })
 }
 
@@ -2673,6 +2709,7 @@ test "nobody but the admin can tell an account's name" {
     supplier = set_up_supplier()
     schedule_id = supplier.load_increase()
     expect supplier.ship("N1", 0, 5).status() == 201
+    unscheduled = supplier.with_agreement("SA-2")
     _ = worlds.secretly_either(
       owner: admin(),
       outsiders: [supplier.planner, supplier.shipping, anonymous()],
@@ -2688,6 +2725,15 @@ test "nobody but the admin can tell an account's name" {
     ] {
       expect Supplier { ..supplier, planner: caller }.accept(schedule_id, 3, 1).status() == status
     }
+
+    // Nor does it find an agreement whose opening quantity can be set.
+    for (caller, status) in [
+      (supplier.planner, 200),
+      (supplier.shipping, 403),
+      (anonymous(), 401),
+    ] {
+      expect Supplier { ..unscheduled, planner: caller }.set_opening(5).status() == status
+    }
   })
 }
 
@@ -2696,6 +2742,7 @@ fn set_up_team(name: Str) -> Customer {
   (planner, shipping) = (hire("{name} plans", :planner), hire("{name} ships", :shipping))
   id = planner.post("/agreements", terms.replace("Aurora", name)).int_at("id")
   supplier = Supplier { planner, shipping, path: "/agreements/{id}" }
+  expect supplier.set_opening(1).status() == 200
   schedule_id = supplier.load_increase()
   for round in 1..=2 {
     expect supplier.accept(schedule_id, 3, round).status() == 201

@@ -117,6 +117,12 @@ def check_one_agreement(planner, shipping):
     assert [claim["charge"]["amount"] for claim in claims] == [-owed, owed]
     assert call(planner, f"{path}/due")[0] == 404
 
+    def set_opening(quantity):
+        return call(planner, f"{path}/opening-quantity", {"opening_quantity": quantity}, method="PUT")
+
+    assert set_opening(999_999_999 - 1999)[0] == 409
+    assert set_opening(999_999_999 - 2000) == (200, {**agreement, "opening_quantity": 999_997_999})
+
 
 def put(token, path, body):
     assert call(token, path, body, method="PUT") == (200, body), path
