@@ -2696,6 +2696,33 @@ test "only the admin hands out tokens, and a new token ends the last one" {
   })
 }
 
+test "account 1 can't be given a token, though another admin can" {
+  with_server(() => {
+    second = hire("ada", :admin)
+    expect second.get("/accounts").int_at("items.size") == 2
+    for caller in [admin(), second] {
+      expect is_refusal(caller.post("/accounts/1/token", ""), 409, "token_is_a_setting")
+    }
+
+    expect hire("pia", :planner).post("/accounts/1/token", "").status() == 403
+    expect admin().get("/accounts").status() == 200
+  })
+}
+
+// An earlier build gave account 1 the token "made-earlier", and a second admin "adas-token".
+const saved_tokens: Sql = """
+  with first as (update account set token_hash = sha256('made-earlier') where id = 1)
+  insert into account (name, role, token_hash) values ('ada', 'admin', sha256('adas-token'))
+  """
+
+test "a token that was saved for account 1 no longer works" {
+  with_saved_rows(saved_tokens, _ => {
+    expect with_token("ada", "adas-token").get("/accounts").status() == 200
+    expect with_token("eve", "made-earlier").get("/accounts").status() == 401
+    expect admin().get("/accounts").status() == 200
+  })
+}
+
 test "only the admin lists the accounts" {
   with_server(() => {
     expect hire("pia", :planner).get("/accounts").status() == 403
