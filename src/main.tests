@@ -32,10 +32,17 @@ fn with_token(name: Str, token: Str) -> TestClient {
 
 fn admin() -> TestClient { with_token("admin", admin_token) }
 
-fn hire(name: Str, role: Role) -> TestClient {
+fn add_account(name: Str, role: Role) -> Int {
   body = json.object().text("name", name).text("role", role.name).finish()
-  id = admin().post("/accounts", body).int_at("id")
-  with_token(name, admin().post("/accounts/{id}/token", "").text_at("token"))
+  admin().post("/accounts", body).int_at("id")
+}
+
+fn new_token(caller: TestClient, account_id: Int) -> Text {
+  caller.post("/accounts/{account_id}/token", "").text_at("token")
+}
+
+fn hire(name: Str, role: Role) -> TestClient {
+  with_token(name, new_token(admin(), add_account(name, role)))
 }
 
 fn is_refusal(reply: Reply, status: Int, code: Str) -> Bool {
@@ -2720,6 +2727,41 @@ test "a token that was saved for account 1 no longer works" {
     expect with_token("ada", "adas-token").get("/accounts").status() == 200
     expect with_token("eve", "made-earlier").get("/accounts").status() == 401
     expect admin().get("/accounts").status() == 200
+  })
+}
+
+// What someone does who has the admin's token. A token is asked for with any that they hold.
+type Misuse = add_account(Role) | take_token(account: Few, using: Few)
+
+test "README.md's steps shut out whoever had the admin's token, whatever they did with it" (
+  misuses: [Misuse; 6],
+) {
+  set_time_limit(5m)
+  with_saved_rows(saved_tokens, _ => {
+    var held: List<Text> = [admin_token, "made-earlier", "adas-token"]
+    for misuse in misuses {
+      match misuse {
+        :add_account(role) => held.push(new_token(admin(), add_account("eve", role)))
+        :take_token(account, using) => {
+          eve = with_token("eve", held[using % held.size])
+          reply = eve.post("/accounts/{account + 1}/token", "")
+          if reply.status() == 201 { held.push(reply.text_at("token")) }
+        }
+      }
+    }
+
+    changed = "the token that replaces the admin's"
+    Keys.put("ADMIN_TOKEN", changed.bytes)
+    start([])
+    owner = with_token("owner", changed)
+    accounts = owner.get("/accounts")
+    for at in 1..accounts.int_at("items.size") {
+      _ = new_token(owner, accounts.int_at("items.{at}.id"))
+    }
+
+    for token in held {
+      expect with_token("eve", token).get("/agreements").status() == 401
+    }
   })
 }
 
