@@ -12,6 +12,15 @@ It listens on 127.0.0.1:8080, unless you set HOST or PORT. HOSTS lists the names
 
 To upgrade from a build that has no withdrawals, stop its copies first. On the new tables they can't load a schedule, would count a withdrawn one, and won't start again. A build that has no changes of prices can't list a claim with the cause `price_change`, so replace its copies before anyone changes a price.
 
+## Shutting someone out
+Accounts can't be removed. To shut out a planner or someone in shipping, call `POST /accounts/:id/token` for their account, and don't give them the new token.
+
+Someone who had ADMIN_TOKEN, or another admin's token, could also add accounts and take a token for any other. So:
+1. Keep them from reaching the service until you're done, or they can undo these steps with an admin's token that's still good.
+2. If they had ADMIN_TOKEN, change it, and restart every copy. That's account 1's only token. One that an earlier build made for that account gets 401.
+3. Go through every page of `GET /accounts`, and replace the token of each account but 1, starting with the admins. That includes any accounts that they added.
+4. Hand the new tokens to the people who should have them, and throw the rest away.
+
 ## An example
     call() { token=$1 route=$2; shift 2; curl -s -w '\n' -H "Authorization: Bearer $token" "127.0.0.1:8080$route" "$@"; }
     call $ADMIN_TOKEN /accounts --json '{"name": "Pia", "role": "planner"}'
@@ -51,7 +60,7 @@ Anyone who's signed in may read an agreement's records. A list has `items`, and 
 | Route | Who writes | What it's for |
 |-|-|-|
 | `POST, GET /accounts` | admin, who alone reads too | People, each with the role `planner`, `shipping` or `admin` |
-| `POST /accounts/:id/token` | admin | A new token, which ends the last one |
+| `POST /accounts/:id/token` | admin | A new token, which ends the last one. Account 1's only token is ADMIN_TOKEN, so it gets 409 `token_is_a_setting` |
 | `POST, GET /agreements`, `GET /agreements/:id` | planner | The terms for one part. `opening_quantity` is what was shipped before the service kept count |
 | `PUT /agreements/:id/opening-quantity` | planner | Putting right a mistyped `opening_quantity`. It answers with the agreement |
 | `PUT /agreements/:id/prices` | planner | A new `part_price` and `material_cost`, with a `reason`. It needs all three, and answers with the agreement |

@@ -44,22 +44,25 @@ fn account_with_role(caller: SignedIn<Text>, role: Role) -> Int {
 }
 
 // The first migration adds this account, which is the admin.
-const admin_id: Str = "1"
+pub const admin_id = 1
 
 data TokenOwner is Row { id: Int, role: Role }
 
-// The admin's token is a setting. Every other is stored, as its hash.
+// The admin's only token is a setting. Every other account's is stored, as its hash.
 pub fn sign_in(request: http.SignInRequest, admin_token: keys.Key) -> auth.SignIn<Text> {
   proof = auth.verify_key("ADMIN_TOKEN", request.bearer(), admin_token) catch e {
     return auth.key_unavailable(e)
   }
 
   if proof is not none {
-    return auth.by_proof_lookup(proof, _ => :found(copy admin_id, Int(Role.admin)))
+    return auth.by_proof_lookup(proof, _ => :found("{admin_id}", Int(Role.admin)))
   }
 
   auth.by_hash(request.bearer(), hash => {
     owner = Accounts.whole().find_by_token<TokenOwner>("token_hash", hash) else return :unknown
+
+    // An earlier build may have stored one for the admin.
+    if owner.id == admin_id { return :unknown }
     :found("{owner.id}", Int(owner.role))
   })
 }

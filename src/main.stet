@@ -35,6 +35,8 @@
 //   that those figures come from.
 // - An opening quantity changes while a schedule stands. set_opening_quantity looks for one under
 //   the agreement's lock, and the database refuses it too.
+// - A token still works as account 1's after ADMIN_TOKEN is changed. access.sign_in takes no stored
+//   token for that account.
 // - Someone does another role's job. A table can only be written through access.stet, whose
 //   functions ask for a caller in the right role.
 
