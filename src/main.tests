@@ -1314,6 +1314,29 @@ test "anyone who's signed in reads the list, for up to 60 days ahead" {
   })
 }
 
+test "a misspelled or empty through is refused, and doesn't hide loads" {
+  on_january_7(supplier => {
+    supplier.load_release_1()
+    for query in [
+      "thru=2027-01-22", "Through=2027-01-22", "through=", "through",
+      "through=2027-01-22&part=DISC-300",
+    ] {
+      expect supplier.list("?{query}").status() == 400
+    }
+
+    expect supplier.list().status() == 200
+    query = "?through=2027-01-22&limit=1"
+    loads = json.decode<Item>(supplier.list(query).json_at("items.0")).loads
+    expect loads.map(load => (load.ship_on, load.quantity))
+      == [(date(january(8)), 100), (date(january(22)), 300)]
+
+    supplier.with_agreement("SA-2").load_release_1()
+    second = supplier.list("{query}&after={supplier.list(query).text_at("next")}")
+    expect second.text_at("items.0.reference") == "SA-2"
+      and second.int_at("items.0.loads.size") == 2
+  })
+}
+
 // ## Prices
 
 fn prices_json(part_price: Str, material_cost: Str, reason: Str = "2027 prices") -> Text {
