@@ -1337,6 +1337,33 @@ test "a misspelled or empty through is refused, and doesn't hide loads" {
   })
 }
 
+// One slip in typing a query, at one of its bytes.
+type Slip = leave_out | double | capitalize | put_before(Few) | stop_after
+
+test "after any slip in its query, the list is refused or still has every load" (
+  slips: [(Period, Slip); 20],
+) {
+  on_january_7(supplier => {
+    supplier.load_release_1()
+    query = "through=2027-01-22"
+    whole = supplier.list("?{query}").body
+    for (position, slip) in slips {
+      at = position % query.size
+      (before, byte, after) = (query[..at], query[at..at + 1], query[at + 1..])
+      typed = match slip {
+        :leave_out => "{before}{after}"
+        :double => "{before}{byte}{byte}{after}"
+        :capitalize => "{before}{byte.upper_ascii()}{after}"
+        :put_before(which) => "{before}{"&=+;?_.-s%"[which..which + 1]}{byte}{after}"
+        :stop_after => "{before}{byte}"
+      }
+
+      reply = supplier.list("?{typed}")
+      expect reply.status() == 400 or reply.body == whole
+    }
+  })
+}
+
 // ## Prices
 
 fn prices_json(part_price: Str, material_cost: Str, reason: Str = "2027 prices") -> Text {
