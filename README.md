@@ -76,7 +76,7 @@ Anyone who's signed in may read an agreement's records. A list has `items`, and 
 | `GET /agreements/:id/claims` | | The claims and credits that add up to that |
 | `PUT, GET /agreements/:id/shipping-terms` | planner | `transit_days` (0 to 90), `pack_size` (1 to 1,000,000) and `pickup_days` (one or more of `mon` to `sun`). Until they're set, they're 0, 1 and all seven |
 | `PUT, GET /closed-days` | planner | `dates`, which are up to 500 days on which nothing is picked up, for any agreement |
-| `GET /shipping-list?through=DATE` | | What must leave from today through that date, which is today by default and at most 60 days ahead |
+| `GET /shipping-list?through=DATE` | | What must leave from today through that date, which is today by default and at most 60 days ahead. An empty `through` gets 400, and so does any name in the query but `through`, `after` and `limit` |
 | `GET /healthz` | | A readiness check, which needs no token. It's 200 if the database answers within 2 seconds, and otherwise 503 |
 
 A load may give `taken_back`, which is 0 if it's left out. It has to be how much less the schedule has received than the current one, or 0 if it hasn't received less or none stands. Otherwise, unless it's refused for another reason, it gets 409 `taken_back_mismatch`, with the totals received. Only give it for receipts that the carmaker has really taken back, as after a return.

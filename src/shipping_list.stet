@@ -4,6 +4,7 @@ import format
 import json { Json }
 import sql { Row }
 import time { Date }
+import url
 import server/db { Page, PageRequest, Tx }
 import server/http { SignedIn }
 import server/verbs { Verbs }
@@ -24,7 +25,18 @@ pub fn add_routes(edit router: http.Router<Text>) {
   })
 }
 
-data Horizon is http.Query { through: Date? }
+// Without `through` the list only has today's loads, so an empty or misspelled one is refused.
+data Horizon { through: Date? }
+Horizon is http.Query { null_is_none = false }
+
+// The library skips a query's unknown names.
+fn check_query_names(request: http.Request) {
+  (_, query) = request.target().cut('?')
+  if url.parse_query(query else return)
+      .any(param => param.name is not "through" | "after" | "limit") {
+    fail error.bad_request("the query can only have through, after and limit")
+  }
+}
 
 const max_days_ahead = 60
 
@@ -51,7 +63,14 @@ data Item is Json {
 const batch_size = 101
 
 // Any number of agreements may be left out, so this reads batches of them until the page is full.
-fn show_list(_: SignedIn<Text>, edit tx: Tx, horizon: Horizon, paging: Paging) -> Page<Item> {
+fn show_list(
+  _: SignedIn<Text>,
+  edit tx: Tx,
+  request: http.Request,
+  horizon: Horizon,
+  paging: Paging,
+) -> Page<Item> {
+  check_query_names(request)
   today = calendar.today()
   through = horizon.last_day(today)
   closed = closed_days.current(edit tx).day_numbers()
