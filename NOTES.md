@@ -1,9 +1,7 @@
 # Notes
 
 ## Open questions
-SPEC.md is a brief, so these are decisions that the owner may want to change.
-
-- **Do new prices apply to parts that were already claimed?** Here they do, since `/compensation` uses the new prices and the claims have to add up to it (rule 8). So a change of prices raises one claim or credit for the difference on all that's still canceled, however long ago it was claimed and even if that claim was paid. A claim of 5350.00 for 300 finished parts and material for 400, at 12.50 and 4.00, is followed by a credit of 20.00 when the prices become 12.10 and 4.25.
+None.
 
 ## Rules that must always hold
 1. Parts in transit are never requested a second time.
@@ -54,7 +52,7 @@ SPEC.md is a brief, so these are decisions that the owner may want to change.
 - Demand is canceled when the schedule's cumulative total falls, and not when it's put off, even for years. So a schedule has to cover the whole horizon.
 - A claim needs no proof of stock. It charges for all that was authorized, canceled and not shipped.
 - A claim is raised by the change that causes it, and is final. If claimed parts are later wanted or shipped, they're credited. If a withdrawal or a change of prices changes what's owed, one claim or credit makes up the difference. Payments aren't tracked.
-- What's owed is always at the current prices, whenever the parts were authorized or canceled. So is each new claim or credit. Withdrawing a schedule leaves the prices as they are.
+- What's owed is always at the current prices, whenever the parts were authorized or canceled, and even if they were already claimed. So is each new claim or credit. Withdrawing a schedule leaves the prices as they are.
 - An agreement's terms never change, apart from its prices, opening quantity and shipping terms. Material costs no more than the part, and its window is no shorter than production's. Periods are up to 730 days, prices have two decimal places and are up to 10,000,000, and cumulative quantities are up to 999,999,999.
 - An opening quantity keeps no history. While a schedule stands, even the quantity that the agreement already has is refused.
 - Shipping terms and closed days keep no history. The current ones decide every `ship_by`, even one in the past, so changing them can put parts behind at once.

@@ -1,6 +1,6 @@
 # Rolling Parts Schedules
 
-A brake supplier's HTTP service, on Postgres. Planners load a carmaker's weekly delivery schedules, and shipping staff record dispatches. The service nets the two to find what's really due, flags increases inside the frozen period, and builds a compensation claim when authorized demand is cut. It also lists what must leave, on which day and in how many packs. SPEC.md has the brief, and NOTES.md has the rules and the open questions.
+A brake supplier's HTTP service, on Postgres. Planners load a carmaker's weekly delivery schedules, and shipping staff record dispatches. The service nets the two to find what's really due, flags increases inside the frozen period, and builds a compensation claim when authorized demand is cut. It also lists what must leave, on which day and in how many packs. SPEC.md has the brief, and NOTES.md has the rules.
 
 ## Running it
 `stet release` builds the server into out/. It needs Postgres 14 or later, and creates its own tables. Several copies may share a database.
@@ -10,7 +10,7 @@ A brake supplier's HTTP service, on Postgres. Planners load a carmaker's weekly 
 
 It listens on 127.0.0.1:8080, unless you set HOST or PORT. HOSTS lists the names that it answers to. TIME_ZONE, such as Europe/Berlin, decides when a day begins, and is UTC by default.
 
-To upgrade from a build that has no withdrawals, stop its copies first. On the new tables they can't load a schedule, would count a withdrawn one, and won't start again. A build that has no changes of prices can't list a claim with the cause `price_change`, so replace its copies before anyone changes a price.
+To upgrade from a build that has no withdrawals, stop its copies first. On the new tables they can't load a schedule, would count a withdrawn one, and won't start again. A build that has no changes of prices can't list a claim with the cause `price_change`, so replace its copies before anyone changes a price. A build that has no `taken_back` lets the total received fall unasked, and takes a stored token for account 1, so replace all of its copies too.
 
 ## Shutting someone out
 Accounts can't be removed. To shut out a planner or someone in shipping, call `POST /accounts/:id/token` for their account, and don't give them the new token.
@@ -158,11 +158,12 @@ It checks these before each commit, whichever route or program made the change:
 
 ### Only tested
 Everything else is only tested, including:
-- the roles, that only the admin can tell an account's name, and that a valid request is accepted
+- the roles, that ADMIN_TOKEN is account 1's only token, that only the admin can tell an account's name, and that a valid request is accepted
 - that a withdrawal leaves things as if its schedule had never been loaded
 - that shipping terms and closed days change nothing that's due, flagged, late, authorized or owed
 - that a change of prices leaves alone what's due, flagged, late and authorized, and the shipping list
-- which agreements the shipping list has, and how it's paged
+- that an agreement whose opening quantity was put right behaves as if it had been entered so
+- which agreements the shipping list has, how it's paged, and which queries it refuses
 - the totals at the top of `/due`, and the flags in a schedule's own reply
 - what day it is, a delivery note's characters, and `/healthz`.
 
