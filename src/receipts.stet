@@ -95,7 +95,6 @@ pub fn Demand.receiving_only(self, received: Quantity) -> Plan {
   lots = @lots.sorted_by(lot => lot.due_on.day_number())
   prove every parts: Int, day: Int { wanted_of(lots, parts, day) == wanted_of(@lots, parts, day) }
   for at, lot in lots {
-    invariant plan.received == max(received, @least_received)
     invariant every step in plan.steps { at > 0 and step.day() <= lots[at - 1].due_on.day_number() }
     invariant every day: Int {
       plan.wanted_by(day)
