@@ -76,6 +76,7 @@ fn load_schedule(
   }
 
   // The total received only falls by what the planner says.
+  claim if succeeds { save_plan called }
   claim before save_plan(_, _, _, _, _) {
     last current(_, _) returned standing
       and new.taken_back == max((standing?.received else 0) - new.received, 0)
