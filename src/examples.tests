@@ -8,6 +8,11 @@ pub fn date(day: Int) -> Date {
   Date { year: 2027, month: 3, day: 1 }.plus_days(day) else panic("it's near 2027")
 }
 
+// The day of a date that's written as 2027-01-07.
+pub fn on(text: Str) -> Int {
+  time.days_between(date(0), Date.parse(text) else panic("a test writes a real date"))
+}
+
 // Each pair is a day and a quantity.
 pub fn lines_of(pairs: [(Int, Int)]) -> List<Line> {
   pairs.map(((day, quantity)) => Line { due_on: date(day), quantity })

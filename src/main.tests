@@ -4,7 +4,6 @@ import json
 import keys { FakeKeys }
 import sql
 import tasks
-import time
 import server/access_test { Customer }
 import server/db { Schema }
 import server/request_search
@@ -13,7 +12,7 @@ import server/scenarios {
 }
 import server/test_db
 import server/two_worlds
-import ./examples { date, lines_of }
+import ./examples { date, lines_of, on }
 import ./model { Dispatch, Due, Item, Model, Refusal, Schedule, Shipping, Terms, money }
 
 with scenarios
@@ -516,46 +515,42 @@ test "an acceptance that races a new schedule either carries over or is refused"
   })
 }
 
-// The number of a day in December 2026, which is long past when a scene begins.
-fn december(day: Int) -> Int {
-  time.days_between(date(0), time.Date { year: 2026, month: 12, day })
-}
-
 // The carmaker raises 400 to 900 inside the frozen period, and gets them without an acceptance. It
 // still wants 400 on `next`. The last schedule is frozen from December 11 to 24.
 fn Supplier.ship_an_increase(self, next: Int) {
-  expect @load("1", december(4) - 7, 0, [(december(7), 400), (next, 400)]).status() == 201
-  raised = @load("2", december(4), 0, [(december(7), 900), (next, 400)])
+  expect @load("1", on("2026-11-27"), 0, [(on("2026-12-07"), 400), (next, 400)]).status() == 201
+  raised = @load("2", on("2026-12-04"), 0, [(on("2026-12-07"), 900), (next, 400)])
   expect column(raised, "increase") == [500, 0]
-  expect @ship("N1", december(7), 900).status() == 201
+  expect @ship("N1", on("2026-12-07"), 900).status() == 201
 
   // Until the next schedule, the 900 cover both of the dates that were agreed.
   due = @get("due")
   expect column(due, "increase") == [500, 0] and due.int_at("late") == 0
-  expect @load("3", december(11), 900, [(next, 400)]).status() == 201
+  expect @load("3", on("2026-12-11"), 900, [(next, 400)]).status() == 201
 }
 
 test "after an increase is received, the next date is flagged if it's inside the frozen period" {
   with_supplier(supplier => {
-    supplier.ship_an_increase(december(24))
+    supplier.ship_an_increase(on("2026-12-24"))
     due = supplier.get("due")
     expect column(due, "increase") == [400] and column(due, "binding") == [0]
     expect due.int_at("due") == 400 and due.int_at("late") == 0
 
-    expect column(supplier.load("4", 0, 900, [(december(24), 400)]), "increase") == [400]
+    expect column(supplier.load("4", 0, 900, [(on("2026-12-24"), 400)]), "increase") == [400]
     expect supplier.get("due").int_at("late") == 0
   })
 }
 
 test "after an increase is received, the next date is binding if it's past the frozen period" {
   with_supplier(supplier => {
-    supplier.ship_an_increase(december(25))
+    supplier.ship_an_increase(on("2026-12-25"))
     due = supplier.get("due")
     expect column(due, "increase") == [0] and column(due, "binding") == [400]
     expect due.int_at("due") == 400 and due.int_at("late") == 400
 
     // It stays binding once a later frozen period does take it in.
-    expect column(supplier.load("4", december(18), 900, [(december(25), 400)]), "increase") == [0]
+    expect column(supplier.load("4", on("2026-12-18"), 900, [(on("2026-12-25"), 400)]), "increase")
+      == [0]
     expect supplier.get("due").int_at("late") == 400
   })
 }
@@ -1079,17 +1074,10 @@ test "of closed days that are set at the same time, one list is kept whole" {
 
 // ## The day to ship by
 
-// The number of a day in 2027.
-fn day_in(month: Int, day: Int) -> Int {
-  time.days_between(date(0), time.Date { year: 2027, month, day })
-}
-
-fn january(day: Int) -> Int { day_in(1, day) }
-
 // These scenes are on Wednesday 2027-01-06.
 fn in_january(scene: fn(Supplier)) {
   with_supplier(supplier => {
-    move_clock(24h * january(6))
+    move_clock(24h * on("2027-01-06"))
     scene(supplier)
   })
 }
@@ -1106,19 +1094,19 @@ fn Supplier.ship_by(self) -> List<Text> {
 fn Supplier.set_up_twice_a_week(self) {
   expect @set_shipping(3, 48, ["thu", "mon"]).status() == 200
   lines = [
-    (january(11), 100),
-    (january(13), 100),
-    (january(14), 30),
-    (january(18), 100),
-    (day_in(2, 15), 500),
+    (on("2027-01-11"), 100),
+    (on("2027-01-13"), 100),
+    (on("2027-01-14"), 30),
+    (on("2027-01-18"), 100),
+    (on("2027-02-15"), 500),
   ]
-  expect @load("1", december(28), 0, lines).status() == 201
+  expect @load("1", on("2026-12-28"), 0, lines).status() == 201
 }
 
 test "without shipping terms, a line ships by the day that it's due" {
   in_january(supplier => {
-    lines = [(january(5), 100), (january(6), 200), (january(7), 300)]
-    expect supplier.load("1", december(28), 0, lines).status() == 201
+    lines = [(on("2027-01-05"), 100), (on("2027-01-06"), 200), (on("2027-01-07"), 300)]
+    expect supplier.load("1", on("2026-12-28"), 0, lines).status() == 201
     expect supplier.ship_by() == ["01-05", "01-06", "01-07"]
   })
 }
@@ -1127,7 +1115,7 @@ test "a line ships by the last open pickup day that's in time, and isn't late un
   in_january(supplier => {
     supplier.set_up_twice_a_week()
     expect supplier.ship_by() == ["01-07", "01-07", "01-11", "01-14", "02-11"]
-    expect supplier.close([january(7), january(14)]).status() == 200
+    expect supplier.close([on("2027-01-07"), on("2027-01-14")]).status() == 200
     expect supplier.ship_by() == ["01-04", "01-04", "01-11", "01-11", "02-11"]
     expect supplier.get("due").int_at("late") == 0
   })
@@ -1135,7 +1123,7 @@ test "a line ships by the last open pickup day that's in time, and isn't late un
 
 test "a line on the earliest date that can be saved has a day to ship by" {
   with_supplier(supplier => {
-    first = time.days_between(date(0), time.Date { year: 1, month: 1, day: 1 })
+    first = on("0001-01-01")
     expect supplier.load("1", first, 0, [(first - 1, 5)]).status() == 400
     expect supplier.load("1", first, 0, [(first, 5)]).status() == 201
     expect supplier.set_shipping(90, 1, ["wed"]).status() == 200
@@ -1165,14 +1153,14 @@ fn Supplier.listed(self, through: Int? = none) -> (Int, Int, List<Text>)? {
 
 test "without shipping terms, today's load has what's behind and what's due today" {
   in_january(supplier => {
-    lines = [(january(5), 100), (january(6), 200), (january(7), 300)]
-    expect supplier.load("1", december(28), 0, lines).status() == 201
-    expect supplier.ship("N1", january(5), 80).status() == 201
+    lines = [(on("2027-01-05"), 100), (on("2027-01-06"), 200), (on("2027-01-07"), 300)]
+    expect supplier.load("1", on("2026-12-28"), 0, lines).status() == 201
+    expect supplier.ship("N1", on("2027-01-05"), 80).status() == 201
     expect supplier.list().json_at("items")
       == `[{"agreement_id":1,"carmaker":"Aurora","reference":"SA-1","part":"DISC-300",`
         + `"release":"1","behind":20,"unaccepted":0,"loads":[`
         + `{"ship_on":"2027-01-06","arrives_on":"2027-01-06","quantity":220,"packs":220}]}]`
-    expect supplier.listed(january(7))
+    expect supplier.listed(on("2027-01-07"))
       == (20, 0, ["220 in 220, 01-06 to 01-06", "300 in 300, 01-07 to 01-07"])
   })
 }
@@ -1183,13 +1171,13 @@ test "loads are whole packs on pickup days, less what has left" {
   in_january(supplier => {
     supplier.set_up_twice_a_week()
     expect supplier.listed() is none
-    expect supplier.listed(january(14)) == (0, 0, both_loads)
+    expect supplier.listed(on("2027-01-14")) == (0, 0, both_loads)
 
-    sent = supplier.ship("N1", january(6), 240)
+    sent = supplier.ship("N1", on("2027-01-06"), 240)
     expect sent.status() == 201
-    expect supplier.listed(january(14)) == (0, 0, ["96 in 2, 01-14 to 01-17"])
-    expect supplier.correct(sent.int_at("id"), january(6), 192).status() == 200
-    expect supplier.listed(january(14))
+    expect supplier.listed(on("2027-01-14")) == (0, 0, ["96 in 2, 01-14 to 01-17"])
+    expect supplier.correct(sent.int_at("id"), on("2027-01-06"), 192).status() == 200
+    expect supplier.listed(on("2027-01-14"))
       == (0, 0, ["48 in 1, 01-07 to 01-10", "96 in 2, 01-14 to 01-17"])
   })
 }
@@ -1197,25 +1185,25 @@ test "loads are whole packs on pickup days, less what has left" {
 test "closed days bring loads forward, and can put parts behind" {
   in_january(supplier => {
     supplier.set_up_twice_a_week()
-    expect supplier.close([january(7), january(14)]).status() == 200
+    expect supplier.close([on("2027-01-07"), on("2027-01-14")]).status() == 200
     expect supplier.listed() == (200, 0, [])
-    expect supplier.listed(january(14)) == (200, 0, ["336 in 7, 01-11 to 01-14"])
+    expect supplier.listed(on("2027-01-14")) == (200, 0, ["336 in 7, 01-11 to 01-14"])
 
     expect supplier.close([]).status() == 200
     expect supplier.listed() is none
-    expect supplier.listed(january(14)) == (0, 0, both_loads)
+    expect supplier.listed(on("2027-01-14")) == (0, 0, both_loads)
   })
 }
 
 test "an increase is only loaded once it's accepted, and while its schedule stands" {
   in_january(supplier => {
     saved = supplier.set_shipping(2, 48).body
-    first = supplier.load("1", december(28), 0, [(january(8), 100)]).int_at("id")
-    second = supplier.load("2", january(4), 0, [(january(8), 150)]).int_at("id")
+    first = supplier.load("1", on("2026-12-28"), 0, [(on("2027-01-08"), 100)]).int_at("id")
+    second = supplier.load("2", on("2027-01-04"), 0, [(on("2027-01-08"), 150)]).int_at("id")
     expect supplier.listed() == (0, 50, ["100 in 3, 01-06 to 01-08"])
-    expect supplier.accept(second, january(8), 20).status() == 201
+    expect supplier.accept(second, on("2027-01-08"), 20).status() == 201
     expect supplier.listed() == (0, 30, ["120 in 3, 01-06 to 01-08"])
-    expect supplier.accept(second, january(8), 30).status() == 201
+    expect supplier.accept(second, on("2027-01-08"), 30).status() == 201
     expect supplier.listed() == (0, 0, ["150 in 4, 01-06 to 01-08"])
     expect supplier.list().text_at("items.0.release") == "2"
 
@@ -1230,14 +1218,16 @@ test "an increase is only loaded once it's accepted, and while its schedule stan
 test "parts that were pulled forward and not accepted are loaded for their old date" {
   in_january(supplier => {
     expect supplier.set_shipping(2, 1).status() == 200
-    expect supplier.load("1", december(28), 0, [(january(8), 100), (january(15), 200)]).status()
-      == 201
-    expect supplier.load("2", january(4), 0, [(january(8), 300)]).status() == 201
+    expect supplier.load("1", on("2026-12-28"), 0, [
+      (on("2027-01-08"), 100),
+      (on("2027-01-15"), 200),
+    ]).status() == 201
+    expect supplier.load("2", on("2027-01-04"), 0, [(on("2027-01-08"), 300)]).status() == 201
     expect supplier.listed() == (0, 200, ["100 in 100, 01-06 to 01-08"])
-    expect supplier.listed(january(13))
+    expect supplier.listed(on("2027-01-13"))
       == (0, 0, ["100 in 100, 01-06 to 01-08", "200 in 200, 01-13 to 01-15"])
 
-    expect supplier.ship("N1", january(6), 150).status() == 201
+    expect supplier.ship("N1", on("2027-01-06"), 150).status() == 201
     expect supplier.listed() == (0, 150, [])
   })
 }
@@ -1245,11 +1235,11 @@ test "parts that were pulled forward and not accepted are loaded for their old d
 test "a pack isn't filled with parts that were canceled" {
   in_january(supplier => {
     expect supplier.set_shipping(0, 48).status() == 200
-    expect supplier.load("1", december(28), 0, [(january(6), 1000)]).status() == 201
-    expect supplier.load("2", january(4), 0, [(january(6), 100)]).status() == 201
+    expect supplier.load("1", on("2026-12-28"), 0, [(on("2027-01-06"), 1000)]).status() == 201
+    expect supplier.load("2", on("2027-01-04"), 0, [(on("2027-01-06"), 100)]).status() == 201
     expect supplier.listed() == (0, 0, ["100 in 3, 01-06 to 01-06"])
 
-    expect supplier.ship("N1", january(6), 100).status() == 201
+    expect supplier.ship("N1", on("2027-01-06"), 100).status() == 201
     expect supplier.listed() is none
     expect supplier.claims() == ["schedule 11250.00"]
     expect supplier.get("compensation").json_at("amount") == "11250.00"
@@ -1260,11 +1250,13 @@ test "each item has its own agreement's terms, schedule and total shipped" {
   in_january(first => {
     (empty, third) = (first.with_agreement("SA-2"), first.with_agreement("SA-3"))
     expect third.set_shipping(0, 7).status() == 200 and empty.set_shipping(9, 9).status() == 200
-    expect third.load("c", january(4), 0, [(january(6), 20), (january(7), 20)]).status() == 201
-    expect empty.load("b", january(4), 0, []).status() == 201
-    expect first.load("a", january(4), 0, [(january(6), 50)]).status() == 201
-    expect first.ship("N1", january(5), 5).status() == 201
-    expect third.ship("N1", january(5), 10).status() == 201
+    expect third.load("c", on("2027-01-04"), 0, [(on("2027-01-06"), 20), (on("2027-01-07"), 20)])
+        .status()
+      == 201
+    expect empty.load("b", on("2027-01-04"), 0, []).status() == 201
+    expect first.load("a", on("2027-01-04"), 0, [(on("2027-01-06"), 50)]).status() == 201
+    expect first.ship("N1", on("2027-01-05"), 5).status() == 201
+    expect third.ship("N1", on("2027-01-05"), 10).status() == 201
 
     page = first.list()
     expect page.int_at("items.size") == 2
@@ -1328,7 +1320,7 @@ test "a misspelled or empty through is refused, and doesn't hide loads" {
     query = "?through=2027-01-22&limit=1"
     loads = json.decode<Item>(supplier.list(query).json_at("items.0")).loads
     expect loads.map(load => (load.ship_on, load.quantity))
-      == [(date(january(8)), 100), (date(january(22)), 300)]
+      == [(date(on("2027-01-08")), 100), (date(on("2027-01-22")), 300)]
 
     supplier.with_agreement("SA-2").load_release_1()
     second = supplier.list("{query}&after={supplier.list(query).text_at("next")}")
@@ -1396,23 +1388,23 @@ fn opening_with(opening_quantity: Int, scene: fn(Supplier)) {
     supplier = set_up_supplier(
       terms.replace(`"SA-1"`, `"SA-1", "opening_quantity": ` + "{opening_quantity}")
     )
-    move_clock(24h * january(7))
+    move_clock(24h * on("2027-01-07"))
     scene(supplier)
   })
 }
 
 fn usual_lines() -> List<(Int, Int)> {
-  [(january(8), 100), (january(22), 300), (day_in(2, 12), 400)]
+  [(on("2027-01-08"), 100), (on("2027-01-22"), 300), (on("2027-02-12"), 400)]
 }
 
 // Authorizes 400 more for production and 800 more for material.
 fn Supplier.load_release_1(self, received: Int = 0) {
-  expect @load("1", december(28), received, usual_lines()).status() == 201
+  expect @load("1", on("2026-12-28"), received, usual_lines()).status() == 201
 }
 
 // Cancels 300 finished parts and material for 400, and returns the schedule's id.
 fn Supplier.load_release_2(self) -> Int {
-  @load("2", january(4), 0, [(january(8), 100)]).int_at("id")
+  @load("2", on("2027-01-04"), 0, [(on("2027-01-08"), 100)]).int_at("id")
 }
 
 test "a planner changes an agreement's prices, and that's recorded once" {
@@ -1512,7 +1504,7 @@ test "a claim and its credit are at the latest of several prices" {
     expect supplier.price_changes() == ["12.10/4.25 to 13.00/5.00", "12.50/4.00 to 12.10/4.25"]
 
     _ = supplier.load_release_2()
-    expect supplier.ship("N1", january(7), 150).status() == 201
+    expect supplier.ship("N1", on("2027-01-07"), 150).status() == 201
     expect supplier.claims() == ["schedule 5900.00", "dispatch -650.00"]
     expect supplier.get("compensation").json_at("amount") == "5250.00"
   })
@@ -1634,16 +1626,16 @@ fn is_mismatch(reply: Reply) -> Bool { is_refusal(reply, 409, "taken_back_mismat
 test "a restarted count is refused, and changes nothing" {
   opening_with(10_000, supplier => {
     supplier.load_release_1(received: 10_000)
-    restarted = supplier.load("2", january(4), 0, usual_lines())
+    restarted = supplier.load("2", on("2027-01-04"), 0, usual_lines())
     expect is_mismatch(restarted)
     expect restarted.text_at("error").contains(" 10000 ")
       and restarted.text_at("error").contains(" 0")
-    expect is_mismatch(supplier.load("2", january(4), 0, usual_lines(), taken_back: 9_999))
+    expect is_mismatch(supplier.load("2", on("2027-01-04"), 0, usual_lines(), taken_back: 9_999))
     due = supplier.get("due")
     expect due.text_at("release") == "1" and due.int_at("due") == 800 and supplier.claims() == []
 
-    expect is_mismatch(supplier.load("2", january(4), 10_000, usual_lines(), taken_back: 1))
-    expect supplier.load("2", january(4), 10_000, usual_lines()).status() == 201
+    expect is_mismatch(supplier.load("2", on("2027-01-04"), 10_000, usual_lines(), taken_back: 1))
+    expect supplier.load("2", on("2027-01-04"), 10_000, usual_lines()).status() == 201
     expect supplier.get("due").int_at("due") == 800
   })
 }
@@ -1651,39 +1643,42 @@ test "a restarted count is refused, and changes nothing" {
 test "a lower total received loads once the planner says by how much, and other refusals come first" {
   opening_with(10_000, supplier => {
     supplier.load_release_1(received: 10_000)
-    lines = [(january(8), 150), (january(22), 300), (day_in(2, 12), 400)]
-    expect supplier.load("2", january(4), 9_950, lines, taken_back: -50).status() == 400
-    expect supplier.load("2", january(8), 9_950, lines).status() == 400
-    expect is_refusal(supplier.load("2", december(21), 9_950, lines), 409, "schedule_outdated")
-    expect is_refusal(supplier.load("1", january(4), 9_950, lines), 409, "release_exists")
-    too_many = supplier.load("2", january(4), 10_001, lines, taken_back: 50)
+    lines = [(on("2027-01-08"), 150), (on("2027-01-22"), 300), (on("2027-02-12"), 400)]
+    expect supplier.load("2", on("2027-01-04"), 9_950, lines, taken_back: -50).status() == 400
+    expect supplier.load("2", on("2027-01-08"), 9_950, lines).status() == 400
+    expect is_refusal(supplier.load("2", on("2026-12-21"), 9_950, lines), 409, "schedule_outdated")
+    expect is_refusal(supplier.load("1", on("2027-01-04"), 9_950, lines), 409, "release_exists")
+    too_many = supplier.load("2", on("2027-01-04"), 10_001, lines, taken_back: 50)
     expect is_refusal(too_many, 409, "received_exceeds_shipped")
 
-    id = supplier.load("2", january(4), 9_950, lines, taken_back: 50).int_at("id")
+    id = supplier.load("2", on("2027-01-04"), 9_950, lines, taken_back: 50).int_at("id")
     due = supplier.get("due")
     expect due.int_at("in_transit") == 50 and due.int_at("due") == 800
     expect column(due, "increase") == [0, 0, 0] and supplier.claims() == []
 
     expect supplier.withdraw(id).status() == 201
-    expect is_mismatch(supplier.load("2", january(4), 9_950, lines))
-    expect supplier.load("2", january(4), 9_950, lines, taken_back: 50).status() == 201
+    expect is_mismatch(supplier.load("2", on("2027-01-04"), 9_950, lines))
+    expect supplier.load("2", on("2027-01-04"), 9_950, lines, taken_back: 50).status() == 201
   })
 }
 
 test "nothing is taken back if no schedule stands" {
   opening_with(100, supplier => {
-    expect is_mismatch(supplier.load("1", january(4), 60, [], taken_back: 40))
-    expect supplier.withdraw(supplier.load("1", january(4), 100, []).int_at("id")).status() == 201
-    expect is_mismatch(supplier.load("1", january(4), 60, [], taken_back: 40))
-    expect supplier.load("1", january(4), 60, [], taken_back: 0).status() == 201
+    expect is_mismatch(supplier.load("1", on("2027-01-04"), 60, [], taken_back: 40))
+    expect supplier.withdraw(supplier.load("1", on("2027-01-04"), 100, []).int_at("id")).status()
+      == 201
+    expect is_mismatch(supplier.load("1", on("2027-01-04"), 60, [], taken_back: 40))
+    expect supplier.load("1", on("2027-01-04"), 60, [], taken_back: 0).status() == 201
   })
 }
 
 test "of two schedules that take back the same receipts at the same time, only one does" {
   opening_with(100, supplier => {
     supplier.load_release_1(received: 100)
-    replies =
-      tasks.map_index(2, i => supplier.load("2.{i}", january(4), 60 - i, [], taken_back: 40 + i))
+    replies = tasks.map_index(
+      2,
+      i => supplier.load("2.{i}", on("2027-01-04"), 60 - i, [], taken_back: 40 + i),
+    )
     expect replies.count(reply => reply.status() == 201) == 1 and replies.count(is_mismatch) == 1
   })
 }
@@ -1712,7 +1707,7 @@ test "the total received falls by just what the planner says, or else nothing ch
 
       pages = ["due", "schedules", "claims"]
       before = pages.map(page => supplier.get(page).body)
-      reply = supplier.load("{i}", january(4), received, usual_lines(), taken_back)
+      reply = supplier.load("{i}", on("2027-01-04"), received, usual_lines(), taken_back)
       if (taken_back else 0) == fall {
         expect reply.status() == 201
         standing.push((reply.int_at("id"), received))
@@ -1730,16 +1725,18 @@ fn Supplier.due_lines(self) -> List<(Text, Int, Int, Int, Int)> {
 
 test "an increase is flagged once over-shipped parts are taken back, however many repeats came first" {
   on_january_7(supplier => {
-    november_20 = december(4) - 14
-    expect supplier.load("1", november_20 - 7, 0, [(november_20, 100)]).status() == 201
-    id = supplier.ship("N1", november_20 - 2, 400).int_at("id")
+    expect supplier.load("1", on("2026-11-13"), 0, [(on("2026-11-20"), 100)]).status() == 201
+    id = supplier.ship("N1", on("2026-11-18"), 400).int_at("id")
     for week in 0..each(1, 2, 3, 4) {
-      reply = supplier.load("{2 + week}", november_20 + 7 * week, 400, [(january(5), 100)])
+      reply =
+        supplier.load("{2 + week}", on("2026-11-20") + 7 * week, 400, [(on("2027-01-05"), 100)])
       expect reply.status() == 201
     }
 
-    expect supplier.load("6", january(1), 100, [(january(5), 400)], taken_back: 300).status() == 201
-    expect supplier.correct(id, november_20 - 2, 100).status() == 200
+    expect supplier.load("6", on("2027-01-01"), 100, [(on("2027-01-05"), 400)], taken_back: 300)
+        .status()
+      == 201
+    expect supplier.correct(id, on("2026-11-18"), 100).status() == 200
     expect supplier.due_lines() == [("2027-01-05", 400, 300, 100, 100)]
     expect supplier.get("due").int_at("due") == 400 and supplier.get("due").int_at("late") == 100
     expect supplier.listed() is some((100, 300, _))
@@ -1748,14 +1745,16 @@ test "an increase is flagged once over-shipped parts are taken back, however man
 
 test "parts that came early and are taken back after a repeat are binding from their old date" {
   on_january_7(supplier => {
-    more: List<(Int, Int)> = if each(false, true) { [(day_in(3, 1), 50)] } else { [] }
-    expect supplier.load("1", december(4) - 7, 0, [(day_in(2, 1), 100)]).status() == 201
-    id = supplier.ship("N1", december(4) - 4, 100).int_at("id")
-    expect supplier.load("2", december(4), 100, [(january(5), 100)]).status() == 201
-    expect supplier.load("3", december(11), 100, [(january(5), 100)] + more).status() == 201
-    returned = supplier.load("4", january(1), 0, [(january(5), 200)] + more, taken_back: 100)
+    more: List<(Int, Int)> = if each(false, true) { [(on("2027-03-01"), 50)] } else { [] }
+    expect supplier.load("1", on("2026-11-27"), 0, [(on("2027-02-01"), 100)]).status() == 201
+    id = supplier.ship("N1", on("2026-11-30"), 100).int_at("id")
+    expect supplier.load("2", on("2026-12-04"), 100, [(on("2027-01-05"), 100)]).status() == 201
+    expect supplier.load("3", on("2026-12-11"), 100, [(on("2027-01-05"), 100)] + more).status()
+      == 201
+    returned =
+      supplier.load("4", on("2027-01-01"), 0, [(on("2027-01-05"), 200)] + more, taken_back: 100)
     expect returned.status() == 201
-    expect supplier.correct(id, december(4) - 4, 0).status() == 200
+    expect supplier.correct(id, on("2026-11-30"), 0).status() == 200
 
     lines = supplier.due_lines()
     expect lines.first_items(2)
@@ -1795,7 +1794,7 @@ test "a mistyped opening quantity is put right once no schedule stands" {
 
 test "only a planner sets an opening quantity, and within the limit on the total shipped" {
   on_january_7(supplier => {
-    expect supplier.ship("N1", january(7), 10).status() == 201
+    expect supplier.ship("N1", on("2027-01-07"), 10).status() == 201
     for (caller, status) in [(supplier.shipping, 403), (admin(), 403), (anonymous(), 401)] {
       expect Supplier { ..supplier, planner: caller }.set_opening(5).status() == status
     }
@@ -1817,7 +1816,7 @@ test "a new opening quantity leaves dispatches, withdrawn schedules, claims and 
   on_january_7(supplier => {
     other = supplier.with_agreement("SA-2")
     supplier.load_release_1()
-    expect supplier.ship("N1", january(4), 10).status() == 201
+    expect supplier.ship("N1", on("2027-01-04"), 10).status() == 201
     expect supplier.withdraw(supplier.load_release_2()).status() == 201
     expect is_refusal(supplier.set_opening(70), 409, "schedule_stands")
     expect supplier.withdraw(1).status() == 201
@@ -1838,7 +1837,7 @@ test "of a lower opening quantity and a schedule that needs the old one, only on
       reply = if i == 0 {
         supplier.set_opening(10)
       } else {
-        supplier.load("1", january(4), 100, [])
+        supplier.load("1", on("2027-01-04"), 100, [])
       }
 
       reply.status()
@@ -2222,7 +2221,7 @@ test "a saved agreement has no change of prices listed, and can be given new one
     """
 
   with_saved_rows(rows, supplier => {
-    move_clock(24h * january(7))
+    move_clock(24h * on("2027-01-07"))
     saved = supplier.planner.get(supplier.path)
     expect saved.json_at("part_price") == "12.50" and saved.json_at("material_cost") == "4.00"
     expect supplier.price_changes() == []
