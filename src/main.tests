@@ -1,6 +1,6 @@
 // These tests run the real server beside an empty database, on a simulated network and clock. Each
 // begins on Monday 2027-03-01, just after 09:00 UTC.
-import json
+import json { Json }
 import keys { FakeKeys }
 import sql
 import tasks
@@ -50,22 +50,34 @@ fn is_refusal(reply: Reply, status: Int, code: Str) -> Bool {
 
 // ## Agreements
 
-const terms: Str = """
-  \{"carmaker": "Aurora", "reference": "SA-1", "part": "DISC-300",
-   "frozen_days": 14, "production_days": 28, "material_days": 56,
-   "currency": "EUR", "part_price": 12.50, "material_cost": 4.00}
-  """
+type Euros = Decimal(2)
+
+// What a planner sends to add an agreement. A test only names the terms that it's about.
+data AgreementForm is Json {
+  carmaker: Text = "Aurora",
+  reference: Text = "SA-1",
+  part: Text = "DISC-300",
+  opening_quantity: Int? = none,
+  frozen_days: Int = 14,
+  production_days: Int = 28,
+  material_days: Int = 56,
+  currency: Text = "EUR",
+  part_price: Euros = 12.50,
+  material_cost: Euros = 4.00,
+}
+
+fn usual_agreement() -> Text { json.encode(AgreementForm {}) }
 
 test "only a planner adds an agreement, and only once" {
   with_server(() => {
     planner = hire("pia", :planner)
-    expect anonymous().post("/agreements", terms).status() == 401
-    expect hire("sam", :shipping).post("/agreements", terms).status() == 403
-    expect admin().post("/agreements", terms).status() == 403
+    expect anonymous().post("/agreements", usual_agreement()).status() == 401
+    expect hire("sam", :shipping).post("/agreements", usual_agreement()).status() == 403
+    expect admin().post("/agreements", usual_agreement()).status() == 403
 
-    added = planner.post("/agreements", terms)
+    added = planner.post("/agreements", usual_agreement())
     expect added.status() == 201 and added.json_at("part_price") == "12.50"
-    expect is_refusal(planner.post("/agreements", terms), 409, "agreement_exists")
+    expect is_refusal(planner.post("/agreements", usual_agreement()), 409, "agreement_exists")
   })
 }
 
@@ -80,7 +92,7 @@ test "terms that make no sense are refused" {
       ("EUR", "eur"),
       ("SA-1", "SA-1 "),
     ] {
-      expect planner.post("/agreements", terms.replace(good, bad)).status() == 400
+      expect planner.post("/agreements", usual_agreement().replace(good, bad)).status() == 400
     }
   })
 }
@@ -97,13 +109,32 @@ test "anyone who's signed in reads the agreements" {
 // The staff, and the path of the agreement that they work on.
 data Supplier { planner: TestClient, shipping: TestClient, path: Text }
 
-fn set_up_supplier(agreement: Str = terms) -> Supplier {
-  planner = hire("pia", :planner)
-  id = planner.post("/agreements", agreement).int_at("id")
-  Supplier { planner, shipping: hire("sam", :shipping), path: "/agreements/{id}" }
+// Two new members of staff, who have no agreement yet.
+fn hire_staff(planner: Str = "pia", shipping: Str = "sam") -> Supplier {
+  Supplier { planner: hire(planner, :planner), shipping: hire(shipping, :shipping), path: "" }
 }
 
-fn with_supplier(scene: fn(Supplier)) { with_server(() => scene(set_up_supplier())) }
+// The same staff, on a new agreement.
+fn Supplier.add_agreement(self, form: AgreementForm = AgreementForm {}) -> Supplier {
+  @on_agreement(@planner.post("/agreements", json.encode(form)).int_at("id"))
+}
+
+fn Supplier.with_agreement(self, reference: Str) -> Supplier {
+  @add_agreement(AgreementForm { reference })
+}
+
+fn Supplier.on_agreement(self, id: Int) -> Supplier {
+  Supplier { ..self, path: "/agreements/{id}" }
+}
+
+// Runs a scene with one agreement, on the usual terms. The clock is first moved to `today`.
+fn with_supplier(today: Int = 0, opening_quantity: Int? = none, scene: fn(Supplier)) {
+  with_server(() => {
+    supplier = hire_staff().add_agreement(AgreementForm { opening_quantity })
+    if today != 0 { move_clock(24h * today) }
+    scene(supplier)
+  })
+}
 
 fn Supplier.get(self, page: Str) -> Reply { @planner.get("{@path}/{page}") }
 
@@ -117,7 +148,7 @@ fn Supplier.ship(self, note: Str, day: Int, quantity: Int) -> Reply {
 test "only shipping staff record a dispatch" {
   with_supplier(supplier => {
     expect Supplier { ..supplier, shipping: supplier.planner }.ship("N1", 0, 5).status() == 403
-    expect Supplier { ..supplier, path: "/agreements/99" }.ship("N1", 0, 5).status() == 404
+    expect supplier.on_agreement(99).ship("N1", 0, 5).status() == 404
     expect supplier.ship("N1", 0, 5).status() == 201
     expect supplier.get("dispatches").int_at("items.0.quantity") == 5
   })
@@ -220,7 +251,7 @@ test "dispatches at the same time can't take the total past its limit" {
 
 test "the day begins in the supplier's time zone" {
   test_db.run(main, database.Migrations.steps, settings: ["TIME_ZONE=Asia/Tokyo"], () => {
-    supplier = set_up_supplier()
+    supplier = hire_staff().add_agreement()
     expect supplier.ship("N1", 1, 5).status() == 400
     wait(6h)
     expect supplier.ship("N1", 1, 5).status() == 201
@@ -324,9 +355,7 @@ test "parts in transit aren't requested again by the next schedule" {
 
 test "each agreement has its own count, which starts from its opening quantity" {
   with_supplier(first => {
-    older = terms.replace(`"SA-1"`, `"SA-2", "opening_quantity": 5000`)
-    id = first.planner.post("/agreements", older).int_at("id")
-    second = Supplier { ..first, path: "/agreements/{id}" }
+    second = first.add_agreement(AgreementForm { reference: "SA-2", opening_quantity: 5000 })
     expect first.ship("N1", 0, 7).status() == 201 and second.ship("N1", 0, 10).status() == 201
 
     schedule_id = second.load("1", 0, 4950, [(3, 100)]).int_at("id")
@@ -863,8 +892,7 @@ test "a withdrawn schedule shows who withdrew it, when and why" {
 
 test "a schedule can only be withdrawn from its own agreement" {
   with_supplier(first => {
-    id = first.planner.post("/agreements", terms.replace("SA-1", "SA-2")).int_at("id")
-    second = Supplier { ..first, path: "/agreements/{id}" }
+    second = first.with_agreement("SA-2")
     own = first.load("1", 0, 0, []).int_at("id")
     expect first.withdraw(second.load("1", 0, 0, []).int_at("id")).status() == 404
     expect first.withdraw(99).status() == 404
@@ -959,12 +987,6 @@ fn Supplier.set_shipping(
   @planner.put("{@path}/shipping-terms", shipping_json(transit_days, pack_size, pickup_days))
 }
 
-// The same staff, on a new agreement.
-fn Supplier.with_agreement(self, reference: Str) -> Supplier {
-  id = @planner.post("/agreements", terms.replace("SA-1", reference)).int_at("id")
-  Supplier { ..self, path: "/agreements/{id}" }
-}
-
 test "a planner replaces one agreement's shipping terms, which show their days in order" {
   with_supplier(supplier => {
     other = supplier.with_agreement("SA-2")
@@ -987,7 +1009,7 @@ test "shipping terms from anyone else, or that make no sense, change nothing" {
       expect Supplier { ..supplier, planner: caller }.set_shipping(1, 1).status() == status
     }
 
-    unknown = Supplier { ..supplier, path: "/agreements/99" }
+    unknown = supplier.on_agreement(99)
     expect unknown.set_shipping(1, 1).status() == 404
     expect unknown.get("shipping-terms").status() == 404
 
@@ -1074,14 +1096,6 @@ test "of closed days that are set at the same time, one list is kept whole" {
 
 // ## The day to ship by
 
-// These scenes are on Wednesday 2027-01-06.
-fn in_january(scene: fn(Supplier)) {
-  with_supplier(supplier => {
-    move_clock(24h * on("2027-01-06"))
-    scene(supplier)
-  })
-}
-
 // Each line's `ship_by`, without its year.
 fn Supplier.ship_by(self) -> List<Text> {
   due = @get("due")
@@ -1104,7 +1118,7 @@ fn Supplier.set_up_twice_a_week(self) {
 }
 
 test "without shipping terms, a line ships by the day that it's due" {
-  in_january(supplier => {
+  with_supplier(today: on("2027-01-06"), supplier => {
     lines = [(on("2027-01-05"), 100), (on("2027-01-06"), 200), (on("2027-01-07"), 300)]
     expect supplier.load("1", on("2026-12-28"), 0, lines).status() == 201
     expect supplier.ship_by() == ["01-05", "01-06", "01-07"]
@@ -1112,7 +1126,7 @@ test "without shipping terms, a line ships by the day that it's due" {
 }
 
 test "a line ships by the last open pickup day that's in time, and isn't late until it's due" {
-  in_january(supplier => {
+  with_supplier(today: on("2027-01-06"), supplier => {
     supplier.set_up_twice_a_week()
     expect supplier.ship_by() == ["01-07", "01-07", "01-11", "01-14", "02-11"]
     expect supplier.close([on("2027-01-07"), on("2027-01-14")]).status() == 200
@@ -1152,7 +1166,7 @@ fn Supplier.listed(self, through: Int? = none) -> (Int, Int, List<Text>)? {
 }
 
 test "without shipping terms, today's load has what's behind and what's due today" {
-  in_january(supplier => {
+  with_supplier(today: on("2027-01-06"), supplier => {
     lines = [(on("2027-01-05"), 100), (on("2027-01-06"), 200), (on("2027-01-07"), 300)]
     expect supplier.load("1", on("2026-12-28"), 0, lines).status() == 201
     expect supplier.ship("N1", on("2027-01-05"), 80).status() == 201
@@ -1168,7 +1182,7 @@ test "without shipping terms, today's load has what's behind and what's due toda
 const both_loads: List<Text> = ["240 in 5, 01-07 to 01-10", "96 in 2, 01-14 to 01-17"]
 
 test "loads are whole packs on pickup days, less what has left" {
-  in_january(supplier => {
+  with_supplier(today: on("2027-01-06"), supplier => {
     supplier.set_up_twice_a_week()
     expect supplier.listed() is none
     expect supplier.listed(on("2027-01-14")) == (0, 0, both_loads)
@@ -1183,7 +1197,7 @@ test "loads are whole packs on pickup days, less what has left" {
 }
 
 test "closed days bring loads forward, and can put parts behind" {
-  in_january(supplier => {
+  with_supplier(today: on("2027-01-06"), supplier => {
     supplier.set_up_twice_a_week()
     expect supplier.close([on("2027-01-07"), on("2027-01-14")]).status() == 200
     expect supplier.listed() == (200, 0, [])
@@ -1196,7 +1210,7 @@ test "closed days bring loads forward, and can put parts behind" {
 }
 
 test "an increase is only loaded once it's accepted, and while its schedule stands" {
-  in_january(supplier => {
+  with_supplier(today: on("2027-01-06"), supplier => {
     saved = supplier.set_shipping(2, 48).body
     first = supplier.load("1", on("2026-12-28"), 0, [(on("2027-01-08"), 100)]).int_at("id")
     second = supplier.load("2", on("2027-01-04"), 0, [(on("2027-01-08"), 150)]).int_at("id")
@@ -1216,7 +1230,7 @@ test "an increase is only loaded once it's accepted, and while its schedule stan
 }
 
 test "parts that were pulled forward and not accepted are loaded for their old date" {
-  in_january(supplier => {
+  with_supplier(today: on("2027-01-06"), supplier => {
     expect supplier.set_shipping(2, 1).status() == 200
     expect supplier.load("1", on("2026-12-28"), 0, [
       (on("2027-01-08"), 100),
@@ -1233,7 +1247,7 @@ test "parts that were pulled forward and not accepted are loaded for their old d
 }
 
 test "a pack isn't filled with parts that were canceled" {
-  in_january(supplier => {
+  with_supplier(today: on("2027-01-06"), supplier => {
     expect supplier.set_shipping(0, 48).status() == 200
     expect supplier.load("1", on("2026-12-28"), 0, [(on("2027-01-06"), 1000)]).status() == 201
     expect supplier.load("2", on("2027-01-04"), 0, [(on("2027-01-06"), 100)]).status() == 201
@@ -1247,7 +1261,7 @@ test "a pack isn't filled with parts that were canceled" {
 }
 
 test "each item has its own agreement's terms, schedule and total shipped" {
-  in_january(first => {
+  with_supplier(today: on("2027-01-06"), first => {
     (empty, third) = (first.with_agreement("SA-2"), first.with_agreement("SA-3"))
     expect third.set_shipping(0, 7).status() == 200 and empty.set_shipping(9, 9).status() == 200
     expect third.load("c", on("2027-01-04"), 0, [(on("2027-01-06"), 20), (on("2027-01-07"), 20)])
@@ -1288,7 +1302,7 @@ test "the list shows one moment, whatever is saved while it's read" {
 }
 
 test "anyone who's signed in reads the list, for up to 60 days ahead" {
-  in_january(supplier => {
+  with_supplier(today: on("2027-01-06"), supplier => {
     expect anonymous().get("/shipping-list").status() == 401
     for caller in [supplier.planner, admin()] {
       expect caller.get("/shipping-list").status() == 200
@@ -1307,7 +1321,7 @@ test "anyone who's signed in reads the list, for up to 60 days ahead" {
 }
 
 test "a misspelled or empty through is refused, and doesn't hide loads" {
-  on_january_7(supplier => {
+  with_supplier(today: on("2027-01-07"), supplier => {
     supplier.load_release_1()
     for query in [
       "thru=2027-01-22", "Through=2027-01-22", "through=", "through",
@@ -1335,7 +1349,7 @@ type Slip = leave_out | double | capitalize | put_before(Few) | stop_after
 test "after any slip in its query, the list is refused or still has every load" (
   slips: [(Period, Slip); 20],
 ) {
-  on_january_7(supplier => {
+  with_supplier(today: on("2027-01-07"), supplier => {
     supplier.load_release_1()
     query = "through=2027-01-22"
     whole = supplier.list("?{query}").body
@@ -1380,19 +1394,6 @@ fn Supplier.price_changes(self) -> List<Text> {
   })
 }
 
-// These scenes are on Thursday 2027-01-07.
-fn on_january_7(scene: fn(Supplier)) { opening_with(0, scene) }
-
-fn opening_with(opening_quantity: Int, scene: fn(Supplier)) {
-  with_server(() => {
-    supplier = set_up_supplier(
-      terms.replace(`"SA-1"`, `"SA-1", "opening_quantity": ` + "{opening_quantity}")
-    )
-    move_clock(24h * on("2027-01-07"))
-    scene(supplier)
-  })
-}
-
 fn usual_lines() -> List<(Int, Int)> {
   [(on("2027-01-08"), 100), (on("2027-01-22"), 300), (on("2027-02-12"), 400)]
 }
@@ -1408,7 +1409,7 @@ fn Supplier.load_release_2(self) -> Int {
 }
 
 test "a planner changes an agreement's prices, and that's recorded once" {
-  on_january_7(supplier => {
+  with_supplier(today: on("2027-01-07"), supplier => {
     expect supplier.price_changes() == []
     before = supplier.planner.get(supplier.path).body
     set = supplier.set_prices("12.10", "4.25")
@@ -1434,14 +1435,14 @@ test "a planner changes an agreement's prices, and that's recorded once" {
 }
 
 test "prices from anyone else, or that make no sense, change nothing" {
-  on_january_7(supplier => {
+  with_supplier(today: on("2027-01-07"), supplier => {
     before = supplier.planner.get(supplier.path).body
     for (caller, status) in [(supplier.shipping, 403), (admin(), 403), (anonymous(), 401)] {
       expect Supplier { ..supplier, planner: caller }.set_prices("12.10", "4.25").status() == status
     }
 
     expect anonymous().get("{supplier.path}/price-changes").status() == 401
-    unknown = Supplier { ..supplier, path: "/agreements/99" }
+    unknown = supplier.on_agreement(99)
     expect unknown.set_prices("12.10", "4.25").status() == 404
     expect unknown.get("price-changes").status() == 404
 
@@ -1490,14 +1491,14 @@ fn Supplier.cut_at_new_prices(self) {
 }
 
 test "a cut is claimed at the new prices, even of parts that were authorized earlier" {
-  on_january_7(supplier => {
+  with_supplier(today: on("2027-01-07"), supplier => {
     supplier.load_release_1()
     supplier.cut_at_new_prices()
   })
 }
 
 test "a claim and its credit are at the latest of several prices" {
-  on_january_7(supplier => {
+  with_supplier(today: on("2027-01-07"), supplier => {
     supplier.load_release_1()
     expect supplier.set_prices("12.10", "4.25").status() == 200
     expect supplier.set_prices("13.00", "5.00").status() == 200
@@ -1511,7 +1512,7 @@ test "a claim and its credit are at the latest of several prices" {
 }
 
 test "each agreement has its own prices, even for the same carmaker and part" {
-  on_january_7(first => {
+  with_supplier(today: on("2027-01-07"), first => {
     second = first.with_agreement("SA-2")
     for supplier in [first, second] { supplier.load_release_1() }
     expect first.set_prices("12.50", "0.00").status() == 200
@@ -1527,7 +1528,7 @@ test "each agreement has its own prices, even for the same carmaker and part" {
 }
 
 test "new prices for parts that were already claimed are made up by one claim or credit" {
-  on_january_7(supplier => {
+  with_supplier(today: on("2027-01-07"), supplier => {
     supplier.load_release_1()
     id = supplier.load_release_2()
     first = supplier.get("claims").json_at("items.0")
@@ -1624,7 +1625,7 @@ test "new prices, their record and their claim are saved together, whatever fail
 fn is_mismatch(reply: Reply) -> Bool { is_refusal(reply, 409, "taken_back_mismatch") }
 
 test "a restarted count is refused, and changes nothing" {
-  opening_with(10_000, supplier => {
+  with_supplier(today: on("2027-01-07"), opening_quantity: 10_000, supplier => {
     supplier.load_release_1(received: 10_000)
     restarted = supplier.load("2", on("2027-01-04"), 0, usual_lines())
     expect is_mismatch(restarted)
@@ -1641,7 +1642,7 @@ test "a restarted count is refused, and changes nothing" {
 }
 
 test "a lower total received loads once the planner says by how much, and other refusals come first" {
-  opening_with(10_000, supplier => {
+  with_supplier(today: on("2027-01-07"), opening_quantity: 10_000, supplier => {
     supplier.load_release_1(received: 10_000)
     lines = [(on("2027-01-08"), 150), (on("2027-01-22"), 300), (on("2027-02-12"), 400)]
     expect supplier.load("2", on("2027-01-04"), 9_950, lines, taken_back: -50).status() == 400
@@ -1663,7 +1664,7 @@ test "a lower total received loads once the planner says by how much, and other 
 }
 
 test "nothing is taken back if no schedule stands" {
-  opening_with(100, supplier => {
+  with_supplier(today: on("2027-01-07"), opening_quantity: 100, supplier => {
     expect is_mismatch(supplier.load("1", on("2027-01-04"), 60, [], taken_back: 40))
     expect supplier.withdraw(supplier.load("1", on("2027-01-04"), 100, []).int_at("id")).status()
       == 201
@@ -1673,7 +1674,7 @@ test "nothing is taken back if no schedule stands" {
 }
 
 test "of two schedules that take back the same receipts at the same time, only one does" {
-  opening_with(100, supplier => {
+  with_supplier(today: on("2027-01-07"), opening_quantity: 100, supplier => {
     supplier.load_release_1(received: 100)
     replies = tasks.map_index(
       2,
@@ -1690,7 +1691,7 @@ test "the total received falls by just what the planner says, or else nothing ch
   filings: [Filing; 8],
 ) {
   set_time_limit(5m)
-  opening_with(9, supplier => {
+  with_supplier(today: on("2027-01-07"), opening_quantity: 9, supplier => {
     var standing = List<(Int, Int)>()  // each an id and a total received
     for i, filing in filings {
       :load(received, stated) = filing else {
@@ -1724,7 +1725,7 @@ fn Supplier.due_lines(self) -> List<(Text, Int, Int, Int, Int)> {
 }
 
 test "an increase is flagged once over-shipped parts are taken back, however many repeats came first" {
-  on_january_7(supplier => {
+  with_supplier(today: on("2027-01-07"), supplier => {
     expect supplier.load("1", on("2026-11-13"), 0, [(on("2026-11-20"), 100)]).status() == 201
     id = supplier.ship("N1", on("2026-11-18"), 400).int_at("id")
     for week in 0..each(1, 2, 3, 4) {
@@ -1744,7 +1745,7 @@ test "an increase is flagged once over-shipped parts are taken back, however man
 }
 
 test "parts that came early and are taken back after a repeat are binding from their old date" {
-  on_january_7(supplier => {
+  with_supplier(today: on("2027-01-07"), supplier => {
     more: List<(Int, Int)> = if each(false, true) { [(on("2027-03-01"), 50)] } else { [] }
     expect supplier.load("1", on("2026-11-27"), 0, [(on("2027-02-01"), 100)]).status() == 201
     id = supplier.ship("N1", on("2026-11-30"), 100).int_at("id")
@@ -1771,7 +1772,7 @@ fn Supplier.set_opening(self, quantity: Int) -> Reply {
 }
 
 test "a mistyped opening quantity is put right once no schedule stands" {
-  opening_with(50_000, supplier => {
+  with_supplier(today: on("2027-01-07"), opening_quantity: 50_000, supplier => {
     entered = supplier.planner.get(supplier.path).body
     supplier.load_release_1(received: 5_000)
     due = supplier.get("due")
@@ -1793,13 +1794,13 @@ test "a mistyped opening quantity is put right once no schedule stands" {
 }
 
 test "only a planner sets an opening quantity, and within the limit on the total shipped" {
-  on_january_7(supplier => {
+  with_supplier(today: on("2027-01-07"), supplier => {
     expect supplier.ship("N1", on("2027-01-07"), 10).status() == 201
     for (caller, status) in [(supplier.shipping, 403), (admin(), 403), (anonymous(), 401)] {
       expect Supplier { ..supplier, planner: caller }.set_opening(5).status() == status
     }
 
-    expect Supplier { ..supplier, path: "/agreements/99" }.set_opening(5).status() == 404
+    expect supplier.on_agreement(99).set_opening(5).status() == 404
     for quantity in [-1, 1_000_000_000] { expect supplier.set_opening(quantity).status() == 400 }
     expect supplier.planner.put("{supplier.path}/opening-quantity", `{}`).status() == 400
     expect is_refusal(supplier.set_opening(999_999_990), 409, "total_too_large")
@@ -1813,7 +1814,7 @@ test "only a planner sets an opening quantity, and within the limit on the total
 }
 
 test "a new opening quantity leaves dispatches, withdrawn schedules, claims and other agreements alone" {
-  on_january_7(supplier => {
+  with_supplier(today: on("2027-01-07"), supplier => {
     other = supplier.with_agreement("SA-2")
     supplier.load_release_1()
     expect supplier.ship("N1", on("2027-01-04"), 10).status() == 201
@@ -1832,7 +1833,7 @@ test "a new opening quantity leaves dispatches, withdrawn schedules, claims and 
 }
 
 test "of a lower opening quantity and a schedule that needs the old one, only one gets through" {
-  opening_with(100, supplier => {
+  with_supplier(today: on("2027-01-07"), opening_quantity: 100, supplier => {
     statuses = simulate(only: [], () => tasks.map_index(2, i => {
       reply = if i == 0 {
         supplier.set_opening(10)
@@ -1932,15 +1933,13 @@ test "the database refuses a new opening quantity just while a schedule stands" 
 }
 
 test "the database refuses to have more received than was dispatched by then" {
-  with_server(() => {
-    supplier = set_up_supplier(terms.replace(`"SA-1"`, `"SA-1", "opening_quantity": 30`))
+  with_supplier(opening_quantity: 30, supplier => {
     expect supplier.ship("N1", -3, 100).status() == 201
     expect supplier.load("1", -2, 130, []).status() == 201
     expect supplier.load("2", -1, 110, [(3, 20)], taken_back: 20).status() == 201
 
     // Another agreement's dispatches and schedules make no difference.
-    id = supplier.planner.post("/agreements", terms.replace("SA-1", "SA-2")).int_at("id")
-    other = Supplier { ..supplier, path: "/agreements/{id}" }
+    other = supplier.with_agreement("SA-2")
     expect other.ship("other", -3, 500).status() == 201
     expect other.load("other", 0, 0, []).status() == 201
 
@@ -2136,8 +2135,7 @@ fn with_saved_rows(rows: Sql, scene: fn(Supplier)) {
     """
 
   test_db.run(main, database.Migrations.steps[..20], inserts: [agreement, rows], () => {
-    (planner, shipping) = (hire("pia", :planner), hire("sam", :shipping))
-    scene(Supplier { planner, shipping, path: "/agreements/1" })
+    scene(hire_staff().on_agreement(1))
   })
 }
 
@@ -2302,13 +2300,15 @@ fn DrawnTerms.terms(self) -> Terms {
   }
 }
 
-fn agreement_on(chosen: Terms) -> Text {
-  """
-    \{"carmaker": "Aurora", "reference": "SA-1", "part": "DISC-300", "currency": "EUR",
-     "opening_quantity": {chosen.opening_quantity}, "frozen_days": {chosen.frozen_days},
-     "production_days": {chosen.production_days}, "material_days": {chosen.material_days},
-     "part_price": {money(chosen.part_cents)}, "material_cost": {money(chosen.material_cents)}}
-    """
+fn form_of(chosen: Terms) -> AgreementForm {
+  AgreementForm {
+    opening_quantity: chosen.opening_quantity,
+    frozen_days: chosen.frozen_days,
+    production_days: chosen.production_days,
+    material_days: chosen.material_days,
+    part_price: Euros.units(chosen.part_cents),
+    material_cost: Euros.units(chosen.material_cents),
+  }
 }
 
 // A schedule has a line that's overdue, two that are close, and one on each side of every period's
@@ -2455,7 +2455,7 @@ fn Supplier.compare_with(self, model: Model) {
 }
 
 fn set_up_both(chosen: Terms, first: [Few; 9]) -> (Supplier, Model) {
-  supplier = set_up_supplier(agreement_on(chosen))
+  supplier = hire_staff().add_agreement(form_of(chosen))
   (supplier, supplier.load_first(chosen, first))
 }
 
@@ -2572,7 +2572,7 @@ test "an opening quantity that was put right leaves no trace, and is fixed while
   set_time_limit(5m)
   with_server(() => {
     chosen = drawn.terms()
-    supplier = set_up_supplier(agreement_on(Terms { ..chosen, opening_quantity: mistyped }))
+    supplier = hire_staff().add_agreement(form_of(Terms { ..chosen, opening_quantity: mistyped }))
     id = supplier.load("first", 0, mistyped, lines_around(chosen, 0, wrong)).int_at("id")
     expect supplier.withdraw(id).status() == 201
     expect supplier.set_opening(chosen.opening_quantity).status() == 200
@@ -2748,7 +2748,7 @@ test "only the admin hands out tokens, and a new token ends the last one" {
     planner = hire("pia", :planner)
     expect planner.post("/accounts/2/token", "").status() == 403
     expect admin().post("/accounts/2/token", "").status() == 201
-    expect planner.post("/agreements", terms).status() == 401
+    expect planner.post("/agreements", usual_agreement()).status() == 401
   })
 }
 
@@ -2824,7 +2824,7 @@ test "only the admin lists the accounts" {
 test "nobody but the admin can tell an account's name" {
   set_time_limit(5m)
   two_worlds.run(with_server, worlds => {
-    supplier = set_up_supplier()
+    supplier = hire_staff().add_agreement()
     schedule_id = supplier.load_increase()
     expect supplier.ship("N1", 0, 5).status() == 201
     unscheduled = supplier.with_agreement("SA-2")
@@ -2857,9 +2857,8 @@ test "nobody but the admin can tell an account's name" {
 
 // Sends every kind of write and turns some pages, so that the access test has a request to copy.
 fn set_up_team(name: Str) -> Customer {
-  (planner, shipping) = (hire("{name} plans", :planner), hire("{name} ships", :shipping))
-  id = planner.post("/agreements", terms.replace("Aurora", name)).int_at("id")
-  supplier = Supplier { planner, shipping, path: "/agreements/{id}" }
+  supplier =
+    hire_staff("{name} plans", "{name} ships").add_agreement(AgreementForm { carmaker: name })
   expect supplier.set_opening(1).status() == 200
   schedule_id = supplier.load_increase()
   for round in 1..=2 {
@@ -2884,6 +2883,7 @@ fn set_up_team(name: Str) -> Customer {
   expect supplier.set_shipping(3, 48, ["mon", "thu"]).status() == 200
   expect supplier.close([3]).status() == 200
 
+  (planner, shipping) = (supplier.planner, supplier.shipping)
   Customer {
     people: [planner, shipping],
     staff: [admin()],
