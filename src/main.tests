@@ -48,6 +48,16 @@ fn is_refusal(reply: Reply, status: Int, code: Str) -> Bool {
   reply.status() == status and reply.text_at("code") == code
 }
 
+// Sends two requests at the same time, in each order of the server's tasks that the simulation
+// tries. Returns their statuses.
+fn race(first: concurrent fn() -> Reply, second: concurrent fn() -> Reply) -> List<Int> {
+  simulate(only: [], () => tasks.map_index(2, i => if i == 0 {
+    first().status()
+  } else {
+    second().status()
+  }))
+}
+
 // ## Agreements
 
 type Euros = Decimal(2)
@@ -136,6 +146,35 @@ fn with_supplier(today: Int = 0, opening_quantity: Int? = none, scene: fn(Suppli
   })
 }
 
+// The same agreement, with every request sent by `caller`.
+fn Supplier.sent_by(self, caller: TestClient) -> Supplier {
+  Supplier { ..self, planner: caller, shipping: caller }
+}
+
+// The same staff, whose requests all have this idempotency key.
+fn Supplier.with_key(self, key: Str) -> Supplier {
+  Supplier {
+    ..self,
+    planner: @planner.with_header("idempotency-key", key),
+    shipping: @shipping.with_header("idempotency-key", key),
+  }
+}
+
+// Has each other role and a stranger send a request, and expects them to be refused.
+fn Supplier.expect_only(self, allowed: Role, send: fn(Supplier) -> Reply) {
+  for (role, caller) in [
+    (Role.planner, @planner),
+    (Role.shipping, @shipping),
+    (Role.admin, admin()),
+  ] {
+    if role != allowed { expect send(@sent_by(caller)).status() == 403 }
+  }
+
+  expect send(@sent_by(anonymous())).status() == 401
+}
+
+fn Supplier.bodies(self, pages: [Str]) -> List<Text> { pages.map(page => @get(page).body) }
+
 fn Supplier.get(self, page: Str) -> Reply { @planner.get("{@path}/{page}") }
 
 // ## Dispatches
@@ -147,7 +186,7 @@ fn Supplier.ship(self, note: Str, day: Int, quantity: Int) -> Reply {
 
 test "only shipping staff record a dispatch" {
   with_supplier(supplier => {
-    expect Supplier { ..supplier, shipping: supplier.planner }.ship("N1", 0, 5).status() == 403
+    supplier.expect_only(:shipping, other => other.ship("N1", 0, 5))
     expect supplier.on_agreement(99).ship("N1", 0, 5).status() == 404
     expect supplier.ship("N1", 0, 5).status() == 201
     expect supplier.get("dispatches").int_at("items.0.quantity") == 5
@@ -165,9 +204,7 @@ test "a delivery note counts once, even if it's sent twice at the same time" {
 
 test "a delivery note counts once, even if it's sent in two cases at the same time" {
   with_supplier(supplier => {
-    notes = ["N1", "n1"]
-    statuses =
-      simulate(only: [], () => tasks.map_index(2, i => supplier.ship(notes[i], 0, 5).status()))
+    statuses = race(() => supplier.ship("N1", 0, 5), () => supplier.ship("n1", 0, 5))
     expect statuses.sorted() == [201, 409]
   })
 }
@@ -283,7 +320,7 @@ fn column(reply: Reply, field: Str) -> List<Int> {
 
 test "a planner loads a schedule, whose lines may be in any order" {
   with_supplier(supplier => {
-    expect Supplier { ..supplier, planner: supplier.shipping }.load("1", 0, 0, []).status() == 403
+    supplier.expect_only(:planner, other => other.load("1", 0, 0, []))
     expect supplier.ship("N1", -2, 40).status() == 201
 
     loaded = supplier.load("1", 0, 40, [(10, 70), (3, 100)])
@@ -368,11 +405,7 @@ test "each agreement has its own count, which starts from its opening quantity" 
 test "a dispatch that's retried after a lost reply counts once" {
   with_supplier(supplier => {
     expect supplier.load("1", 0, 0, [(3, 100)]).status() == 201
-    retrying = Supplier {
-      ..supplier,
-      shipping: supplier.shipping.with_header("idempotency-key", "k"),
-    }
-
+    retrying = supplier.with_key("k")
     _ = simulate(only: [:lost_reply], () => retrying.ship("N1", 0, 30))
     expect retrying.ship("N1", 0, 30).status() == 201
     expect supplier.get("due").int_at("due") == 70
@@ -390,7 +423,7 @@ test "parts that were lost on the way are due again once their dispatch is corre
   with_supplier(supplier => {
     expect supplier.load("1", 0, 0, [(3, 100)]).status() == 201
     id = supplier.ship("N1", 0, 100).int_at("id")
-    expect Supplier { ..supplier, shipping: supplier.planner }.correct(id, 0, 0).status() == 403
+    supplier.expect_only(:shipping, other => other.correct(id, 0, 0))
     expect supplier.correct(99, 0, 60).status() == 404
     expect supplier.correct(id, 1, 60).status() == 400
 
@@ -415,14 +448,7 @@ test "a correction can't undo what the carmaker has received" {
 test "of a correction and a schedule that contradict each other, only one gets through" {
   with_supplier(supplier => {
     id = supplier.ship("N1", 0, 100).int_at("id")
-    statuses = tasks.map_index(2, i => {
-      if i == 0 {
-        supplier.correct(id, 0, 0).status()
-      } else {
-        supplier.load("1", 0, 100, []).status()
-      }
-    })
-
+    statuses = race(() => supplier.correct(id, 0, 0), () => supplier.load("1", 0, 100, []))
     expect statuses == [200, 409] or statuses == [409, 201]
   })
 }
@@ -430,8 +456,7 @@ test "of a correction and a schedule that contradict each other, only one gets t
 test "corrections at the same time each keep what they replaced" {
   with_supplier(supplier => {
     id = supplier.ship("N1", 0, 100).int_at("id")
-    statuses =
-      simulate(only: [], () => tasks.map_index(2, i => supplier.correct(id, 0, i + 1).status()))
+    statuses = race(() => supplier.correct(id, 0, 1), () => supplier.correct(id, 0, 2))
     expect statuses == [200, 200]
 
     history = supplier.get("corrections")
@@ -497,7 +522,7 @@ fn Supplier.load_increase(self) -> Int {
 test "what a planner accepts can be late, and stays accepted in the next schedule" {
   with_supplier(supplier => {
     id = supplier.load_increase()
-    expect Supplier { ..supplier, planner: supplier.shipping }.accept(id, 3, 30).status() == 403
+    supplier.expect_only(:planner, other => other.accept(id, 3, 30))
     expect supplier.accept(id, 3, 30).status() == 201
     expect supplier.get("acceptances").int_at("items.0.quantity") == 30
     due = supplier.get("due")
@@ -533,11 +558,7 @@ test "planners who accept at the same time can't accept more than is flagged" {
 test "an acceptance that races a new schedule either carries over or is refused" {
   with_supplier(supplier => {
     id = supplier.load_increase()
-    statuses = simulate(only: [], () => tasks.map_index(2, i => {
-      reply = if i == 0 { supplier.accept(id, 3, 30) } else { supplier.load("3", 0, 0, [(3, 150)]) }
-      reply.status()
-    }))
-
+    statuses = race(() => supplier.accept(id, 3, 30), () => supplier.load("3", 0, 0, [(3, 150)]))
     flagged = column(supplier.get("due"), "increase")
     expect (statuses == [201, 201] and flagged == [20])
       or (statuses == [409, 201] and flagged == [50])
@@ -838,9 +859,9 @@ test "a receipt is taken back past a withdrawn schedule, and can't return withou
 
     expect supplier.correct(dispatch_id, -10, 350).status() == 200
     pages = ["due", "schedules", "compensation", "claims"]
-    before = pages.map(page => supplier.get(page).body)
+    before = supplier.bodies(pages)
     expect is_refusal(supplier.withdraw(third), 409, "received_exceeds_shipped")
-    expect pages.map(page => supplier.get(page).body) == before
+    expect supplier.bodies(pages) == before
 
     // Only what had left by release 2's own date counts.
     expect supplier.ship("N2", -7, 50).status() == 201
@@ -853,10 +874,7 @@ test "a receipt is taken back past a withdrawn schedule, and can't return withou
 test "once a planner withdraws its only schedule, an agreement answers as before its first" {
   with_supplier(supplier => {
     id = supplier.load("1", 0, 0, [(5, 100_000)]).int_at("id")
-    for (caller, status) in [(supplier.shipping, 403), (admin(), 403), (anonymous(), 401)] {
-      expect Supplier { ..supplier, planner: caller }.withdraw(id).status() == status
-    }
-
+    supplier.expect_only(:planner, other => other.withdraw(id))
     for reason in ["", "typo ", "x".repeat(101)] {
       expect supplier.withdraw(id, reason).status() == 400
     }
@@ -879,7 +897,7 @@ test "a withdrawn schedule shows who withdrew it, when and why" {
 
     wait(1h)
     id = loaded.int_at("id")
-    colleague = Supplier { ..supplier, planner: hire("paul", :planner) }
+    colleague = supplier.sent_by(hire("paul", :planner))
     reply = colleague.withdraw(id, "zu früh geladen")
     expect reply.int_at("id") == id and column(reply, "quantity") == [100]
     expect reply.text_at("withdrawn.reason") == "zu früh geladen"
@@ -903,8 +921,8 @@ test "a schedule can only be withdrawn from its own agreement" {
 
 test "a retried withdrawal or load gets its first reply, and changes nothing" {
   with_supplier(supplier => {
-    loader = Supplier { ..supplier, planner: supplier.planner.with_header("idempotency-key", "a") }
-    undoer = Supplier { ..supplier, planner: supplier.planner.with_header("idempotency-key", "b") }
+    loader = supplier.with_key("a")
+    undoer = supplier.with_key("b")
     loaded = loader.load("1", 0, 0, [(5, 100)])
     withdrawn = undoer.withdraw(loaded.int_at("id"))
     expect undoer.withdraw(loaded.int_at("id")).body == withdrawn.body
@@ -917,7 +935,7 @@ test "planners who withdraw a schedule at the same time withdraw and credit it o
   with_supplier(supplier => {
     supplier.load_full_demand("1")
     id = supplier.load("2", 0, 0, [(20, 100)]).int_at("id")
-    statuses = simulate(only: [], () => tasks.map_index(2, _ => supplier.withdraw(id).status()))
+    statuses = race(() => supplier.withdraw(id), () => supplier.withdraw(id))
     expect statuses.sorted() == [201, 409]
     expect supplier.get("due").text_at("release") == "1"
     expect supplier.claims() == ["schedule 5350.00", "withdrawal -5350.00"]
@@ -928,11 +946,7 @@ test "a withdrawal that races a new schedule either comes first or is refused" {
   with_supplier(supplier => {
     expect supplier.load("1", -7, 0, [(3, 1000)]).status() == 201
     id = supplier.load("2", 0, 0, [(3, 100)]).int_at("id")
-    statuses = simulate(only: [], () => tasks.map_index(2, i => {
-      reply = if i == 0 { supplier.withdraw(id) } else { supplier.load("3", 0, 0, [(3, 1000)]) }
-      reply.status()
-    }))
-
+    statuses = race(() => supplier.withdraw(id), () => supplier.load("3", 0, 0, [(3, 1000)]))
     flagged = column(supplier.get("due"), "increase")
     expect (statuses == [201, 201] and flagged == [0])
       or (statuses == [409, 201] and flagged == [900])
@@ -944,11 +958,7 @@ test "of a withdrawal and a correction that contradict each other, only one gets
     dispatch_id = supplier.ship("N1", 0, 100).int_at("id")
     expect supplier.load("1", 0, 100, []).status() == 201
     id = supplier.load("2", 0, 90, [], taken_back: 10).int_at("id")
-    statuses = simulate(only: [], () => tasks.map_index(2, i => {
-      reply = if i == 0 { supplier.withdraw(id) } else { supplier.correct(dispatch_id, 0, 90) }
-      reply.status()
-    }))
-
+    statuses = race(() => supplier.withdraw(id), () => supplier.correct(dispatch_id, 0, 90))
     expect statuses == [201, 409] or statuses == [409, 200]
   })
 }
@@ -1005,10 +1015,7 @@ test "a planner replaces one agreement's shipping terms, which show their days i
 test "shipping terms from anyone else, or that make no sense, change nothing" {
   with_supplier(supplier => {
     saved = supplier.set_shipping(3, 48, ["mon"]).body
-    for (caller, status) in [(supplier.shipping, 403), (admin(), 403), (anonymous(), 401)] {
-      expect Supplier { ..supplier, planner: caller }.set_shipping(1, 1).status() == status
-    }
-
+    supplier.expect_only(:planner, other => other.set_shipping(1, 1))
     unknown = supplier.on_agreement(99)
     expect unknown.set_shipping(1, 1).status() == 404
     expect unknown.get("shipping-terms").status() == 404
@@ -1066,10 +1073,7 @@ test "a planner replaces the closed days, which are shown earliest first" {
 test "closed days from anyone else, or that make no sense, change nothing" {
   with_supplier(supplier => {
     saved = supplier.close([4]).body
-    for (caller, status) in [(supplier.shipping, 403), (admin(), 403), (anonymous(), 401)] {
-      expect Supplier { ..supplier, planner: caller }.close([]).status() == status
-    }
-
+    supplier.expect_only(:planner, other => other.close([]))
     expect supplier.close([1, 2, 1]).status() == 400
     expect supplier.close(List.filled_by(501, i => i)).status() == 400
     for body in [
@@ -1437,10 +1441,7 @@ test "a planner changes an agreement's prices, and that's recorded once" {
 test "prices from anyone else, or that make no sense, change nothing" {
   with_supplier(today: on("2027-01-07"), supplier => {
     before = supplier.planner.get(supplier.path).body
-    for (caller, status) in [(supplier.shipping, 403), (admin(), 403), (anonymous(), 401)] {
-      expect Supplier { ..supplier, planner: caller }.set_prices("12.10", "4.25").status() == status
-    }
-
+    supplier.expect_only(:planner, other => other.set_prices("12.10", "4.25"))
     expect anonymous().get("{supplier.path}/price-changes").status() == 401
     unknown = supplier.on_agreement(99)
     expect unknown.set_prices("12.10", "4.25").status() == 404
@@ -1550,7 +1551,7 @@ test "new prices for parts that were already claimed are made up by one claim or
 
 test "a retried change of prices gets its first reply, and doesn't undo a later one" {
   with_supplier(supplier => {
-    keyed = Supplier { ..supplier, planner: supplier.planner.with_header("idempotency-key", "k") }
+    keyed = supplier.with_key("k")
     first = keyed.set_prices("12.10", "4.25")
     expect supplier.set_prices("13.00", "5.00").status() == 200
     expect keyed.set_prices("12.10", "4.25").body == first.body
@@ -1560,10 +1561,7 @@ test "a retried change of prices gets its first reply, and doesn't undo a later 
 
 test "changes of prices at the same time each keep what they replaced" {
   with_supplier(supplier => {
-    statuses = simulate(only: [], () => tasks.map_index(2, i => {
-      supplier.set_prices("1{i}", "{i}").status()
-    }))
-
+    statuses = race(() => supplier.set_prices("10", "0"), () => supplier.set_prices("11", "1"))
     expect statuses == [200, 200]
     last = supplier.planner.get(supplier.path).json_at("part_price")
     expect supplier.price_changes()
@@ -1577,8 +1575,7 @@ test "changes of prices at the same time each keep what they replaced" {
 
 test "the same new prices are recorded once, even if they're sent twice at the same time" {
   with_supplier(supplier => {
-    statuses =
-      simulate(only: [], () => tasks.map_index(2, _ => supplier.set_prices("13", "5").status()))
+    statuses = race(() => supplier.set_prices("13", "5"), () => supplier.set_prices("13", "5"))
     expect statuses == [200, 200] and supplier.price_changes() == ["12.50/4.00 to 13.00/5.00"]
   })
 }
@@ -1586,16 +1583,8 @@ test "the same new prices are recorded once, even if they're sent twice at the s
 test "a cut that races a change of prices ends up claimed at the new ones" {
   with_supplier(supplier => {
     supplier.load_full_demand("1")
-    statuses = simulate(only: [], () => tasks.map_index(2, i => {
-      reply = if i == 0 {
-        supplier.set_prices("13", "5")
-      } else {
-        supplier.load("2", 0, 0, [(20, 100)])
-      }
-
-      reply.status()
-    }))
-
+    statuses =
+      race(() => supplier.set_prices("13", "5"), () => supplier.load("2", 0, 0, [(20, 100)]))
     claims = supplier.claims()
     expect statuses == [200, 201]
     expect claims == ["schedule 5900.00"] or claims == ["schedule 5350.00", "price_change 550.00"]
@@ -1707,13 +1696,13 @@ test "the total received falls by just what the planner says, or else nothing ch
       }
 
       pages = ["due", "schedules", "claims"]
-      before = pages.map(page => supplier.get(page).body)
+      before = supplier.bodies(pages)
       reply = supplier.load("{i}", on("2027-01-04"), received, usual_lines(), taken_back)
       if (taken_back else 0) == fall {
         expect reply.status() == 201
         standing.push((reply.int_at("id"), received))
       } else {
-        expect is_mismatch(reply) and pages.map(page => supplier.get(page).body) == before
+        expect is_mismatch(reply) and supplier.bodies(pages) == before
       }
     }
   })
@@ -1796,10 +1785,7 @@ test "a mistyped opening quantity is put right once no schedule stands" {
 test "only a planner sets an opening quantity, and within the limit on the total shipped" {
   with_supplier(today: on("2027-01-07"), supplier => {
     expect supplier.ship("N1", on("2027-01-07"), 10).status() == 201
-    for (caller, status) in [(supplier.shipping, 403), (admin(), 403), (anonymous(), 401)] {
-      expect Supplier { ..supplier, planner: caller }.set_opening(5).status() == status
-    }
-
+    supplier.expect_only(:planner, other => other.set_opening(5))
     expect supplier.on_agreement(99).set_opening(5).status() == 404
     for quantity in [-1, 1_000_000_000] { expect supplier.set_opening(quantity).status() == 400 }
     expect supplier.planner.put("{supplier.path}/opening-quantity", `{}`).status() == 400
@@ -1825,25 +1811,17 @@ test "a new opening quantity leaves dispatches, withdrawn schedules, claims and 
     other.load_release_1()
 
     pages = ["dispatches", "schedules", "schedules/2", "claims", "price-changes"]
-    before = pages.map(page => supplier.get(page).body)
+    before = supplier.bodies(pages)
     expect supplier.set_opening(70).status() == 200
-    expect pages.map(page => supplier.get(page).body) == before
+    expect supplier.bodies(pages) == before
     expect other.get("due").int_at("shipped") == 0
   })
 }
 
 test "of a lower opening quantity and a schedule that needs the old one, only one gets through" {
   with_supplier(today: on("2027-01-07"), opening_quantity: 100, supplier => {
-    statuses = simulate(only: [], () => tasks.map_index(2, i => {
-      reply = if i == 0 {
-        supplier.set_opening(10)
-      } else {
-        supplier.load("1", on("2027-01-04"), 100, [])
-      }
-
-      reply.status()
-    }))
-
+    statuses =
+      race(() => supplier.set_opening(10), () => supplier.load("1", on("2027-01-04"), 100, []))
     opening = supplier.planner.get(supplier.path).int_at("opening_quantity")
     expect (statuses == [200, 409] and opening == 10) or (statuses == [409, 201] and opening == 100)
   })
@@ -1851,11 +1829,7 @@ test "of a lower opening quantity and a schedule that needs the old one, only on
 
 test "an opening quantity and a dispatch at the same time can't take the total past its limit" {
   with_supplier(supplier => {
-    statuses = simulate(only: [], () => tasks.map_index(2, i => {
-      reply = if i == 0 { supplier.set_opening(999_999_999) } else { supplier.ship("N1", 0, 1) }
-      reply.status()
-    }))
-
+    statuses = race(() => supplier.set_opening(999_999_999), () => supplier.ship("N1", 0, 1))
     expect statuses == [200, 409] or statuses == [409, 201]
   })
 }
@@ -2836,22 +2810,12 @@ test "nobody but the admin can tell an account's name" {
     )
 
     // An acceptance's inputs have to agree, so the search can't make one up.
-    for (caller, status) in [
-      (supplier.planner, 201),
-      (supplier.shipping, 403),
-      (anonymous(), 401),
-    ] {
-      expect Supplier { ..supplier, planner: caller }.accept(schedule_id, 3, 1).status() == status
-    }
+    expect supplier.accept(schedule_id, 3, 1).status() == 201
+    supplier.expect_only(:planner, other => other.accept(schedule_id, 3, 1))
 
     // Nor does it find an agreement whose opening quantity can be set.
-    for (caller, status) in [
-      (supplier.planner, 200),
-      (supplier.shipping, 403),
-      (anonymous(), 401),
-    ] {
-      expect Supplier { ..unscheduled, planner: caller }.set_opening(5).status() == status
-    }
+    expect unscheduled.set_opening(5).status() == 200
+    unscheduled.expect_only(:planner, other => other.set_opening(5))
   })
 }
 
