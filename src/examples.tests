@@ -1,7 +1,11 @@
-// Short ways for tests to write dates and plans.
+// Short ways for tests to write dates, plans and small numbers.
 import time { Date }
 import ./plan { Line, Plan }
 import ./units { Quantity }
+
+// Generated values only meet often if there are few of them.
+pub type Few = Int where 0 <= it <= 9
+pub type Period = Int where 0 <= it <= 28
 
 // Tests count days from Monday 2027-03-01, on which a scene begins.
 pub fn date(day: Int) -> Date {

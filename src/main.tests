@@ -1,82 +1,41 @@
 // These tests run the real server beside an empty database, on a simulated network and clock. Each
 // begins on Monday 2027-03-01, just after 09:00 UTC.
-import json { Json }
-import keys { FakeKeys }
+import json
 import sql
 import tasks
 import server/access_test { Customer }
 import server/db { Schema }
 import server/request_search
-import server/scenarios {
-  Reply, TestClient, anonymous, as_user, becomes_true, kill, move_clock, set_peer, start, wait,
-}
+import server/scenarios { Reply, anonymous, becomes_true, kill, move_clock, set_peer, start, wait }
 import server/test_db
 import server/two_worlds
-import ./examples { date, lines_of, on }
-import ./model { Dispatch, Due, Item, Model, Refusal, Schedule, Shipping, Terms, money }
+import ./examples { Few, Period, date, on }
+import ./model { Dispatch, Item, Model, Refusal, Schedule, Shipping, Terms, money }
+import ./scenes/supplier {
+  AgreementForm, Euros, Supplier, add_account, admin, authorized, closed_json, column, every_day,
+  hire, hire_staff, is_refusal, let_days_pass, new_token, prices_json, race, shipping_json,
+  usual_agreement, usual_lines, with_saved_rows, with_supplier, with_token,
+}
 
 with scenarios
 
-const admin_token: Str = "the admin's token for tests"
+pub const admin_token: Str = "the admin's token for tests"
 
-// The test database accepts any client, so its password is empty.
-with Keys, KeyChecks =
-  FakeKeys.with_keys([("DATABASE_URL", "".bytes), ("ADMIN_TOKEN", admin_token.bytes)])
-
-fn with_server(scene: fn()) { test_db.run(main, database.Migrations.steps, scene) }
-
-fn with_token(name: Str, token: Str) -> TestClient {
-  as_user(name).with_header("authorization", "Bearer {token}")
+pub fn with_server(settings: [Str] = [], scene: fn()) {
+  run(database.Migrations.steps, settings, [], scene)
 }
 
-fn admin() -> TestClient { with_token("admin", admin_token) }
-
-fn add_account(name: Str, role: Role) -> Int {
-  body = json.object().text("name", name).text("role", role.name).finish()
-  admin().post("/accounts", body).int_at("id")
+// Adds rows to the first 20 migrations' tables. The server runs the rest when it starts.
+pub fn with_upgraded_server(inserts: [Sql], scene: fn()) {
+  run(database.Migrations.steps[..20], [], inserts, scene)
 }
 
-fn new_token(caller: TestClient, account_id: Int) -> Text {
-  caller.post("/accounts/{account_id}/token", "").text_at("token")
-}
-
-fn hire(name: Str, role: Role) -> TestClient {
-  with_token(name, new_token(admin(), add_account(name, role)))
-}
-
-fn is_refusal(reply: Reply, status: Int, code: Str) -> Bool {
-  reply.status() == status and reply.text_at("code") == code
-}
-
-// Sends two requests at the same time, in each order of the server's tasks that the simulation
-// tries. Returns their statuses.
-fn race(first: concurrent fn() -> Reply, second: concurrent fn() -> Reply) -> List<Int> {
-  simulate(only: [], () => tasks.map_index(2, i => if i == 0 {
-    first().status()
-  } else {
-    second().status()
-  }))
+fn run(migrations: [db.Step], settings: [Str], inserts: [Sql], scene: fn()) {
+  all_settings: List<Str> = ["ADMIN_TOKEN={admin_token}"] + settings
+  test_db.run(main, migrations, settings: all_settings, inserts: inserts, scene)
 }
 
 // ## Agreements
-
-type Euros = Decimal(2)
-
-// What a planner sends to add an agreement. A test only names the terms that it's about.
-data AgreementForm is Json {
-  carmaker: Text = "Aurora",
-  reference: Text = "SA-1",
-  part: Text = "DISC-300",
-  opening_quantity: Int? = none,
-  frozen_days: Int = 14,
-  production_days: Int = 28,
-  material_days: Int = 56,
-  currency: Text = "EUR",
-  part_price: Euros = 12.50,
-  material_cost: Euros = 4.00,
-}
-
-fn usual_agreement() -> Text { json.encode(AgreementForm {}) }
 
 test "only a planner adds an agreement, and only once" {
   with_server(() => {
@@ -116,73 +75,7 @@ test "anyone who's signed in reads the agreements" {
   })
 }
 
-// The staff, and the path of the agreement that they work on.
-data Supplier { planner: TestClient, shipping: TestClient, path: Text }
-
-// Two new members of staff, who have no agreement yet.
-fn hire_staff(planner: Str = "pia", shipping: Str = "sam") -> Supplier {
-  Supplier { planner: hire(planner, :planner), shipping: hire(shipping, :shipping), path: "" }
-}
-
-// The same staff, on a new agreement.
-fn Supplier.add_agreement(self, form: AgreementForm = AgreementForm {}) -> Supplier {
-  @on_agreement(@planner.post("/agreements", json.encode(form)).int_at("id"))
-}
-
-fn Supplier.with_agreement(self, reference: Str) -> Supplier {
-  @add_agreement(AgreementForm { reference })
-}
-
-fn Supplier.on_agreement(self, id: Int) -> Supplier {
-  Supplier { ..self, path: "/agreements/{id}" }
-}
-
-// Runs a scene with one agreement, on the usual terms. The clock is first moved to `today`.
-fn with_supplier(today: Int = 0, opening_quantity: Int? = none, scene: fn(Supplier)) {
-  with_server(() => {
-    supplier = hire_staff().add_agreement(AgreementForm { opening_quantity })
-    if today != 0 { move_clock(24h * today) }
-    scene(supplier)
-  })
-}
-
-// The same agreement, with every request sent by `caller`.
-fn Supplier.sent_by(self, caller: TestClient) -> Supplier {
-  Supplier { ..self, planner: caller, shipping: caller }
-}
-
-// The same staff, whose requests all have this idempotency key.
-fn Supplier.with_key(self, key: Str) -> Supplier {
-  Supplier {
-    ..self,
-    planner: @planner.with_header("idempotency-key", key),
-    shipping: @shipping.with_header("idempotency-key", key),
-  }
-}
-
-// Has each other role and a stranger send a request, and expects them to be refused.
-fn Supplier.expect_only(self, allowed: Role, send: fn(Supplier) -> Reply) {
-  for (role, caller) in [
-    (Role.planner, @planner),
-    (Role.shipping, @shipping),
-    (Role.admin, admin()),
-  ] {
-    if role != allowed { expect send(@sent_by(caller)).status() == 403 }
-  }
-
-  expect send(@sent_by(anonymous())).status() == 401
-}
-
-fn Supplier.bodies(self, pages: [Str]) -> List<Text> { pages.map(page => @get(page).body) }
-
-fn Supplier.get(self, page: Str) -> Reply { @planner.get("{@path}/{page}") }
-
 // ## Dispatches
-
-fn Supplier.ship(self, note: Str, day: Int, quantity: Int) -> Reply {
-  body = json.object().text("delivery_note", note).text("shipped_on", "{date(day)}")
-  @shipping.post("{@path}/dispatches", body.int("quantity", quantity).finish())
-}
 
 test "only shipping staff record a dispatch" {
   with_supplier(supplier => {
@@ -287,7 +180,7 @@ test "dispatches at the same time can't take the total past its limit" {
 }
 
 test "the day begins in the supplier's time zone" {
-  test_db.run(main, database.Migrations.steps, settings: ["TIME_ZONE=Asia/Tokyo"], () => {
+  with_server(settings: ["TIME_ZONE=Asia/Tokyo"], () => {
     supplier = hire_staff().add_agreement()
     expect supplier.ship("N1", 1, 5).status() == 400
     wait(6h)
@@ -296,27 +189,6 @@ test "the day begins in the supplier's time zone" {
 }
 
 // ## Schedules
-
-fn Supplier.load(
-  self,
-  release: Str,
-  day: Int,
-  received: Int,
-  lines: [(Int, Int)],
-  taken_back: Int? = none,
-) -> Reply {
-  var body = json.object().text("release", release).text("issued_on", "{date(day)}")
-  if taken_back is some(quantity) { body = body.int("taken_back", quantity) }
-  @planner.post(
-    "{@path}/schedules",
-    body.int("received", received).put("lines", lines_of(lines)).finish(),
-  )
-}
-
-// One field of each of a reply's lines.
-fn column(reply: Reply, field: Str) -> List<Int> {
-  List.filled_by(reply.int_at("lines.size"), i => reply.int_at("lines.{i}.{field}"))
-}
 
 test "a planner loads a schedule, whose lines may be in any order" {
   with_supplier(supplier => {
@@ -414,11 +286,6 @@ test "a dispatch that's retried after a lost reply counts once" {
 
 // ## Corrections
 
-fn Supplier.correct(self, dispatch_id: Int, day: Int, quantity: Int) -> Reply {
-  body = json.object().text("shipped_on", "{date(day)}").int("quantity", quantity)
-  @shipping.put("{@path}/dispatches/{dispatch_id}", body.text("reason", "lost").finish())
-}
-
 test "parts that were lost on the way are due again once their dispatch is corrected" {
   with_supplier(supplier => {
     expect supplier.load("1", 0, 0, [(3, 100)]).status() == 201
@@ -483,13 +350,6 @@ test "the frozen period counts from a schedule's issue, and not from the day tha
   })
 }
 
-// Time passes quickest while the server is off.
-fn let_days_pass(days: Int) {
-  kill()
-  wait(24h * days)
-  start([])
-}
-
 test "an increase that wasn't accepted is due, but is never late" {
   with_supplier(supplier => {
     expect supplier.load("1", -7, 0, [(3, 100), (10, 100), (17, 100)]).status() == 201
@@ -506,17 +366,6 @@ test "an increase that wasn't accepted is due, but is never late" {
     due = supplier.get("due")
     expect due.int_at("due") == 70 and due.int_at("late") == 20
   })
-}
-
-fn Supplier.accept(self, schedule_id: Int, day: Int, quantity: Int) -> Reply {
-  body = json.object().int("schedule_id", schedule_id).text("due_on", "{date(day)}")
-  @planner.post("{@path}/acceptances", body.int("quantity", quantity).finish())
-}
-
-// Returns the id of a schedule that asks for 50 more on day 3.
-fn Supplier.load_increase(self) -> Int {
-  expect @load("1", -7, 0, [(3, 100)]).status() == 201
-  @load("2", 0, 0, [(3, 150)]).int_at("id")
 }
 
 test "what a planner accepts can be late, and stays accepted in the next schedule" {
@@ -651,10 +500,6 @@ test "parts that came early, or before the first schedule, are binding when they
 
 // ## Authorizations
 
-fn authorized(reply: Reply) -> (Int, Int) {
-  (reply.int_at("authorized.production"), reply.int_at("authorized.material"))
-}
-
 test "a later schedule never lowers what's authorized" {
   with_supplier(supplier => {
     expect authorized(supplier.load("1", 0, 0, [(27, 100), (55, 200), (56, 400)])) == (100, 300)
@@ -672,21 +517,6 @@ test "the windows count from a schedule's issue, and not from the day that it's 
 }
 
 // ## Compensation
-
-// Each claim's cause and amount, oldest first.
-fn Supplier.claims(self) -> List<Text> {
-  page = @get("claims")
-  List
-    .filled_by(page.int_at("items.size"), i => {
-      "{page.text_at("items.{i}.cause")} {page.json_at("items.{i}.charge.amount")}"
-    })
-    .reversed()
-}
-
-// Authorizes 400 for production and 800 for material, and forecasts 1,000.
-fn Supplier.load_full_demand(self, release: Str) {
-  expect @load(release, 0, 0, [(20, 400), (50, 400), (80, 200)]).status() == 201
-}
 
 test "a cut builds a claim, and a deeper one only claims the rest" {
   with_supplier(supplier => {
@@ -770,11 +600,6 @@ test "a cut and its claim are saved together, whatever fails" {
 }
 
 // ## Withdrawals
-
-fn Supplier.withdraw(self, schedule_id: Int, reason: Str = "mistyped") -> Reply {
-  body = json.object().text("reason", reason).finish()
-  @planner.post("{@path}/schedules/{schedule_id}/withdrawal", body)
-}
 
 test "withdrawing a mistyped schedule and its replacement leaves nothing owed" {
   with_supplier(supplier => {
@@ -981,22 +806,6 @@ test "a withdrawal and its credit are saved together, whatever fails" {
 
 // ## Shipping terms
 
-const every_day: [Str] = ["mon", "tue", "wed", "thu", "fri", "sat", "sun"]
-
-fn shipping_json(transit_days: Int, pack_size: Int, pickup_days: [Str] = every_day) -> Text {
-  body = json.object().int("transit_days", transit_days).int("pack_size", pack_size)
-  body.put("pickup_days", pickup_days.map(day => Text(day))).finish()
-}
-
-fn Supplier.set_shipping(
-  self,
-  transit_days: Int,
-  pack_size: Int,
-  pickup_days: [Str] = every_day,
-) -> Reply {
-  @planner.put("{@path}/shipping-terms", shipping_json(transit_days, pack_size, pickup_days))
-}
-
 test "a planner replaces one agreement's shipping terms, which show their days in order" {
   with_supplier(supplier => {
     other = supplier.with_agreement("SA-2")
@@ -1052,10 +861,6 @@ test "of shipping terms that are set at the same time, one is kept whole" {
 
 // ## Closed days
 
-fn closed_json(days: [Int]) -> Text { json.object().put("dates", days.map(date)).finish() }
-
-fn Supplier.close(self, days: [Int]) -> Reply { @planner.put("/closed-days", closed_json(days)) }
-
 test "a planner replaces the closed days, which are shown earliest first" {
   with_supplier(supplier => {
     expect supplier.shipping.get("/closed-days").body == `{"dates":[]}`
@@ -1108,19 +913,6 @@ fn Supplier.ship_by(self) -> List<Text> {
   })
 }
 
-// Transit is 3 days, a pack is 48, and pickups are on Monday and Thursday.
-fn Supplier.set_up_twice_a_week(self) {
-  expect @set_shipping(3, 48, ["thu", "mon"]).status() == 200
-  lines = [
-    (on("2027-01-11"), 100),
-    (on("2027-01-13"), 100),
-    (on("2027-01-14"), 30),
-    (on("2027-01-18"), 100),
-    (on("2027-02-15"), 500),
-  ]
-  expect @load("1", on("2026-12-28"), 0, lines).status() == 201
-}
-
 test "without shipping terms, a line ships by the day that it's due" {
   with_supplier(today: on("2027-01-06"), supplier => {
     lines = [(on("2027-01-05"), 100), (on("2027-01-06"), 200), (on("2027-01-07"), 300)]
@@ -1150,24 +942,6 @@ test "a line on the earliest date that can be saved has a day to ship by" {
 }
 
 // ## The shipping list
-
-fn Supplier.list(self, query: Str = "") -> Reply { @shipping.get("/shipping-list{query}") }
-
-// The only item's `behind` and `unaccepted`, and its loads. It's none if the list is empty.
-fn Supplier.listed(self, through: Int? = none) -> (Int, Int, List<Text>)? {
-  page = @list(through.map(day => "?through={date(day)}") else "")
-  if page.int_at("items.size") == 0 { return none }
-
-  expect page.int_at("items.size") == 1
-  loads = List.filled_by(page.int_at("items.0.loads.size"), i => {
-    at = "items.0.loads.{i}"
-    (ship_on, arrives_on) = (page.text_at("{at}.ship_on"), page.text_at("{at}.arrives_on"))
-    days = "{ship_on} to {arrives_on}".replace("2027-", "")
-    "{page.int_at("{at}.quantity")} in {page.int_at("{at}.packs")}, {days}"
-  })
-
-  (page.int_at("items.0.behind"), page.int_at("items.0.unaccepted"), loads)
-}
 
 test "without shipping terms, today's load has what's behind and what's due today" {
   with_supplier(today: on("2027-01-06"), supplier => {
@@ -1376,42 +1150,6 @@ test "after any slip in its query, the list is refused or still has every load" 
 
 // ## Prices
 
-fn prices_json(part_price: Str, material_cost: Str, reason: Str = "2027 prices") -> Text {
-  """
-    \{"part_price": {part_price}, "material_cost": {material_cost}, "reason": {json.quote(reason)}}
-    """
-}
-
-fn Supplier.set_prices(self, part_price: Str, material_cost: Str) -> Reply {
-  @planner.put("{@path}/prices", prices_json(part_price, material_cost))
-}
-
-// Each change's old and new prices, newest first.
-fn Supplier.price_changes(self) -> List<Text> {
-  page = @get("price-changes")
-  List.filled_by(page.int_at("items.size"), i => {
-    ["old_", ""]
-      .map(age => {
-        "{page.json_at("items.{i}.{age}part_price")}/{page.json_at("items.{i}.{age}material_cost")}"
-      })
-      .join(" to ")
-  })
-}
-
-fn usual_lines() -> List<(Int, Int)> {
-  [(on("2027-01-08"), 100), (on("2027-01-22"), 300), (on("2027-02-12"), 400)]
-}
-
-// Authorizes 400 more for production and 800 more for material.
-fn Supplier.load_release_1(self, received: Int = 0) {
-  expect @load("1", on("2026-12-28"), received, usual_lines()).status() == 201
-}
-
-// Cancels 300 finished parts and material for 400, and returns the schedule's id.
-fn Supplier.load_release_2(self) -> Int {
-  @load("2", on("2027-01-04"), 0, [(on("2027-01-08"), 100)]).int_at("id")
-}
-
 test "a planner changes an agreement's prices, and that's recorded once" {
   with_supplier(today: on("2027-01-07"), supplier => {
     expect supplier.price_changes() == []
@@ -1471,24 +1209,6 @@ test "prices from anyone else, or that make no sense, change nothing" {
     expect supplier.set_prices("10000000.00", "10000000.00").status() == 200
     expect supplier.price_changes() == ["12.50/4.00 to 10000000.00/10000000.00"]
   })
-}
-
-// Release 1 has been loaded, at the first prices.
-fn Supplier.cut_at_new_prices(self) {
-  (due, listed) = (@get("due").body, @list("?through=2027-01-22").body)
-  expect @set_prices("12.10", "4.25").status() == 200
-  expect @get("due").body == due and @list("?through=2027-01-22").body == listed
-  expect @get("compensation").json_at("basis.authorized")
-    == `{"production":400,"material":800,"forecast":800}`
-
-  id = @load_release_2()
-  expect @get("claims").json_at("items.0.charge")
-    == `{"finished":300,"material_only":400,"amount":5330.00}`
-  expect @get("compensation").json_at("amount") == "5330.00"
-
-  expect @withdraw(id).status() == 201
-  expect @claims() == ["schedule 5330.00", "withdrawal -5330.00"]
-  expect @planner.get(@path).body.ends_with(`"part_price":12.10,"material_cost":4.25}`)
 }
 
 test "a cut is claimed at the new prices, even of parts that were authorized earlier" {
@@ -1708,11 +1428,6 @@ test "the total received falls by just what the planner says, or else nothing ch
   })
 }
 
-// Each line of /due, as its date, quantity, increase, binding and late.
-fn Supplier.due_lines(self) -> List<(Text, Int, Int, Int, Int)> {
-  @due().lines.map(line => ("{line.due_on}", line.quantity, line.increase, line.binding, line.late))
-}
-
 test "an increase is flagged once over-shipped parts are taken back, however many repeats came first" {
   with_supplier(today: on("2027-01-07"), supplier => {
     expect supplier.load("1", on("2026-11-13"), 0, [(on("2026-11-20"), 100)]).status() == 201
@@ -1755,10 +1470,6 @@ test "parts that came early and are taken back after a repeat are binding from t
 }
 
 // ## The opening quantity
-
-fn Supplier.set_opening(self, quantity: Int) -> Reply {
-  @planner.put("{@path}/opening-quantity", json.object().int("opening_quantity", quantity).finish())
-}
 
 test "a mistyped opening quantity is put right once no schedule stands" {
   with_supplier(today: on("2027-01-07"), opening_quantity: 50_000, supplier => {
@@ -2099,20 +1810,6 @@ test "the database refuses a withdrawal after which the claims don't add up" {
 
 // ## Rows that an earlier build saved
 
-// Adds the rows to the first 20 migrations' tables. The server runs the rest when it starts.
-fn with_saved_rows(rows: Sql, scene: fn(Supplier)) {
-  agreement: Sql = """
-    insert into agreement (
-      carmaker, reference, part, opening_quantity, frozen_days, production_days, material_days,
-      currency, part_price, material_cost)
-    values ('Aurora', 'SA-1', 'DISC-300', 0, 14, 28, 56, 'EUR', 12.50, 4.00)
-    """
-
-  test_db.run(main, database.Migrations.steps[..20], inserts: [agreement, rows], () => {
-    scene(hire_staff().on_agreement(1))
-  })
-}
-
 test "saved dispatches count and can be corrected, whatever their delivery notes are" {
   rows: Sql = """
     insert into dispatch (agreement_id, delivery_note, shipped_on, quantity, recorded_by)
@@ -2249,8 +1946,6 @@ test "only the shipping list's last page is short, however many agreements are l
 
 // ## Against a plain model
 
-type Few = Int where 0 <= it <= 9
-type Period = Int where 0 <= it <= 28
 type Cents = Int where 0 <= it <= 1250
 
 // Material's window is this much longer than production's, and a part costs this much more.
@@ -2403,12 +2098,6 @@ fn Supplier.act(self, edit model: Model, name: Str, action: Action) {
       expect @price_changes() == model.price_changes
     }
   }
-}
-
-fn Supplier.due(self) -> Due {
-  var due = json.decode<Due>(@get("due").body)
-  due.lines.retain(line => not line.is_blank())
-  due
 }
 
 fn Supplier.compare_with(self, model: Model) {
@@ -2774,8 +2463,7 @@ test "README.md's steps shut out whoever had the admin's token, whatever they di
     }
 
     changed = "the token that replaces the admin's"
-    Keys.put("ADMIN_TOKEN", changed.bytes)
-    start([])
+    start(["ADMIN_TOKEN={changed}"])
     owner = with_token("owner", changed)
     accounts = owner.get("/accounts")
     for at in 1..accounts.int_at("items.size") {
