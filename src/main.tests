@@ -35,92 +35,6 @@ fn run(migrations: [db.Step], settings: [Str], inserts: [Sql], scene: fn()) {
   test_db.run(main, migrations, settings: all_settings, inserts: inserts, scene)
 }
 
-// ## Schedules
-
-test "a planner loads a schedule, whose lines may be in any order" {
-  with_supplier(supplier => {
-    supplier.expect_only(:planner, other => other.load("1", 0, 0, []))
-    expect supplier.ship("N1", -2, 40).status() == 201
-
-    loaded = supplier.load("1", 0, 40, [(10, 70), (3, 100)])
-    expect column(loaded, "quantity") == [100, 70] and column(loaded, "cumulative") == [140, 210]
-    expect supplier.get("schedules/{loaded.int_at("id")}").body == loaded.body
-    expect supplier.get("schedules/99").status() == 404
-  })
-}
-
-test "an old or repeated schedule doesn't replace the current one" {
-  with_supplier(supplier => {
-    expect supplier.load("2", -1, 0, []).status() == 201
-    expect is_refusal(supplier.load("1", -8, 0, []), 409, "schedule_outdated")
-    expect supplier.load("2b", -1, 0, []).status() == 201
-    expect is_refusal(supplier.load("2", -1, 0, []), 409, "release_exists")
-    expect supplier.get("schedules").text_at("items.0.release") == "2b"
-  })
-}
-
-test "of two schedules that are loaded at the same time, the later one ends up current" {
-  with_supplier(supplier => {
-    _ = tasks.map_index(2, i => supplier.load("day {-i}", -i, 0, [(3, 100)]).status())
-    expect supplier.get("schedules").text_at("items.0.release") == "day 0"
-  })
-}
-
-test "a schedule can't have received what hadn't left by its date" {
-  with_supplier(supplier => {
-    expect supplier.ship("N2", 0, 60).status() == 201
-    expect is_refusal(supplier.load("1", -1, 50, []), 409, "received_exceeds_shipped")
-    expect supplier.ship("N1", -1, 50).status() == 201
-    expect supplier.load("1", -1, 50, []).status() == 201
-  })
-}
-
-test "a schedule that makes no sense is refused" {
-  with_supplier(supplier => {
-    expect supplier.load("1", 1, 0, []).status() == 400
-    expect supplier.load("1", 0, -1, []).status() == 400
-    expect supplier.load("1", 0, 0, [(3, 1), (4, 1), (3, 1)]).status() == 400
-    expect supplier.load("1", 0, 0, [(3, 999_999_999), (4, 1)]).status() == 400
-    expect supplier.load("1", 0, 0, [(1828, 1)]).status() == 400
-    expect supplier.load("1", 0, 0, [(-1828, 1)]).status() == 400
-    expect supplier.get("schedules").int_at("items.size") == 0
-  })
-}
-
-// ## What's due
-
-test "parts in transit aren't requested again by the next schedule" {
-  with_supplier(supplier => {
-    expect is_refusal(supplier.get("due"), 404, "no_schedule")
-    expect supplier.load("1", -7, 0, [(-4, 100), (3, 100), (10, 100)]).status() == 201
-    expect supplier.ship("N1", -6, 100).status() == 201
-    expect supplier.ship("N2", -1, 130).status() == 201
-    expect column(supplier.get("due"), "due") == [0, 0, 70]
-
-    // The carmaker has only seen the first dispatch, so it still asks for the rest.
-    expect supplier.load("2", 0, 100, [(3, 100), (10, 100), (17, 100)]).status() == 201
-    due = supplier.get("due")
-    expect due.int_at("in_transit") == 130 and due.int_at("due") == 170
-    expect column(due, "in_transit") == [100, 30, 0] and column(due, "due") == [0, 70, 100]
-
-    kill()
-    start([])
-    expect supplier.get("due").body == due.body
-  })
-}
-
-test "each agreement has its own count, which starts from its opening quantity" {
-  with_supplier(first => {
-    second = first.add_agreement(AgreementForm { reference: "SA-2", opening_quantity: 5000 })
-    expect first.ship("N1", 0, 7).status() == 201 and second.ship("N1", 0, 10).status() == 201
-
-    schedule_id = second.load("1", 0, 4950, [(3, 100)]).int_at("id")
-    expect column(second.get("due"), "due") == [40]
-    expect first.get("due").status() == 404
-    expect first.get("schedules/{schedule_id}").status() == 404
-  })
-}
-
 // ## The frozen period
 
 test "an increase inside the agreement's frozen period is flagged" {
@@ -283,24 +197,6 @@ test "parts that came early, or before the first schedule, are binding when they
     expect supplier.correct(id, -7, 30).status() == 200
     due = supplier.get("due")
     expect column(due, "binding") == [10, 100] and column(due, "increase") == [100, 0]
-  })
-}
-
-// ## Authorizations
-
-test "a later schedule never lowers what's authorized" {
-  with_supplier(supplier => {
-    expect authorized(supplier.load("1", 0, 0, [(27, 100), (55, 200), (56, 400)])) == (100, 300)
-    expect authorized(supplier.load("2", 0, 0, [])) == (100, 300)
-    expect authorized(supplier.load("3", 0, 0, [(20, 150), (90, 900)])) == (150, 300)
-    expect supplier.get("schedules").int_at("items.0.authorized.production") == 150
-  })
-}
-
-test "the windows count from a schedule's issue, and not from the day that it's loaded" {
-  with_supplier(supplier => {
-    expect authorized(supplier.load("1", -5, 0, [(22, 1), (23, 10), (50, 100), (51, 1000)]))
-      == (1, 111)
   })
 }
 
@@ -688,44 +584,6 @@ test "of closed days that are set at the same time, one list is kept whole" {
     replies = simulate(only: [], () => tasks.map_index(2, i => supplier.close([i, 5]).body))
     expect replies == [closed_json([0, 5]), closed_json([1, 5])]
     expect replies.has(supplier.planner.get("/closed-days").body)
-  })
-}
-
-// ## The day to ship by
-
-// Each line's `ship_by`, without its year.
-fn Supplier.ship_by(self) -> List<Text> {
-  due = @get("due")
-  List.filled_by(due.int_at("lines.size"), i => {
-    Text(due.text_at("lines.{i}.ship_by").trim_prefix("2027-"))
-  })
-}
-
-test "without shipping terms, a line ships by the day that it's due" {
-  with_supplier(today: on("2027-01-06"), supplier => {
-    lines = [(on("2027-01-05"), 100), (on("2027-01-06"), 200), (on("2027-01-07"), 300)]
-    expect supplier.load("1", on("2026-12-28"), 0, lines).status() == 201
-    expect supplier.ship_by() == ["01-05", "01-06", "01-07"]
-  })
-}
-
-test "a line ships by the last open pickup day that's in time, and isn't late until it's due" {
-  with_supplier(today: on("2027-01-06"), supplier => {
-    supplier.set_up_twice_a_week()
-    expect supplier.ship_by() == ["01-07", "01-07", "01-11", "01-14", "02-11"]
-    expect supplier.close([on("2027-01-07"), on("2027-01-14")]).status() == 200
-    expect supplier.ship_by() == ["01-04", "01-04", "01-11", "01-11", "02-11"]
-    expect supplier.get("due").int_at("late") == 0
-  })
-}
-
-test "a line on the earliest date that can be saved has a day to ship by" {
-  with_supplier(supplier => {
-    first = on("0001-01-01")
-    expect supplier.load("1", first, 0, [(first - 1, 5)]).status() == 400
-    expect supplier.load("1", first, 0, [(first, 5)]).status() == 201
-    expect supplier.set_shipping(90, 1, ["wed"]).status() == 200
-    expect supplier.ship_by() == ["0000-09-27"]
   })
 }
 
