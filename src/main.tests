@@ -6,8 +6,9 @@ import server/test_db
 
 pub const admin_token: Str = "the admin's token for tests"
 
-pub fn with_server(settings: [Str] = [], scene: fn()) {
-  run(database.Migrations.steps, settings, [], scene)
+// `inserts` run after the migrations, before the server starts.
+pub fn with_server(settings: [Str] = [], inserts: [Sql] = [], scene: fn()) {
+  run(database.Migrations.steps, settings, inserts, scene)
 }
 
 // Adds rows to the first 20 migrations' tables. The server runs the rest when it starts.

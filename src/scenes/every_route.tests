@@ -1,4 +1,5 @@
 // Tests that find the routes by themselves, and so cover any that are added later.
+import sql
 import server/access_test { Customer }
 import server/request_search
 import server/scenarios { anonymous }
@@ -88,8 +89,20 @@ test "each route keeps to its role" {
   access_test.run(with_server, set_up_team, [:shared("/*")], read_rows: test_db.rows)
 }
 
+// A replay follows an id by its value. If every table counted from 1, it would seldom find the
+// schedule that an acceptance has to name.
+fn with_distinct_ids(scene: fn()) {
+  offsets: Sql = """
+    select
+      setval('agreement_id_seq', 3000), setval('dispatch_id_seq', 5000),
+      setval('schedule_id_seq', 7000)
+    """
+
+  with_server(inserts: [offsets], scene)
+}
+
 // A handler that leaves out a check runs into one of the database's rules, and that's a 500.
 test "no request breaks a rule or gets a 500" (seed: request_search.Seed) {
   set_time_limit(5m)
-  request_search.run(with_server, seed, set_up_team, requests: 200)
+  request_search.run(with_distinct_ids, seed, set_up_team, requests: 200)
 }
