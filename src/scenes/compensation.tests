@@ -2,7 +2,8 @@
 import tasks
 import server/scenarios { wait }
 import server/test_db
-import ./supplier { is_refusal, with_supplier }
+import ../examples { on }
+import ./supplier { authorized, is_refusal, with_supplier }
 
 with scenarios
 
@@ -49,6 +50,21 @@ test "parts that nobody ordered build no claim when they're sent back" {
     expect supplier.load("3", 0, 100, [], taken_back: 50).status() == 201
     expect supplier.correct(id, -4, 100).status() == 200
     expect supplier.claims() == []
+  })
+}
+
+test "over-shipped parts are claimed when they're sent back, if a line asked for more on top" {
+  with_supplier(today: on("2027-01-07"), supplier => {
+    expect supplier.load("1", on("2026-12-01"), 0, [(on("2026-12-08"), 100)]).status() == 201
+    id = supplier.ship("N1", on("2026-12-05"), 1_000).int_at("id")
+    lines = [(on("2026-12-30"), 10)]
+    expect authorized(supplier.load("2", on("2026-12-10"), 1_000, lines)) == (1_010, 1_010)
+
+    expect supplier.load("3", on("2026-12-17"), 100, lines, taken_back: 900).status() == 201
+    expect supplier.claims() == ["schedule 125.00"]
+    expect supplier.correct(id, on("2026-12-05"), 100).status() == 200
+    expect supplier.claims() == ["schedule 125.00", "correction 11125.00"]
+    expect supplier.get("compensation").json_at("amount") == "11250.00"
   })
 }
 

@@ -25,6 +25,23 @@ test "parts in transit aren't requested again by the next schedule" {
   })
 }
 
+test "parts that never arrive stay in transit until their dispatch is corrected" {
+  with_supplier(today: on("2027-01-07"), supplier => {
+    lines = [(on("2026-11-18"), 100)]
+    expect supplier.load("1", on("2026-11-06"), 0, lines).status() == 201
+    id = supplier.ship("N1", on("2026-11-13"), 100).int_at("id")
+    expect supplier.load("2", on("2027-01-04"), 0, lines).status() == 201
+    before = supplier.due()
+    expect (before.in_transit, before.due, before.late) == (100, 0, 0)
+    expect supplier.listed() is none
+
+    expect supplier.correct(id, on("2026-11-13"), 0).status() == 200
+    after = supplier.due()
+    expect (after.in_transit, after.due, after.late) == (0, 100, 100)
+    expect supplier.listed() is some((100, 0, _))
+  })
+}
+
 test "each agreement has its own count, which starts from its opening quantity" {
   with_supplier(first => {
     second = first.add_agreement(AgreementForm { reference: "SA-2", opening_quantity: 5000 })

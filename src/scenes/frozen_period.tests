@@ -21,6 +21,16 @@ test "the frozen period counts from a schedule's issue, and not from the day tha
   })
 }
 
+test "a schedule that's loaded after its frozen period can raise a date that's then late at once" {
+  with_supplier(today: on("2027-01-07"), supplier => {
+    (issued_on, flagged, late) = each((on("2026-12-18"), 0, 900), (on("2026-12-23"), 800, 100))
+    expect supplier.load("1", on("2026-12-11"), 0, [(on("2027-01-05"), 100)]).status() == 201
+    expect supplier.load("2", issued_on, 0, [(on("2027-01-05"), 900)]).status() == 201
+    due = supplier.get("due")
+    expect column(due, "increase") == [flagged] and due.int_at("late") == late
+  })
+}
+
 test "an increase that wasn't accepted is due, but is never late" {
   with_supplier(supplier => {
     expect supplier.load("1", -7, 0, [(3, 100), (10, 100), (17, 100)]).status() == 201

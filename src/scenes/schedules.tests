@@ -1,6 +1,7 @@
 // Loading schedules, and what they authorize.
 import tasks
 import server/scenarios
+import ../examples { on }
 import ./supplier { authorized, column, is_refusal, with_supplier }
 
 with scenarios
@@ -24,6 +25,25 @@ test "an old or repeated schedule doesn't replace the current one" {
     expect supplier.load("2b", -1, 0, []).status() == 201
     expect is_refusal(supplier.load("2", -1, 0, []), 409, "release_exists")
     expect supplier.get("schedules").text_at("items.0.release") == "2b"
+  })
+}
+
+test "releases that differ in case aren't the same, and only a first schedule keeps a line of 0" {
+  with_supplier(today: on("2027-01-07"), supplier => {
+    lines = [(on("2027-01-08"), 100), (on("2027-01-15"), 0), (on("2027-01-22"), 300)]
+    first = supplier.load("a1", on("2026-12-28"), 0, lines)
+    for reply in [first, supplier.get("due")] { expect column(reply, "quantity") == [100, 0, 300] }
+
+    second = supplier.load("A1", on("2027-01-04"), 0, lines)
+    expect second.status() == 201
+    due = supplier.get("due")
+    for reply in [second, due] {
+      expect column(reply, "quantity") == [100, 300]
+      expect reply.text_at("lines.0.due_on") == "2027-01-08"
+      expect reply.text_at("lines.1.due_on") == "2027-01-22"
+    }
+
+    expect column(due, "due") == [100, 300] and supplier.claims() == []
   })
 }
 

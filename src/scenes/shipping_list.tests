@@ -104,6 +104,19 @@ test "a pack isn't filled with parts that were canceled" {
   })
 }
 
+test "a pack is filled with parts that are only forecast, and a dispatch doesn't end today's load" {
+  with_supplier(today: on("2027-01-07"), supplier => {
+    expect supplier.set_shipping(0, 48).status() == 200
+    lines = [(on("2027-01-07"), 100), (on("2027-04-01"), 100)]
+    expect supplier.load("1", on("2027-01-04"), 0, lines).json_at("authorized")
+      == `{"production":100,"material":100,"forecast":200}`
+    expect supplier.listed() == (0, 0, ["144 in 3, 01-07 to 01-07"])
+
+    expect supplier.ship("N1", on("2027-01-07"), 96).status() == 201
+    expect supplier.listed() == (0, 0, ["48 in 1, 01-07 to 01-07"])
+  })
+}
+
 test "each item has its own agreement's terms, schedule and total shipped" {
   with_supplier(today: on("2027-01-06"), first => {
     (empty, third) = (first.with_agreement("SA-2"), first.with_agreement("SA-3"))

@@ -49,6 +49,22 @@ test "a lower total received loads once the planner says by how much, and other 
   })
 }
 
+test "a refused load leaves its idempotency key free for the one that says what's taken back" {
+  with_supplier(today: on("2027-01-07"), opening_quantity: 10_000, supplier => {
+    supplier.load_release_1(received: 10_000)
+    keyed = supplier.with_key("k")
+    lines = [(on("2027-01-08"), 150), (on("2027-01-22"), 300), (on("2027-02-12"), 400)]
+    expect is_mismatch(keyed.load("2", on("2027-01-04"), 9_950, lines))
+
+    loaded = keyed.load("2", on("2027-01-04"), 9_950, lines, taken_back: 50)
+    again = keyed.load("2", on("2027-01-04"), 9_950, lines, taken_back: 50)
+    expect loaded.status() == 201 and again.status() == 201 and again.body == loaded.body
+    expect supplier.get("schedules").int_at("items.size") == 2
+    due = supplier.get("due")
+    expect due.int_at("in_transit") == 50 and due.int_at("due") == 800
+  })
+}
+
 test "nothing is taken back if no schedule stands" {
   with_supplier(today: on("2027-01-07"), opening_quantity: 100, supplier => {
     expect is_mismatch(supplier.load("1", on("2027-01-04"), 60, [], taken_back: 40))
@@ -189,5 +205,21 @@ test "parts that came early and are taken back after a repeat are binding from t
       == [("2027-01-05", 200, 100, 100, 100), ("2027-02-01", 0, 0, 100, 0)]
     expect lines[2..] == more.map(_ => (Text("2027-03-01"), 50, 0, 50, 0))
     expect supplier.listed() is some((100, 100, _))
+  })
+}
+
+test "parts that came early for two dates are each binding from their own once they're taken back" {
+  with_supplier(today: on("2027-01-07"), supplier => {
+    lines = [(on("2027-01-20"), 100), (on("2027-02-10"), 100)]
+    expect supplier.load("1", on("2026-12-01"), 0, lines).status() == 201
+    id = supplier.ship("N1", on("2026-12-05"), 200).int_at("id")
+    expect supplier.load("2", on("2026-12-10"), 200, []).status() == 201
+    returned = supplier.load("3", on("2027-01-04"), 50, [(on("2027-01-06"), 150)], taken_back: 150)
+    expect returned.status() == 201
+    expect supplier.correct(id, on("2026-12-05"), 50).status() == 200
+
+    expect supplier.due_lines()
+      == [("2027-01-06", 150, 150, 0, 0), ("2027-01-20", 0, 0, 50, 0), ("2027-02-10", 0, 0, 100, 0)]
+    expect supplier.claims() == []
   })
 }
