@@ -6,6 +6,7 @@ import os
 import subprocess
 import time
 import urllib.error
+import urllib.parse
 import urllib.request
 from concurrent.futures import ThreadPoolExecutor
 from decimal import Decimal
@@ -14,6 +15,7 @@ ADMIN = "the admin's token for this script"
 PORTS = [int(os.environ["PORT"]), int(os.environ["PORT"]) + 1]
 ISSUED = datetime.datetime.now(datetime.timezone.utc).date()
 DAYS = range(-1827, 1828)
+FROZEN_LINES = len([day for day in DAYS if day < 730])
 PRICE = 10_000_000
 LONG = 100
 
@@ -58,74 +60,134 @@ def date(day):
     return str(ISSUED + datetime.timedelta(day))
 
 
-def check_one_agreement(planner, shipping):
-    agreement = ok(planner, "/agreements", {
-        "carmaker": "Aurora", "reference": "SA-1", "part": "DISC-300", "currency": "EUR",
-        "frozen_days": 730, "production_days": 730, "material_days": 730,
-        "part_price": PRICE, "material_cost": PRICE,
-    })
-    path = f"/agreements/{agreement['id']}"
+def put(token, path, body):
+    assert call(token, path, body, method="PUT") == (200, body), path
 
-    def load(release, days, quantity, received=0, taken_back=0):
-        lines = [{"due_on": date(day), "quantity": quantity} for day in days]
-        if received:
-            lines[0]["quantity"] -= received
-        body = {"release": release, "issued_on": date(0), "received": received, "lines": lines}
-        return ok(planner, f"{path}/schedules", {**body, "taken_back": taken_back})
 
-    load("1", DAYS, 273_000)
-    raised = load("2", reversed(DAYS), 273_500)
-    frozen = [day for day in DAYS if day < 730]
-    assert sum(line["increase"] for line in raised["lines"]) == 500 * len(frozen)
-    acceptance = {"schedule_id": raised["id"], "due_on": date(DAYS[0]), "quantity": 500}
-    ok(planner, f"{path}/acceptances", acceptance)
+def pages(token, path, seconds=60, **query):
+    """Yields the items of each page of a list, which has to come within `seconds`."""
+    after = ""
+    while after is not None:
+        began = time.monotonic()
+        page = ok(token, f"{path}?{urllib.parse.urlencode({**query, 'after': after})}")
+        assert time.monotonic() - began < seconds
+        yield page["items"]
+        after = page.get("next")
 
-    # Each delivery note goes to both copies at once, and every other one goes in two cases.
-    def ship(n):
-        note = str(n // 2).rjust(100, "n" if n % 4 == 3 else "N")
-        body = {"delivery_note": note, "shipped_on": date(0), "quantity": 10}
-        return call(shipping, f"{path}/dispatches", body, copy=n % 2)[0]
 
-    with ThreadPoolExecutor(8) as pool:
-        assert sorted(pool.map(ship, range(400))) == [201] * 200 + [409] * 200
+def items(token, path, **options):
+    return [item for page in pages(token, path, **options) for item in page]
 
-    due = ok(shipping, f"{path}/due")
+
+def column(reply, field):
+    return [line[field] for line in reply["lines"]]
+
+
+def schedule(release, days, quantity):
+    lines = [{"due_on": date(day), "quantity": quantity} for day in days]
+    return {"release": release, "issued_on": date(0), "received": 0, "lines": lines}
+
+
+class LargestAgreement:
+    """An agreement with the longest periods and the highest prices."""
+
+    def __init__(self, planner, shipping, reference):
+        self.planner, self.shipping = planner, shipping
+        self.terms = ok(planner, "/agreements", {
+            "carmaker": "Aurora", "reference": reference, "part": "DISC-300", "currency": "EUR",
+            "frozen_days": 730, "production_days": 730, "material_days": 730,
+            "part_price": PRICE, "material_cost": PRICE,
+        })
+        self.path = f"/agreements/{self.terms['id']}"
+
+    def get(self, name):
+        return ok(self.shipping, f"{self.path}/{name}")
+
+    def load(self, body):
+        return ok(self.planner, f"{self.path}/schedules", body)
+
+    def claims(self):
+        return [claim["charge"]["amount"] for claim in self.get("claims")["items"]]
+
+    def raise_and_ship(self):
+        """Raises each line by 500, accepts the first increase, and ships 2,000."""
+        self.load(schedule("1", DAYS, 273_000))
+        raised = self.load(schedule("2", reversed(DAYS), 273_500))
+        acceptance = {"schedule_id": raised["id"], "due_on": date(DAYS[0]), "quantity": 500}
+        ok(self.planner, f"{self.path}/acceptances", acceptance)
+        self.ship_every_note_twice()
+        return raised
+
+    def ship_every_note_twice(self):
+        """Each of 200 notes goes to both copies at once, and every other one goes in two cases."""
+        def send(n):
+            note = str(n // 2).rjust(100, "n" if n % 4 == 3 else "N")
+            body = {"delivery_note": note, "shipped_on": date(0), "quantity": 10}
+            return call(self.shipping, f"{self.path}/dispatches", body, copy=n % 2)[0]
+
+        with ThreadPoolExecutor(8) as pool:
+            assert sorted(pool.map(send, range(400))) == [201] * 200 + [409] * 200
+
+    def receive_and_take_back(self):
+        received = schedule("received", DAYS, 273_500)
+        received["lines"][0]["quantity"] -= 2000
+        self.load({**received, "received": 2000})
+        self.load({**schedule("taken back", DAYS, 273_500), "taken_back": 2000})
+
+    def withdraw_all_after(self, schedule_id):
+        for newest in self.get("schedules")["items"]:
+            if newest["id"] > schedule_id and "withdrawn" not in newest:
+                path = f"{self.path}/schedules/{newest['id']}/withdrawal"
+                ok(self.planner, path, {"reason": "é" * 100})
+
+
+def check_increases(planner, shipping):
+    agreement = LargestAgreement(planner, shipping, "increases")
+    assert sum(column(agreement.raise_and_ship(), "increase")) == 500 * FROZEN_LINES
+
+    due = agreement.get("due")
     assert due["in_transit"] == 2000 and due["due"] == 273_500 * len(DAYS) - 2000
     overdue_days = (datetime.date.fromisoformat(due["today"]) - ISSUED).days - DAYS[0]
     assert due["late"] == 273_000 * overdue_days + 500 - 2000
 
-    load("received", DAYS, 273_500, received=2000)
-    load("taken back", DAYS, 273_500, taken_back=2000)
-    assert [line["binding"] for line in ok(shipping, f"{path}/due")["lines"]] == [
-        line["binding"] for line in due["lines"]
-    ]
 
-    load("3", [], 0)
-    owed = (273_500 * len(frozen) - 2000) * PRICE
-    assert ok(planner, f"{path}/compensation")["amount"] == owed
-    assert [claim["charge"]["amount"] for claim in ok(planner, f"{path}/claims")["items"]] == [owed]
+def check_taking_back(planner, shipping):
+    agreement = LargestAgreement(planner, shipping, "taking back")
+    agreement.raise_and_ship()
+    binding = column(agreement.get("due"), "binding")
+    agreement.receive_and_take_back()
+    assert column(agreement.get("due"), "binding") == binding
 
-    # The list has the newest first, so this withdraws them all.
-    for schedule in ok(planner, f"{path}/schedules")["items"]:
-        if schedule["id"] == raised["id"]:
-            assert [line["binding"] for line in ok(shipping, f"{path}/due")["lines"]] == [
-                line["binding"] for line in due["lines"]
-            ]
-        ok(planner, f"{path}/schedules/{schedule['id']}/withdrawal", {"reason": "é" * 100})
 
-    claims = ok(planner, f"{path}/claims")["items"]
-    assert [claim["charge"]["amount"] for claim in claims] == [-owed, owed]
-    assert call(planner, f"{path}/due")[0] == 404
+def check_cut_and_withdrawals(planner, shipping):
+    agreement = LargestAgreement(planner, shipping, "cut")
+    raised = agreement.raise_and_ship()
+    binding = column(agreement.get("due"), "binding")
+    agreement.receive_and_take_back()
+    agreement.load(schedule("3", [], 0))
+    owed = (273_500 * FROZEN_LINES - 2000) * PRICE
+    assert agreement.get("compensation")["amount"] == owed
+    assert agreement.claims() == [owed]
+
+    agreement.withdraw_all_after(raised["id"])
+    assert column(agreement.get("due"), "binding") == binding
+    agreement.withdraw_all_after(0)
+    assert agreement.claims() == [-owed, owed]
+    assert call(planner, f"{agreement.path}/due")[0] == 404
+
+
+def check_opening_quantity(planner, shipping):
+    agreement = LargestAgreement(planner, shipping, "opening")
+    agreement.raise_and_ship()
+    agreement.withdraw_all_after(0)
 
     def set_opening(quantity):
-        return call(planner, f"{path}/opening-quantity", {"opening_quantity": quantity}, method="PUT")
+        body = {"opening_quantity": quantity}
+        return call(planner, f"{agreement.path}/opening-quantity", body, method="PUT")
 
     assert set_opening(999_999_999 - 1999)[0] == 409
-    assert set_opening(999_999_999 - 2000) == (200, {**agreement, "opening_quantity": 999_997_999})
-
-
-def put(token, path, body):
-    assert call(token, path, body, method="PUT") == (200, body), path
+    highest = {**agreement.terms, "opening_quantity": 999_997_999}
+    assert set_opening(999_999_999 - 2000) == (200, highest)
 
 
 def add_scheduled(planner, reference, days, quantity):
@@ -134,21 +196,9 @@ def add_scheduled(planner, reference, days, quantity):
         "frozen_days": 14, "production_days": 28, "material_days": 56,
         "part_price": 12.5, "material_cost": 4,
     })[1]
-    lines = [{"due_on": date(day), "quantity": quantity} for day in days]
-    body = {"release": "1", "issued_on": date(0), "received": 0, "lines": lines}
+    body = schedule("1", days, quantity)
     assert call(planner, f"/agreements/{agreement['id']}/schedules", body)[0] == 201
     return agreement["id"]
-
-
-def list_pages(token, through, seconds, after=""):
-    """Returns each page of the shipping list, which has to come within `seconds`."""
-    pages = []
-    while after is not None:
-        began = time.monotonic()
-        pages.append(ok(token, f"/shipping-list?through={date(through)}&after={after}"))
-        assert time.monotonic() - began < seconds
-        after = pages[-1].get("next")
-    return pages
 
 
 def check_many_agreements(planner, shipping):
@@ -156,8 +206,8 @@ def check_many_agreements(planner, shipping):
         add_scheduled(planner, f"daily {n}", range(first, first + 120), 10)
         for n, first in enumerate([85] * 250 + [0] * 250)
     ]
-    pages = list_pages(shipping, 14, seconds=2)
-    assert [[item["agreement_id"] for item in page["items"]] for page in pages] == [
+    listed = pages(shipping, "/shipping-list", seconds=2, through=date(14))
+    assert [[item["agreement_id"] for item in page] for page in listed] == [
         ids[250:350], ids[350:450], ids[450:]
     ]
 
@@ -168,13 +218,13 @@ def check_longest_lists(planner, shipping):
         ids = list(pool.map(lambda n: add_scheduled(planner, f"long {n}", DAYS, 273_000), range(LONG)))
 
     def longest(_):
-        items = [item for page in list_pages(shipping, 60, seconds=30) for item in page["items"]]
-        return [item for item in items if item["agreement_id"] in ids]
+        listed = items(shipping, "/shipping-list", seconds=30, through=date(60))
+        return [item for item in listed if item["agreement_id"] in ids]
 
     with ThreadPoolExecutor(8) as pool:
-        for items in pool.map(longest, range(8)):
-            assert len(items) == LONG
-            for item in items:
+        for listed in pool.map(longest, range(8)):
+            assert len(listed) == LONG
+            for item in listed:
                 loaded = sum(load["quantity"] for load in item["loads"])
                 assert loaded == 273_000 * (61 - DAYS[0])
 
@@ -194,20 +244,14 @@ def check_longest_lists(planner, shipping):
 def check_prices(planner, shipping):
     """The largest cut that leaves the longest schedule, at prices from none to the highest."""
     path = f"/agreements/{add_scheduled(planner, 'repriced', [0], 999_999_999)}"
-    lines = [{"due_on": date(day), "quantity": 1} for day in DAYS]
-    body = {"release": "2", "issued_on": date(0), "received": 0, "lines": lines}
-    ok(planner, f"{path}/schedules", body)
+    ok(planner, f"{path}/schedules", schedule("2", DAYS, 1))
 
     def set_prices(price):
         body = {"part_price": price, "material_cost": price, "reason": "é" * 100}
         return call(planner, f"{path}/prices", body, copy=price % 2, method="PUT")[0]
 
     def oldest_first(name):
-        items, after = [], ""
-        while after is not None:
-            page = ok(shipping, f"{path}/{name}?after={after}")
-            items, after = items + page["items"], page.get("next")
-        return items[::-1]
+        return items(shipping, f"{path}/{name}")[::-1]
 
     began = time.monotonic()
     with ThreadPoolExecutor(8) as pool:
@@ -238,8 +282,11 @@ try:
     for port in PORTS:
         wait_until_up(port)
     staff = hire("planner"), hire("shipping")
-    check_one_agreement(*staff)
-    check_many_agreements(*staff)
+    check_many_agreements(*staff)  # first, since it expects the shipping list to have no others
+    check_increases(*staff)
+    check_taking_back(*staff)
+    check_cut_and_withdrawals(*staff)
+    check_opening_quantity(*staff)
     check_longest_lists(*staff)
     check_prices(*staff)
 finally:
