@@ -162,13 +162,13 @@ pub Schedules is row_ids.Table {
   fn column() -> row_ids.Column { Schedules.whole().ids_in("id") }
 }
 
-// The schedules that stand. Everything is worked out from these.
-pub fn all_schedules() -> sql.Rows<Schedules> {
+// A schedule stands until it's withdrawn. Everything is worked out from those that stand.
+pub fn all_standing_schedules() -> sql.Rows<Schedules> {
   Schedules.rows().where("withdrawn_at is null").read_only()
 }
 
-pub fn schedules(agreement_id: Int) -> sql.Rows<Schedules> {
-  all_schedules().where("agreement_id = {agreement_id}")
+pub fn standing_schedules(agreement_id: Int) -> sql.Rows<Schedules> {
+  all_standing_schedules().where("agreement_id = {agreement_id}")
 }
 
 pub fn schedules_with_withdrawn(agreement_id: Int) -> sql.Rows<Schedules> {

@@ -31,7 +31,8 @@ fn correct_dispatch(
   locked = access.lock_agreement(edit tx, id)
   agreement = agreements.find(edit tx, id)
   before = error.found(tx.find<Dispatch>(access.dispatches(id), dispatch_id))
-  dispatches.check_change(edit tx, agreement, new.shipped_on, new.quantity - before.quantity)
+  dispatches.refuse_future_date(new.shipped_on)
+  dispatches.refuse_excess_total(edit tx, agreement, new.quantity - before.quantity)
 
   after = Dispatch { ..copy before, shipped_on: new.shipped_on, quantity: new.quantity }
   tx.save(access.dispatches_to_write(shipper, locked), before, after)
@@ -44,7 +45,7 @@ fn correct_dispatch(
     """)
 
   if schedules.current(edit tx, id) is some(schedule) {
-    dispatches.check_receipts(edit tx, agreement, schedule.received, schedule.issued_on)
+    dispatches.refuse_excess_receipts(edit tx, agreement, schedule.received, schedule.issued_on)
   }
 
   compensation.update_claims(edit tx, locked, agreement, :correction)

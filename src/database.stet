@@ -296,7 +296,8 @@ pub Migrations is db.Schema {
             and earlier.withdrawn_at is null and earlier.issued_on > new.issued_on)
         """,
     ),
-    // dispatches.check_receipts tells the caller why. This covers a write that leaves it out.
+    // dispatches.refuse_excess_receipts tells the caller why. This covers a write that leaves it
+    // out.
     db_rules.always(
       "standing_receipts_were_dispatched",
       "agreement",

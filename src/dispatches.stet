@@ -42,7 +42,8 @@ data NewDispatch is Json {
 fn record_dispatch(shipper: Shipper, edit tx: Tx, id: Int, new: NewDispatch) -> Created<Dispatch> {
   locked = access.lock_agreement(edit tx, id)
   agreement = agreements.find(edit tx, id)
-  check_change(edit tx, agreement, new.shipped_on, new.quantity)
+  refuse_future_date(new.shipped_on)
+  refuse_excess_total(edit tx, agreement, new.quantity)
   if is_recorded(edit tx, id, new.delivery_note) {
     fail error.conflict("that delivery note is already recorded", code: "note_exists")
   }
@@ -67,14 +68,12 @@ fn is_recorded(edit tx: Tx, agreement_id: Int, note: DeliveryNote) -> Bool {
     """))
 }
 
-// Checks a new or a corrected dispatch, which changes the total shipped by `difference`.
-pub fn check_change(edit tx: Tx, agreement: Agreement, shipped_on: Date, difference: Int) {
+pub fn refuse_future_date(shipped_on: Date) {
   if shipped_on > calendar.today() { fail error.bad_request("shipped_on is in the future") }
-  check_total(edit tx, agreement, difference)
 }
 
-// Checks that the total shipped can change by `difference`.
-pub fn check_total(edit tx: Tx, agreement: Agreement, difference: Int) {
+// For a write that changes the total shipped by `difference`.
+pub fn refuse_excess_total(edit tx: Tx, agreement: Agreement, difference: Int) {
   if Quantity.of(shipped(edit tx, agreement) + difference) is none {
     fail error.conflict("the total shipped would be over 999,999,999", code: "total_too_large")
   }
@@ -82,7 +81,12 @@ pub fn check_total(edit tx: Tx, agreement: Agreement, difference: Int) {
 
 // The carmaker can only have received what had left by the day it counted. If a missing dispatch
 // were let through, later ones would be taken as received, and requested again while in transit.
-pub fn check_receipts(edit tx: Tx, agreement: Agreement, received: Quantity, issued_on: Date) {
+pub fn refuse_excess_receipts(
+  edit tx: Tx,
+  agreement: Agreement,
+  received: Quantity,
+  issued_on: Date,
+) {
   dispatched = shipped(edit tx, agreement, by: issued_on)
   if received > dispatched {
     fail error.conflict(

@@ -9,8 +9,9 @@
 //   total received only falls by what the planner says.
 // - A schedule lowers an authorization. Authorized.after's claims rule that out, and the database
 //   refuses it too.
-// - A withdrawn schedule still counts, or takes away what another authorized. access.schedules
-//   leaves it out, and the database only lets the current one be withdrawn (see withdrawals.stet).
+// - A withdrawn schedule still counts, or takes away what another authorized.
+//   access.standing_schedules leaves it out, and the database only lets the current one be
+//   withdrawn (see withdrawals.stet).
 // - An increase that wasn't accepted counts as late. Only what a plan has as agreed can be late,
 //   and frozen.stet's claims keep an increase out of that, unless it's reported as received (see
 //   NOTES.md). If that receipt is taken back, history.stet works out what's agreed without it,
@@ -25,7 +26,7 @@
 // - An old schedule replaces a newer one that stands. load_schedule compares them under the
 //   agreement's lock, and the database refuses it too.
 // - The shipping list leaves agreed parts behind, or asks for parts that have left or aren't
-//   agreed. The claims of loads.stet rule that out, and each page is read from one snapshot.
+//   agreed. The claims of truckloads.stet rule that out, and each page is read from one snapshot.
 // - Shipping terms or closed days change what's due, flagged, late, authorized or owed. They have
 //   tables of their own, and nothing that works out those figures is given them.
 // - A price changes with no record, or takes another term with it. The database refuses both, and
@@ -58,8 +59,8 @@ import ./compensation
 import ./corrections
 import ./database
 import ./dispatches
+import ./due
 import ./opening_quantities
-import ./position
 import ./prices
 import ./schedules
 import ./shipping_list
@@ -78,8 +79,8 @@ claim before access.lock_agreement(_, _) inside schedules.load_schedule,
     opening_quantities.set_opening_quantity {
   access.agreements never called
     and access.price_changes never called
-    and access.schedules never called
-    and access.all_schedules never called
+    and access.standing_schedules never called
+    and access.all_standing_schedules never called
     and access.schedules_with_withdrawn never called
     and access.steps never called
     and access.all_steps never called
@@ -101,7 +102,7 @@ fn add_routes(edit router: http.Router<Text>) {
   schedules.add_routes(edit router)
   withdrawals.add_routes(edit router)
   acceptances.add_routes(edit router)
-  position.add_routes(edit router)
+  due.add_routes(edit router)
   compensation.add_routes(edit router)
   shipping_terms.add_routes(edit router)
   closed_days.add_routes(edit router)

@@ -309,8 +309,8 @@ fn Model.ship_by(self, due_on: Int) -> Int {
   day
 }
 
-pub data Item is Json { behind: Int = 0, unaccepted: Int = 0, loads: List<Load> = [] }
-pub data Load is Json { ship_on: Date, arrives_on: Date, quantity: Int = 0, packs: Int = 0 }
+pub data Item is Json { behind: Int = 0, unaccepted: Int = 0, loads: List<Truckload> = [] }
+pub data Truckload is Json { ship_on: Date, arrives_on: Date, quantity: Int = 0, packs: Int = 0 }
 
 // The agreement's item, unless it's left out.
 pub fn Model.listed(self, through: Int) -> List<Item> {
@@ -325,7 +325,7 @@ pub fn Model.listed(self, through: Int) -> List<Item> {
   for day in @today..=through {
     if not @is_shipping_day(day) { continue }
     needed = lines.filter(line => line.ship_by <= date(day)).sum(line => line.binding)
-    var load = Load { ship_on: date(day), arrives_on: date(day + @shipping.transit_days) }
+    var load = Truckload { ship_on: date(day), arrives_on: date(day + @shipping.transit_days) }
     while loaded < needed {
       load.packs += 1
       for _ in 0..@shipping.pack_size {

@@ -29,7 +29,7 @@ fn set_opening_quantity(planner: Planner, edit tx: Tx, id: Int, new: NewOpening)
     )
   }
 
-  dispatches.check_total(edit tx, before, new.opening_quantity - before.opening_quantity)
+  dispatches.refuse_excess_total(edit tx, before, new.opening_quantity - before.opening_quantity)
   after = Agreement { ..copy before, opening_quantity: new.opening_quantity }
   tx.save(access.agreement_to_change(planner, locked), before, after)
   after

@@ -94,7 +94,7 @@ fn load_schedule(
     plan = plan.replacing(replaced, new.issued_on, agreement.frozen_days)
   }
 
-  dispatches.check_receipts(edit tx, agreement, new.received, new.issued_on)
+  dispatches.refuse_excess_receipts(edit tx, agreement, new.received, new.issued_on)
   authorized = (previous?.authorized else authorization.nothing).after(
     plan, new.issued_on, agreement.production_days, agreement.material_days,
   )
@@ -166,16 +166,18 @@ fn NewSchedule.check_taken_back(self, received_before: Quantity?) {
 
 // Ids follow the order of loading, since each is drawn under the agreement's lock.
 pub fn current(edit tx: Tx, agreement_id: Int) -> Schedule? {
-  tx.one<Schedule>("select * from {access.schedules(agreement_id)} order by id desc limit 1")
+  tx.one<Schedule>(
+    "select * from {access.standing_schedules(agreement_id)} order by id desc limit 1"
+  )
 }
 
 // The last schedule that had received no more than this, and those after it, oldest first. If each
 // had received more, that's all of them.
 pub fn since_received(edit tx: Tx, agreement_id: Int, received: Quantity) -> List<Schedule> {
   tx.all<Schedule>("""
-    select * from {access.schedules(agreement_id)}
+    select * from {access.standing_schedules(agreement_id)}
     where id >= (
-      select coalesce(max(id), 0) from {access.schedules(agreement_id)}
+      select coalesce(max(id), 0) from {access.standing_schedules(agreement_id)}
       where received <= {received})
     order by id
     """)

@@ -12,7 +12,7 @@ import ./access
 import ./agreements { Agreement, Paging }
 import ./calendar
 import ./closed_days
-import ./loads { Outlook }
+import ./truckloads { Outlook }
 import ./schedules
 import ./shipping_terms
 import ./units { Quantity }
@@ -111,7 +111,7 @@ fn scheduled() -> sql.Rows<Scheduled> {
         select coalesce(sum(quantity), 0)::bigint from {access.all_dispatches()}
         where agreement_id = agreement.id) as shipped
     from {access.agreements()}, lateral (
-      select id, release, received from {access.all_schedules()}
+      select id, release, received from {access.all_standing_schedules()}
       where agreement_id = agreement.id order by id desc limit 1) latest
     """
 }
@@ -127,7 +127,7 @@ fn items_of(
   terms = shipping_terms.of_agreements(edit tx, batch.map(row => row.id))
   var items = List<Item>()
   for at, row in batch {
-    outlook = loads.outlook(plans[at], row.shipped, terms[at], closed, today, through)
+    outlook = truckloads.outlook(plans[at], row.shipped, terms[at], closed, today, through)
     if outlook.is_empty() { continue }
     items.push(Item {
       agreement_id: row.id,

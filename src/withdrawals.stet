@@ -40,7 +40,7 @@ fn withdraw_schedule(
     """)
 
   if schedules.current(edit tx, id) is some(restored) {
-    dispatches.check_receipts(edit tx, agreement, restored.received, restored.issued_on)
+    dispatches.refuse_excess_receipts(edit tx, agreement, restored.received, restored.issued_on)
   }
 
   compensation.update_claims(edit tx, locked, agreement, :withdrawal)

@@ -1,4 +1,4 @@
-// Turns what's binding in a plan into loads of whole packs, on the days that they have to leave.
+// Turns what's binding in a plan into truckloads of whole packs, on the days that they must leave.
 import json { Json }
 import time { Date }
 import ./netting { unshipped }
@@ -6,13 +6,13 @@ import ./plan { Plan }
 import ./shipping_days { ShippingTerms }
 import ./units { Quantity }
 
-pub data Load is Json { ship_on: Date, arrives_on: Date, quantity: Quantity, packs: Quantity }
+pub data Truckload is Json { ship_on: Date, arrives_on: Date, quantity: Quantity, packs: Quantity }
 
 // What shipping has to know of one agreement.
 pub data Outlook is Json {
   behind: Quantity,      // binding, and past its day to ship by
   unaccepted: Quantity,  // due, but waiting for a planner
-  loads: List<Load>,
+  loads: List<Truckload>,
 }
 
 pub fn Outlook.is_empty(self) -> Bool { @behind == 0 and @unaccepted == 0 and @loads.is_empty() }
@@ -27,7 +27,7 @@ pub fn outlook(
 ) -> Outlook {
   require plan.received <= shipped
 
-  claim result.loads == plan_loads(plan, shipped, terms, closed, today, through)
+  claim result.loads == plan_truckloads(plan, shipped, terms, closed, today, through)
 
   // What's behind is just what was agreed to ship by yesterday and hasn't left.
   spec yesterday = today.day_number() - 1
@@ -56,22 +56,22 @@ pub fn outlook(
     behind: unshipped(plan.agreed_by(last_missed), shipped),
     unaccepted: unshipped(plan.wanted_by(last_listed), shipped)
       - unshipped(plan.agreed_by(last_listed), shipped),
-    loads: plan_loads(plan, shipped, terms, closed, today, through),
+    loads: plan_truckloads(plan, shipped, terms, closed, today, through),
   }
 }
 
-spec fn loaded_by(loads: [Load], day: Int) -> Int {
+spec fn loaded_by(loads: [Truckload], day: Int) -> Int {
   loads.sum(load => if load.ship_on.day_number() <= day { Int(load.quantity) } else { 0 })
 }
 
-fn plan_loads(
+fn plan_truckloads(
   plan: Plan,
   shipped: Quantity,
   terms: ShippingTerms,
   closed: Set<Int>,
   today: Date,
   through: Date,
-) -> List<Load> {
+) -> List<Truckload> {
   require plan.received <= shipped
 
   // After each shipping day, all that was agreed to ship by then has left.
@@ -115,7 +115,7 @@ fn plan_loads(
         or (at == result.size - 1 and total == plan.agreed_total()))
   }
 
-  var loads = List<Load>(), sent = shipped
+  var loads = List<Truckload>(), sent = shipped
   for done, ship_on in today.through(through) {
     invariant sent == shipped + loads.sum(load => load.quantity)
     invariant loads.is_empty() or sent <= plan.agreed_total()
@@ -141,7 +141,7 @@ fn plan_loads(
     packs = needed.ceil_div(terms.pack_size)
     quantity = min(packs * terms.pack_size, plan.agreed_total() - sent)
     arrives_on = ship_on.plus_days(terms.transit_days) else panic("it's long before the year 9999")
-    loads.push(Load { ship_on, arrives_on, quantity, packs })
+    loads.push(Truckload { ship_on, arrives_on, quantity, packs })
     sent += quantity
   }
 
