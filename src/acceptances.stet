@@ -40,7 +40,7 @@ fn accept_increase(
   schedule = schedules.current(edit tx, id) else fail schedules.none_loaded()
   if schedule.id.value != new.schedule_id { fail schedules.not_current() }
 
-  plan = schedules.read_plan(edit tx, id, schedule)
+  plan = schedules.read_plan(edit tx, schedule)
   at = plan.steps.find_where(step => step.due_on == new.due_on) else fail not_flagged(0)
   if new.quantity > plan.increase_at(at) { fail not_flagged(plan.increase_at(at)) }
 

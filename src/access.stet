@@ -188,10 +188,6 @@ Steps is tables.Shared {
 
 pub fn all_steps() -> sql.Rows<Steps> { Steps.rows().read_only() }
 
-pub fn steps(agreement_id: Int) -> sql.Rows<Steps> {
-  Steps.rows().where("agreement_id = {agreement_id}").read_only()
-}
-
 pub fn steps_to_write(_: Planner, locked: Locked) -> sql.Writable<Steps, sql.Everyone> {
   Steps.rows().restrict_to("agreement_id = {locked.agreement_id}")
 }

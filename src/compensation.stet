@@ -36,7 +36,7 @@ fn calculate(edit tx: Tx, agreement: Agreement) -> Compensation? {
   basis = Basis {
     schedule_id: schedule.id.value,
     authorized: schedule.authorized,
-    wanted: schedules.read_plan(edit tx, agreement.id.value, schedule).total(),
+    wanted: schedules.read_plan(edit tx, schedule).total(),
     shipped: dispatches.shipped(edit tx, agreement),
   }
 

@@ -35,7 +35,7 @@ data DueLine is Json { need: format.Flat<Need>, ship_by: Date }
 fn show_due(_: SignedIn<Text>, edit tx: Tx, id: Int) -> Due {
   agreement = agreements.find(edit tx, id)
   schedule = schedules.current(edit tx, id) else fail schedules.none_loaded()
-  plan = schedules.read_plan(edit tx, id, schedule)
+  plan = schedules.read_plan(edit tx, schedule)
   shipped = dispatches.shipped(edit tx, agreement)
   today = calendar.today()
   needs = netting.net(plan, shipped, today)

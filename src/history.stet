@@ -11,10 +11,10 @@ import ./units { Quantity }
 // if no schedule stands.
 pub fn plan_to_replace(edit tx: Tx, agreement: Agreement, received: Quantity) -> Plan? {
   recent = schedules.since_received(edit tx, agreement.id.value, received)
-  var plan = schedules.read_plan(edit tx, agreement.id.value, try recent.first())
+  var plan = schedules.read_plan(edit tx, try recent.first())
   var demand = Demand.of(plan)
   for schedule in recent[1..] {
-    demand = demand.followed_by(schedules.read_plan(edit tx, agreement.id.value, schedule))
+    demand = demand.followed_by(schedules.read_plan(edit tx, schedule))
     plan = replay(edit tx, agreement, schedule, demand.receiving_only(received), plan)
   }
 

@@ -82,7 +82,6 @@ claim before access.lock_agreement(_, _) inside schedules.load_schedule,
     and access.standing_schedules never called
     and access.all_standing_schedules never called
     and access.schedules_with_withdrawn never called
-    and access.steps never called
     and access.all_steps never called
     and access.dispatches never called
     and access.all_dispatches never called

@@ -191,24 +191,26 @@ pub fn not_current() -> error.Error {
   error.conflict("that isn't the current schedule", code: "schedule_outdated")
 }
 
-pub fn read_plan(edit tx: Tx, agreement_id: Int, schedule: Schedule) -> Plan {
-  steps = tx.all<Step>("""
-    select * from {access.steps(agreement_id)} where schedule_id = {schedule.id} order by due_on
-    """)
-  Plan.restore(schedule.received, steps) else panic("only sound plans are saved")
+// What it takes to read a schedule's plan, whose steps don't hold its total received.
+pub data PlanKey { schedule_id: Int, received: Quantity }
+
+pub fn read_plan(edit tx: Tx, schedule: Schedule) -> Plan {
+  read_plans(edit tx, [PlanKey { schedule_id: schedule.id.value, received: schedule.received }])[0]
 }
 
-// The plans of several schedules, in the same order. Each is given by its id and total received.
-pub fn read_plans(edit tx: Tx, headings: [(Int, Quantity)]) -> List<Plan> {
-  rows = tx.all<StepRow>("""
-    select * from {access.all_steps()} where schedule_id = any({headings.map(((id, _)) => id)})
-    order by schedule_id, due_on
-    """)
+// The plans of several schedules, in the same order.
+pub fn read_plans(edit tx: Tx, keys: [PlanKey]) -> List<Plan> {
+  // Most requests read one plan, and Postgres answers `=` sooner than `= any`.
+  ids = keys.map(key => key.schedule_id)
+  wanted = access.all_steps()
+    .where(if ids is [id] { "schedule_id = {id}" } else { "schedule_id = any({ids})" })
+  rows = tx.all<StepRow>("select * from {wanted} order by schedule_id, due_on")
 
   var steps = Map<Int, List<Step>>()
   for row in rows { steps.get_or_insert(row.schedule_id, []).push(row.step) }
-  headings.map(((id, received)) => {
-    Plan.restore(received, steps.swap_remove(id) else []) else panic("only sound plans are saved")
+  keys.map(key => {
+    Plan.restore(key.received, steps.swap_remove(key.schedule_id) else [])
+      else panic("only sound plans are saved")
   })
 }
 
@@ -250,7 +252,7 @@ fn show_schedule(_: SignedIn<Text>, edit tx: Tx, id: Int, schedule_id: Int) -> S
 pub fn read_view(edit tx: Tx, agreement_id: Int, schedule_id: Int) -> ScheduleView {
   saved =
     error.found(tx.find<HeadingRow>(access.schedules_with_withdrawn(agreement_id), schedule_id))
-  view(saved.heading(), read_plan(edit tx, agreement_id, saved.schedule))
+  view(saved.heading(), read_plan(edit tx, saved.schedule))
 }
 
 pub data ScheduleView is Json { heading: format.Flat<Heading>, lines: List<LineView> }

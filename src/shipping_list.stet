@@ -13,7 +13,7 @@ import ./agreements { Agreement, Paging }
 import ./calendar
 import ./closed_days
 import ./truckloads { Outlook }
-import ./schedules
+import ./schedules { PlanKey }
 import ./shipping_terms
 import ./units { Quantity }
 
@@ -123,7 +123,8 @@ fn items_of(
   today: Date,
   through: Date,
 ) -> List<Item> {
-  plans = schedules.read_plans(edit tx, batch.map(row => (row.schedule_id, row.received)))
+  keys = batch.map(row => PlanKey { schedule_id: row.schedule_id, received: row.received })
+  plans = schedules.read_plans(edit tx, keys)
   terms = shipping_terms.of_agreements(edit tx, batch.map(row => row.id))
   var items = List<Item>()
   for at, row in batch {
