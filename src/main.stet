@@ -62,14 +62,15 @@ import ./dispatches
 import ./due
 import ./opening_quantities
 import ./prices
-import ./schedules
+import ./schedule_loading
+import ./schedule_views
 import ./shipping_list
 import ./shipping_terms
 import ./withdrawals
 
 // What a write has read is only still true at its commit if it held the agreement's lock by then.
 // So these handlers take the lock before they read it or its records. A new one has to join them.
-claim before access.lock_agreement(_, _) inside schedules.load_schedule,
+claim before access.lock_agreement(_, _) inside schedule_loading.load_schedule,
     withdrawals.withdraw_schedule,
     acceptances.accept_increase,
     dispatches.record_dispatch,
@@ -98,7 +99,8 @@ fn add_routes(edit router: http.Router<Text>) {
   opening_quantities.add_routes(edit router)
   dispatches.add_routes(edit router)
   corrections.add_routes(edit router)
-  schedules.add_routes(edit router)
+  schedule_loading.add_routes(edit router)
+  schedule_views.add_routes(edit router)
   withdrawals.add_routes(edit router)
   acceptances.add_routes(edit router)
   due.add_routes(edit router)

@@ -12,7 +12,8 @@ import ./access { Planner }
 import ./agreements
 import ./compensation
 import ./dispatches
-import ./schedules { Schedule, ScheduleView }
+import ./schedule_views { ScheduleView }
+import ./schedules { Schedule }
 import ./units { Label }
 
 pub fn add_routes(edit router: http.Router<Text>) {
@@ -44,5 +45,5 @@ fn withdraw_schedule(
   }
 
   compensation.update_claims(edit tx, locked, agreement, :withdrawal)
-  Created(schedules.read_view(edit tx, id, schedule_id))
+  Created(schedule_views.read_view(edit tx, id, schedule_id))
 }
