@@ -9,9 +9,17 @@ import ./units { Quantity }
 
 // The current plan, as it would be if no schedule had reported more than `received`. Returns none
 // if no schedule stands.
-pub fn plan_to_replace(edit tx: Tx, agreement: Agreement, received: Quantity) -> Plan? {
+pub fn plan_to_replace(
+  edit tx: Tx,
+  agreement: Agreement,
+  current: Schedule?,
+  received: Quantity,
+) -> Plan? {
+  last = try current
+  if last.received <= received { return schedules.read_plan(edit tx, last) }
+
   recent = schedules.since_received(edit tx, agreement.id.value, received)
-  var plan = schedules.read_plan(edit tx, try recent.first())
+  var plan = schedules.read_plan(edit tx, recent[0])
   var demand = Demand.of(plan)
   for schedule in recent[1..] {
     demand = demand.followed_by(schedules.read_plan(edit tx, schedule))

@@ -22,7 +22,8 @@
 //   don't add up to what's owed.
 // - A delivery note counts twice. Its type has no unseen characters, record_dispatch looks for it
 //   in any case under the agreement's lock, and the database refuses it too.
-// - A release counts twice. A unique key on the schedules that stand refuses that.
+// - A release counts twice. load_schedule looks for it under the agreement's lock, and a unique key
+//   on the schedules that stand refuses it too.
 // - An old schedule replaces a newer one that stands. load_schedule compares them under the
 //   agreement's lock, and the database refuses it too.
 // - The shipping list leaves agreed parts behind, or asks for parts that have left or aren't

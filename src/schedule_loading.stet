@@ -4,9 +4,10 @@ import json { Json }
 import time { Date }
 import server/db { Tx }
 import server/http { Created }
+import server/row
 import server/verbs { Verbs }
-import ./access { Planner }
-import ./agreements
+import ./access { Locked, Planner }
+import ./agreements { Agreement }
 import ./authorization { Authorized }
 import ./calendar
 import ./compensation
@@ -32,6 +33,8 @@ data NewSchedule is Json {
   lines: List<Line>,
 }
 
+// The claims are about the steps together, so they're here. Nothing is written until every refusal
+// has been passed.
 fn load_schedule(
   planner: Planner,
   edit tx: Tx,
@@ -47,7 +50,12 @@ fn load_schedule(
   }
 
   // Each but the first is compared with the plan that history.stet finds for its total received.
-  claim before history.plan_to_replace(_, _, received) { received == new.received }
+  claim before history.plan_to_replace(_, _, given, received) {
+    received == new.received
+      and last schedules.current(_, _) returned standing
+      and given == standing
+  }
+
   claim if succeeds { history.plan_to_replace returned _ }
   claim after history.plan_to_replace returned some(replaced) {
     Plan.replacing(_, replaced, new.issued_on) called
@@ -68,38 +76,18 @@ fn load_schedule(
 
   locked = access.lock_agreement(edit tx, id)
   agreement = agreements.find(edit tx, id)
-  var plan = new.to_plan(calendar.today())
+  wanted = new.to_plan(calendar.today())
   previous = schedules.current(edit tx, id)
-  if previous is some(last) and new.issued_on < last.issued_on {
-    fail error.conflict("a later schedule is already loaded", code: "schedule_outdated")
-  }
+  new.refuse_conflicts(edit tx, agreement, previous)
 
-  if history.plan_to_replace(edit tx, agreement, new.received) is some(replaced) {
-    plan = plan.replacing(replaced, new.issued_on, agreement.frozen_days)
-  }
-
-  dispatches.refuse_excess_receipts(edit tx, agreement, new.received, new.issued_on)
-  authorized = (previous?.authorized else authorization.nothing).after(
-    plan, new.issued_on, agreement.production_days, agreement.material_days,
-  )
-
-  schedule = tx.execute_one<Schedule>("""
-    insert into {access.schedules_to_write(planner, locked)} (
-      agreement_id, release, issued_on, received, production_authorized, material_authorized,
-      highest_forecast, loaded_by)
-    values (
-      {id}, {new.release}, {new.issued_on}, {new.received}, {authorized.production},
-      {authorized.material}, {authorized.forecast}, {planner.account_id})
-    on conflict (agreement_id, release) where withdrawn_at is null do nothing returning *
-    """)
-    else fail error.conflict("that release is already loaded", code: "release_exists")
-
-  // Every other refusal comes first, so this follows the insert, which failing rolls back.
-  new.check_taken_back(previous?.received)
+  plan = new.agreed_plan(edit tx, agreement, previous, wanted)
+  schedule = new.insert(edit tx, planner, locked, new.authorized(agreement, previous, plan))
   schedules.save_plan(edit tx, planner, locked, schedule, plan)
   compensation.update_claims(edit tx, locked, agreement, :schedule)
   Created(schedule_views.view_of_new(schedule, plan))
 }
+
+// ## Refusals
 
 // Five years. This limits a plan's size, and catches a mistyped year.
 const max_days_from_issue = 1827
@@ -118,8 +106,26 @@ fn NewSchedule.to_plan(self, today: Date) -> Plan {
   }
 }
 
+// If there are several, the caller is told of the first.
+fn NewSchedule.refuse_conflicts(self, edit tx: Tx, agreement: Agreement, previous: Schedule?) {
+  claim if succeeds {
+    @taken_back == max((previous?.received else 0) - @received, 0)
+  }
+
+  if previous is some(last) and @issued_on < last.issued_on {
+    fail error.conflict("a later schedule is already loaded", code: "schedule_outdated")
+  }
+
+  dispatches.refuse_excess_receipts(edit tx, agreement, @received, @issued_on)
+  if schedules.has_release(edit tx, agreement.id.value, @release) {
+    fail error.conflict("that release is already loaded", code: "release_exists")
+  }
+
+  @refuse_wrong_taken_back(previous?.received)
+}
+
 // A lower total may be a return, a typing mistake or a restarted count. Only the planner can tell.
-fn NewSchedule.check_taken_back(self, received_before: Quantity?) {
+fn NewSchedule.refuse_wrong_taken_back(self, received_before: Quantity?) {
   if @taken_back == max((received_before else 0) - @received, 0) { return }
 
   totals: error.Sentence = if received_before is some(before) {
@@ -129,4 +135,48 @@ fn NewSchedule.check_taken_back(self, received_before: Quantity?) {
   }
 
   fail error.conflict("{totals}, but taken_back is {@taken_back}", code: "taken_back_mismatch")
+}
+
+// ## Calculation
+
+// Decides how much of `wanted` binds the supplier. If no schedule stands, that's all of it.
+fn NewSchedule.agreed_plan(
+  self,
+  edit tx: Tx,
+  agreement: Agreement,
+  previous: Schedule?,
+  wanted: Plan,
+) -> Plan {
+  replaced = history.plan_to_replace(edit tx, agreement, previous, @received) else return wanted
+  wanted.replacing(replaced, @issued_on, agreement.frozen_days)
+}
+
+fn NewSchedule.authorized(
+  self,
+  agreement: Agreement,
+  previous: Schedule?,
+  plan: Plan,
+) -> Authorized {
+  before = previous?.authorized else authorization.nothing
+  before.after(plan, @issued_on, agreement.production_days, agreement.material_days)
+}
+
+// ## Saving
+
+fn NewSchedule.insert(
+  self,
+  edit tx: Tx,
+  planner: Planner,
+  locked: Locked,
+  authorized: Authorized,
+) -> Schedule {
+  row.required(tx.execute_one<Schedule>("""
+    insert into {access.schedules_to_write(planner, locked)} (
+      agreement_id, release, issued_on, received, production_authorized, material_authorized,
+      highest_forecast, loaded_by)
+    values (
+      {locked.agreement_id}, {@release}, {@issued_on}, {@received}, {authorized.production},
+      {authorized.material}, {authorized.forecast}, {planner.account_id})
+    returning *
+    """))
 }

@@ -5,6 +5,7 @@ import json { Json }
 import sql { Row }
 import time { Date }
 import server/db { Tx }
+import server/row
 import server/row_ids { Id }
 import ./access { Locked, Planner, Schedules }
 import ./authorization { Authorized }
@@ -26,6 +27,14 @@ pub fn current(edit tx: Tx, agreement_id: Int) -> Schedule? {
   tx.one<Schedule>(
     "select * from {access.standing_schedules(agreement_id)} order by id desc limit 1"
   )
+}
+
+// A withdrawn schedule's release may be used again.
+pub fn has_release(edit tx: Tx, agreement_id: Int, release: Str) -> Bool {
+  row.required(tx.one<Bool>("""
+    select exists (
+      select 1 from {access.standing_schedules(agreement_id)} where release = {release})
+    """))
 }
 
 // The last schedule that had received no more than this, and those after it, oldest first. If each
@@ -81,7 +90,7 @@ pub fn read_plans(edit tx: Tx, keys: [PlanKey]) -> List<Plan> {
   rows = tx.all<StepRow>("select * from {wanted} order by schedule_id, due_on")
 
   var steps = Map<Int, List<Step>>()
-  for row in rows { steps.get_or_insert(row.schedule_id, []).push(row.step) }
+  for saved in rows { steps.get_or_insert(saved.schedule_id, []).push(saved.step) }
   keys.map(key => {
     Plan.restore(key.received, steps.swap_remove(key.schedule_id) else [])
       else panic("only sound plans are saved")
