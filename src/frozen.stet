@@ -14,7 +14,7 @@ pub fn Plan.replacing(self, previous: Plan, issued_on: Date, frozen_days: Days) 
   }
 
   thaw = issued_on.day_number() + frozen_days
-  var next = Plan { received: @received, steps: [] }
+  var next = Plan.empty(@received)
   first = @steps.first() else return next
 
   // Parts that were pulled forward become binding on their old date, so that may need a step too.
@@ -189,21 +189,4 @@ pub fn Plan.accepting(self, at: Size, quantity: Quantity) -> Plan {
   }
 
   Plan { received: @received, steps }
-}
-
-// The first day after the last step.
-fn Plan.end(self) -> Int { (@steps.last() else return Int.min_value()).day() + 1 }
-
-fn Plan.push(edit self, step: Step) {
-  proved require every earlier in @steps { earlier.day() < step.day() }
-  proved require @wanted_by(step.day()) <= step.wanted
-  proved require @agreed_by(step.day()) <= step.agreed <= step.wanted
-  claim @received == old @received and @steps == old @steps + [step]
-  claim every day: Int {
-    @wanted_by(day) == (if day < step.day() { (old self).wanted_by(day) } else { step.wanted })
-      and @agreed_by(day)
-        == (if day < step.day() { (old self).agreed_by(day) } else { step.agreed })
-  }
-
-  @steps.push(step)
 }

@@ -5,14 +5,14 @@ import json { Json }
 import time { Date }
 import ./authorization { Authorized }
 import ./plan { Plan }
-import ./units { Days, Money, Price, Quantity }
+import ./units { Days, Money, Price, Quantity, max_quantity }
 
 // Parts that a schedule once asked for, and that are now neither wanted nor shipped.
 pub data Canceled is Json {
   finished: Quantity,       // authorized for production, so the carmaker pays their price
   material_only: Quantity,  // authorized only for raw material, so the carmaker pays for that
   unauthorized: Quantity,   // only forecast, so the supplier bears any cost
-} where finished + material_only + unauthorized <= 999_999_999
+} where finished + material_only + unauthorized <= max_quantity
 
 // `wanted` is the current schedule's cumulative total, so parts that are only put off aren't
 // canceled. Nor are those that have left, which are invoiced as usual.

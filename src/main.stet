@@ -14,8 +14,8 @@
 //   withdrawn (see withdrawals.stet).
 // - An increase that wasn't accepted counts as late. Only what a plan has as agreed can be late,
 //   and frozen.stet's claims keep an increase out of that, unless it's reported as received (see
-//   NOTES.md). If that receipt is taken back, history.stet works out what's agreed without it,
-//   and receipts.stet's claims keep a repeated schedule from changing that.
+//   NOTES.md). If that receipt is taken back, taking_back.stet works out what's agreed without
+//   it, and its claims keep a repeated schedule from changing that.
 // - The carmaker pays for a part that it didn't authorize, or pays twice. The claims of
 //   authorization.stet and liability.stet cover the first, and compensation.update_claims only
 //   charges what hasn't been claimed yet. The database refuses any write after which the claims

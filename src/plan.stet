@@ -1,11 +1,11 @@
 // A schedule's demand as cumulative quantities, counted from the start of the agreement. In that
 // form it can be compared with the total shipped, and with any other schedule.
-part frozen, receipts
+part frozen
 
 import json { Json }
 import sql { Row }
 import time { Date }
-import ./units { Days, Quantity }
+import ./units { Days, Quantity, max_quantity }
 
 // One line of a schedule as the carmaker sends it. It's on top of what the carmaker has received.
 pub data Line is Json { due_on: Date, quantity: Quantity }
@@ -157,4 +157,45 @@ pub fn Plan.agreed_total(self) -> Quantity {
   claim result == @received or any step in @steps { result == step.agreed }
 
   @agreed_before(@steps.size)
+}
+
+// The first day after the last step.
+fn Plan.end(self) -> Int { (@steps.last() else return Int.min_value()).day() + 1 }
+
+// ## Building a plan a date at a time
+
+pub fn Plan.empty(received: Quantity) -> Plan {
+  claim result.received == received and result.steps.is_empty()
+
+  Plan { received, steps: [] }
+}
+
+// Wants more parts, on the last step's date or a later one.
+pub fn Plan.add(edit self, due_on: Date, quantity: Quantity) {
+  proved require every step in @steps { step.day() <= due_on.day_number() }
+  proved require @wanted_by(due_on.day_number()) + quantity <= max_quantity
+  claim never panics
+  claim @received == old @received and every step in @steps { step.day() <= due_on.day_number() }
+  claim every day: Int {
+    @wanted_by(day)
+      == (old self).wanted_by(day) + if day < due_on.day_number() { 0 } else { quantity }
+  }
+
+  wanted = @total() + quantity
+  if @end() > due_on.day_number() { _ = @steps.pop() }
+  @push(Step { due_on, wanted, agreed: wanted })
+}
+
+fn Plan.push(edit self, step: Step) {
+  proved require every earlier in @steps { earlier.day() < step.day() }
+  proved require @wanted_by(step.day()) <= step.wanted
+  proved require @agreed_by(step.day()) <= step.agreed <= step.wanted
+  claim @received == old @received and @steps == old @steps + [step]
+  claim every day: Int {
+    @wanted_by(day) == (if day < step.day() { (old self).wanted_by(day) } else { step.wanted })
+      and @agreed_by(day)
+        == (if day < step.day() { (old self).agreed_by(day) } else { step.agreed })
+  }
+
+  @steps.push(step)
 }

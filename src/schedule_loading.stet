@@ -12,10 +12,10 @@ import ./authorization { Authorized }
 import ./calendar
 import ./compensation
 import ./dispatches
-import ./history
 import ./plan { Line, Plan }
 import ./schedule_views { ScheduleView }
 import ./schedules { Schedule }
+import ./taking_back
 import ./units { Label, Quantity }
 
 pub fn add_routes(edit router: http.Router<Text>) {
@@ -42,22 +42,22 @@ fn load_schedule(
   new: NewSchedule,
 ) -> Created<ScheduleView> {
   // A schedule is often loaded days after its issue. Each period still counts from the issue, and
-  // is as long as the agreement says. history.replay claims the same of the schedules before this
-  // one.
+  // is as long as the agreement says. taking_back.replay claims the same of the schedules before
+  // this one.
   claim before Plan.replacing(_, _, first_day, frozen_days) {
-    (first_day == new.issued_on or history.plan_to_replace never returned _)
+    (first_day == new.issued_on or taking_back.plan_to_replace never returned _)
       and any agreements.find(_, _) returned terms { frozen_days == terms.frozen_days }
   }
 
-  // Each but the first is compared with the plan that history.stet finds for its total received.
-  claim before history.plan_to_replace(_, _, given, received) {
+  // Each but the first is compared with the current plan, less any receipts that it takes back.
+  claim before taking_back.plan_to_replace(_, _, given, received) {
     received == new.received
       and last schedules.current(_, _) returned standing
       and given == standing
   }
 
-  claim if succeeds { history.plan_to_replace returned _ }
-  claim after history.plan_to_replace returned some(replaced) {
+  claim if succeeds { taking_back.plan_to_replace returned _ }
+  claim after taking_back.plan_to_replace returned some(replaced) {
     Plan.replacing(_, replaced, new.issued_on) called
   }
 
@@ -147,7 +147,7 @@ fn NewSchedule.agreed_plan(
   previous: Schedule?,
   wanted: Plan,
 ) -> Plan {
-  replaced = history.plan_to_replace(edit tx, agreement, previous, @received) else return wanted
+  replaced = taking_back.plan_to_replace(edit tx, agreement, previous, @received) else return wanted
   wanted.replacing(replaced, @issued_on, agreement.frozen_days)
 }
 

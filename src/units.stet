@@ -1,8 +1,10 @@
 // The values that requests and rules share. Their limits keep every total and amount within an Int.
 import unicode
 
+pub const max_quantity = 999_999_999
+
 // A number of parts, either in one delivery or since the agreement began.
-pub type Quantity = Int where 0 <= it <= 999_999_999
+pub type Quantity = Int where 0 <= it <= max_quantity
 pub type PositiveQuantity = Quantity where it >= 1
 
 pub type Money = Decimal(2)

@@ -1,8 +1,66 @@
 // Receipts that the carmaker takes back.
 //
 // What a schedule reports as received counts as agreed. So before a lower total is compared with
-// what's agreed, that has to be worked out again as if the receipts had never been reported.
-part of plan
+// what's agreed, that has to be worked out again as if the receipts had never been reported:
+// 1. Go back to the last schedule that had received no more than the new total.
+// 2. For each later one, find what it would have asked for without those receipts (Demand).
+// 3. Apply its frozen period and its acceptances to that again (replay).
+import time { Date }
+import server/db { Tx }
+import ./acceptances
+import ./agreements { Agreement }
+import ./plan { Plan, repeating_changes_nothing }
+import ./schedules { Schedule }
+import ./units { Days, Quantity, max_quantity }
+
+// What a new schedule is compared with. That's the current plan, as it would be if no schedule had
+// reported more than `received`. Returns none if no schedule stands.
+pub fn plan_to_replace(
+  edit tx: Tx,
+  agreement: Agreement,
+  current: Schedule?,
+  received: Quantity,
+) -> Plan? {
+  last = try current
+  if last.received <= received { return schedules.read_plan(edit tx, last) }
+
+  recent = schedules.since_received(edit tx, agreement.id.value, received)
+  var plan = schedules.read_plan(edit tx, recent[0])
+  var demand = Demand.of(plan)
+  for schedule in recent[1..] {
+    demand = demand.followed_by(schedules.read_plan(edit tx, schedule))
+    plan = replay(edit tx, agreement, schedule, demand.receiving_only(received), plan)
+  }
+
+  plan
+}
+
+// Works out again what a saved schedule agreed, had it asked for `wanted`. What's saved doesn't
+// change.
+fn replay(
+  edit tx: Tx,
+  agreement: Agreement,
+  schedule: Schedule,
+  wanted: Plan,
+  previous: Plan,
+) -> Plan {
+  claim before Plan.replacing(_, _, first_day, frozen_days) {
+    first_day == schedule.issued_on and frozen_days == agreement.frozen_days
+  }
+
+  var plan = wanted.replacing(previous, schedule.issued_on, agreement.frozen_days)
+  for accepted in acceptances.of_schedule(edit tx, agreement.id.value, schedule.id.value) {
+    at = plan.steps.find_where(step => step.due_on == accepted.due_on)
+      else panic("an acceptance is for a date on which parts are wanted")
+
+    // Some of it may have been an increase only because it came on top of the receipts.
+    plan = plan.accepting(at, min(accepted.quantity, plan.increase_at(at)))
+  }
+
+  plan
+}
+
+// ## When each part is wanted
 
 // Parts are numbered as the carmaker counts them. Those in `first..end` are wanted on this date.
 data Lot { due_on: Date, first: Quantity, end: Quantity } where first <= end
@@ -19,7 +77,7 @@ pub type Demand {
   // No part has two dates, and those that every schedule had as received have none.
   claim every first: Int, end: Int, day: Int {
     if first <= end {
-      wanted_of(@lots, end, day) - wanted_of(@lots, first, day)
+      wanted_between(@lots, first, end, day)
         <= max(end, @least_received) - max(first, @least_received)
     }
   }
@@ -31,10 +89,20 @@ spec fn wanted_of(lots: [Lot], parts: Int, day: Int) -> Int {
   })
 }
 
+// The same, of the parts in `first..end`.
+spec fn wanted_between(lots: [Lot], first: Int, end: Int, day: Int) -> Int {
+  wanted_of(lots, end, day) - wanted_of(lots, first, day)
+}
+
+// The same, of every part after the first `received`. None is numbered beyond the largest total.
+spec fn wanted_on_top(lots: [Lot], received: Int, day: Int) -> Int {
+  wanted_between(lots, received, max_quantity, day)
+}
+
 // The last schedule had received as much as `plan`, and wanted the same on top.
 spec fn Demand.ends_with(self, plan: Plan) -> Bool {
   @least_received <= plan.received and every parts: Int, day: Int {
-    wanted_of(@lots, parts, day) - wanted_of(@lots, min(parts, plan.received), day)
+    wanted_between(@lots, min(parts, plan.received), parts, day)
       == min(plan.wanted_by(day), parts) - min(plan.received, parts)
   }
 }
@@ -87,20 +155,16 @@ pub fn Demand.receiving_only(self, received: Quantity) -> Plan {
   claim never panics
   claim result.received == max(received, @least_received)
   claim every day: Int {
-    result.wanted_by(day)
-      == result.received + wanted_of(@lots, 999_999_999, day) - wanted_of(@lots, received, day)
+    result.wanted_by(day) == result.received + wanted_on_top(@lots, received, day)
   }
 
-  var plan = Plan { received: max(received, @least_received), steps: [] }
+  var plan = Plan.empty(max(received, @least_received))
   lots = @lots.sorted_by(lot => lot.due_on.day_number())
   prove every parts: Int, day: Int { wanted_of(lots, parts, day) == wanted_of(@lots, parts, day) }
   for at, lot in lots {
     invariant every step in plan.steps { at > 0 and step.day() <= lots[at - 1].due_on.day_number() }
     invariant every day: Int {
-      plan.wanted_by(day)
-        == plan.received
-          + wanted_of(lots[..at], 999_999_999, day)
-          - wanted_of(lots[..at], received, day)
+      plan.wanted_by(day) == plan.received + wanted_on_top(lots[..at], received, day)
     }
 
     proof more_lots_want_more(lots, at + 1, received, lot.due_on.day_number())
@@ -113,32 +177,17 @@ pub fn Demand.receiving_only(self, received: Quantity) -> Plan {
 proof fn more_lots_want_more(lots: [Lot], count: Size, received: Quantity, day: Int) {
   require count <= lots.size
 
-  claim wanted_of(lots[..count], 999_999_999, day) - wanted_of(lots[..count], received, day)
-    <= wanted_of(lots, 999_999_999, day) - wanted_of(lots, received, day)
+  claim wanted_on_top(lots[..count], received, day) <= wanted_on_top(lots, received, day)
   decreases lots.size - count
 
   if count < lots.size { more_lots_want_more(lots, count + 1, received, day) }
 }
 
-// Wants more parts, on the last step's date or a later one.
-fn Plan.add(edit self, due_on: Date, quantity: Quantity) {
-  proved require every step in @steps { step.day() <= due_on.day_number() }
-  proved require @wanted_by(due_on.day_number()) + quantity <= 999_999_999
-  claim never panics
-  claim @received == old @received and every step in @steps { step.day() <= due_on.day_number() }
-  claim every day: Int {
-    @wanted_by(day)
-      == (old self).wanted_by(day) + if day < due_on.day_number() { 0 } else { quantity }
-  }
+// ## The harm that this is there to prevent
 
-  wanted = @total() + quantity
-  if @end() > due_on.day_number() { _ = @steps.pop() }
-  @push(Step { due_on, wanted, agreed: wanted })
-}
-
-// The harm that this is there to prevent. Say that a schedule only reports more as received, and
-// wants the rest as before. Taking that back leaves just what was agreed: no increase becomes
-// binding, and nothing that was agreed or accepted is excused.
+// Say that a schedule only reports more as received, and wants the rest as before. Taking that back
+// leaves just what was agreed: no increase becomes binding, and nothing that was agreed or accepted
+// is excused.
 pub proof fn taking_back_undoes_a_receipt(
   plan: Plan,
   previous: Plan,
