@@ -1,7 +1,11 @@
 // The tables. `stet test` checks every statement in the program against them.
+//
+// Every rule that's written out here is in force. When you drop one, move its text to
+// dropped_rules.stet, and leave its name in its place in the list.
 import server/db
 import server/db_rules
 import server/idempotency_sql
+import ./dropped_rules
 
 pub type Migrations {}
 
@@ -58,6 +62,7 @@ pub Migrations is db.Schema {
         create index dispatch_by_agreement on dispatch (agreement_id, id)
         """,
     ),
+    // add_withdrawals replaces the unique key on a release with one for the schedules that stand.
     db.step(
       "create_schedule",
       """
@@ -128,18 +133,8 @@ pub Migrations is db.Schema {
           add check (material_authorized between production_authorized and highest_forecast)
         """,
     ),
-    db_rules.on_insert(
-      "authorizations_never_fall",
-      "schedule",
-      """
-        not exists (
-          select 1 from schedule earlier
-          where earlier.agreement_id = new.agreement_id and earlier.id < new.id
-            and (earlier.production_authorized > new.production_authorized
-              or earlier.material_authorized > new.material_authorized))
-        """,
-    ),
-    db_rules.on_update("schedule_is_final", "schedule", "false"),
+    dropped_rules.authorizations_never_fall,
+    dropped_rules.schedule_is_final,
     db_rules.on_delete("schedule_is_kept", "schedule", "false"),
     db.step(
       "create_claim",
@@ -164,59 +159,10 @@ pub Migrations is db.Schema {
     ),
     db_rules.on_update("claim_is_final", "claim", "false"),
     db_rules.on_delete("claim_is_kept", "claim", "false"),
-    db_rules.always(
-      "receipts_were_dispatched",
-      "agreement",
-      """
-        not exists (
-          select 1 from schedule latest
-          where latest.agreement_id = agreement.id
-            and latest.id = (select max(id) from schedule where agreement_id = agreement.id)
-            and latest.received > agreement.opening_quantity + (
-              select coalesce(sum(quantity), 0) from dispatch
-              where agreement_id = agreement.id and shipped_on <= latest.issued_on))
-        """,
-    ),
-    db_rules.always(
-      "claims_add_up",
-      "agreement",
-      """
-        not exists (
-          select 1
-          from schedule latest,
-            lateral (
-              select greatest(
-                latest.received,
-                (select max(wanted) from schedule_step
-                  where agreement_id = agreement.id and schedule_id = latest.id),
-                (select agreement.opening_quantity + coalesce(sum(quantity), 0) from dispatch
-                  where agreement_id = agreement.id)) as quantity) sold,
-            (select
-              coalesce(sum(finished), 0) as finished,
-              coalesce(sum(material_only), 0) as material_only,
-              coalesce(sum(amount), 0) as amount
-            from claim where agreement_id = agreement.id) claimed
-          where latest.agreement_id = agreement.id
-            and latest.id = (select max(id) from schedule where agreement_id = agreement.id)
-            and not (
-              claimed.finished = greatest(latest.production_authorized - sold.quantity, 0)
-              and claimed.finished + claimed.material_only
-                = greatest(latest.material_authorized - sold.quantity, 0)
-              and claimed.amount = claimed.finished * agreement.part_price
-                + claimed.material_only * agreement.material_cost))
-        """,
-    ),
-    db_rules.on_insert(
-      "schedules_are_in_order",
-      "schedule",
-      """
-        not exists (
-          select 1 from schedule earlier
-          where earlier.agreement_id = new.agreement_id and earlier.id < new.id
-            and earlier.issued_on > new.issued_on)
-        """,
-    ),
-    db_rules.on_update("agreement_is_final", "agreement", "false"),
+    dropped_rules.receipts_were_dispatched,
+    dropped_rules.claims_add_up,
+    dropped_rules.schedules_are_in_order,
+    dropped_rules.agreement_is_final,
     // "C" only folds the letters from A to Z, whatever the database's locale is. The note comes
     // first, or Postgres would also use this for an agreement's totals, which is slower.
     db.step(
@@ -273,7 +219,7 @@ pub Migrations is db.Schema {
             and later.withdrawn_at is null)
         """,
     ),
-    // These four replace rules that are dropped below, and only count the schedules that stand.
+    // These four only count the schedules that stand.
     db_rules.on_insert(
       "standing_authorizations_never_fall",
       "schedule",
@@ -391,16 +337,7 @@ pub Migrations is db.Schema {
         create index price_change_by_agreement on price_change (agreement_id, id)
         """,
     ),
-    db_rules.on_update(
-      "only_an_agreements_prices_change",
-      "agreement",
-      """
-        (new.id, new.carmaker, new.reference, new.part, new.opening_quantity, new.frozen_days,
-          new.production_days, new.material_days, new.currency)
-        = (old.id, old.carmaker, old.reference, old.part, old.opening_quantity, old.frozen_days,
-          old.production_days, old.material_days, old.currency)
-        """,
-    ),
+    dropped_rules.only_an_agreements_prices_change,
     db_rules.on_update(
       "price_changes_are_recorded",
       "agreement",
@@ -417,7 +354,6 @@ pub Migrations is db.Schema {
     db_rules.on_update("price_change_is_final", "price_change", "false"),
     db_rules.on_delete("price_change_is_kept", "price_change", "false"),
     db_rules.drop("agreement_is_final"),
-    // These two replace the rule that's dropped below.
     db_rules.on_update(
       "agreed_terms_are_final",
       "agreement",
