@@ -67,7 +67,7 @@ Pia accepts the increase. But the third schedule has received the 80 and only wa
 There's one claim, with `"charge":{"finished":300,"material_only":400,"amount":5350.00}`. That's 300 parts at 12.50, and material for 400 more at 4.00. The shipping list has one load for today, with `"quantity":70`.
 
 ## Routes and their rules
-Each request but `/healthz` needs a token, as in the example. Anyone who's signed in may read everything but the accounts. Only the role that a table names may write.
+Each request but `/healthz` needs a token, as in the example. Anyone who's signed in may read everything but the accounts. The tables below say which role may write.
 
 A list has `items`, and a `next` to pass as `?after=` for the following page. A page has up to 100 items, or fewer with `?limit=`. A refusal has an `error`, and a conflict has a `code` too.
 
