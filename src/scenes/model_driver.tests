@@ -11,7 +11,7 @@ import ./supplier {
 
 // ## What's generated
 
-pub type Cents = Int where 0 <= it <= 1250
+type Cents = Int where 0 <= it <= 1250
 
 // Material's window is this much longer than production's, and a part costs this much more.
 pub data DrawnTerms {
@@ -61,7 +61,7 @@ pub fn lines_around(chosen: Terms, issued_on: Int, quantities: [Few; 9]) -> List
 pub const first_issue = -21
 
 // A schedule's date and total received, counted from what's allowed. A -1 is just too far.
-pub type FewOrTooFew = Int where -1 <= it <= 9
+type FewOrTooFew = Int where -1 <= it <= 9
 pub data Heading { days_after_last: FewOrTooFew, in_transit: FewOrTooFew }
 
 fn Heading.in_model(self, model: Model) -> (Int, Int) {
@@ -148,11 +148,8 @@ pub fn act(supplier: Supplier, edit model: Model, name: Str, action: Action) {
     :cancel_all =>
       act(supplier, edit model, name, :load(Heading { days_after_last: 0, in_transit: 0 }, [0; 9]))
     :withdraw => if model.can_withdraw() {
-      expect is_outcome(
-        supplier.withdraw(supplier.get("due").int_at("schedule_id")),
-        201,
-        model.withdraw(),
-      )
+      reply = supplier.withdraw(supplier.get("due").int_at("schedule_id"))
+      expect is_outcome(reply, 201, model.withdraw())
     }
     :ship(days, quantity) => {
       dispatch = dispatch_in_model(model, days, quantity + 1)
